@@ -1,0 +1,50 @@
+// What a bid would have charged, at the estimated quantities and at the built ones.
+import json { Json }
+import ./amounts { LineCost, LineQuantity, Money, UnitPrice }
+import ./work { Line, TooLarge }
+
+// `prices` is keyed by item code, and has no entry for an item that the bidder left blank.
+pub data Bid { bidder: Text, is_winner: Bool, prices: Map<Text, UnitPrice> }
+
+pub data Cost { unit_price: UnitPrice, as_bid: LineCost, as_built: LineCost }
+pub Cost is Json
+
+pub data Total { as_bid: Money, as_built: Money }
+
+// What the bid charges for this much of an item, or nothing if it has no price for it.
+pub spec fn Bid.cents_for(self, code: Str, quantity: LineQuantity) -> Int {
+  if @prices.get(code) is some(price) { amounts.cents_for(price, quantity) } else { 0 }
+}
+
+// Returns none if the bidder never priced the line.
+pub fn Bid.cost_of(self, line: Line) -> Cost? {
+  claim if succeeds { (result is none) == not @prices.has(line.code) }
+  claim if succeeds and result is some(cost) {
+    cost.as_bid.units == @cents_for(line.code, line.estimated)
+      and cost.as_built.units == @cents_for(line.code, line.built)
+  }
+
+  unit_price = try @prices.get(line.code)
+  Cost {
+    unit_price,
+    as_bid: amounts.cost(unit_price, line.estimated) else fail TooLarge { code: line.code },
+    as_built: amounts.cost(unit_price, line.built) else fail TooLarge { code: line.code },
+  }
+}
+
+// Adds up those of the lines that the bidder priced.
+pub fn Bid.total(self, lines: [Line]) -> Total {
+  claim if succeeds {
+    result.as_bid.units == lines.sum(line => @cents_for(line.code, line.estimated))
+      and result.as_built.units == lines.sum(line => @cents_for(line.code, line.built))
+  }
+
+  var total = Total { as_bid: 0, as_built: 0 }
+  for line in lines {
+    cost = @cost_of(line) else continue
+    total.as_bid += cost.as_bid
+    total.as_built += cost.as_built
+  }
+
+  total
+}
