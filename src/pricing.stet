@@ -32,12 +32,14 @@ pub fn Bid.cost_of(self, line: Line) -> Cost? {
   }
 }
 
+pub spec fn Total.is_of(self, bid: Bid, lines: [Line]) -> Bool {
+  @as_bid.units == lines.sum(line => bid.cents_for(line.code, line.estimated))
+    and @as_built.units == lines.sum(line => bid.cents_for(line.code, line.built))
+}
+
 // Adds up those of the lines that the bidder priced.
 pub fn Bid.total(self, lines: [Line]) -> Total {
-  claim if succeeds {
-    result.as_bid.units == lines.sum(line => @cents_for(line.code, line.estimated))
-      and result.as_built.units == lines.sum(line => @cents_for(line.code, line.built))
-  }
+  claim if succeeds { result.is_of(self, lines) }
 
   var total = Total { as_bid: 0, as_built: 0 }
   for line in lines {
