@@ -37,6 +37,8 @@ pub data TooLarge { code: Text }
 pub fn approved(links: [Link]) -> List<Link> { links.filter(link => link.status == :approved) }
 
 pub fn gather(items: [Line], added: [Line], links: [Link]) -> Work {
+  proved require every link in links { link.status == :approved }
+
   // No payment is lost or counted twice.
   claim if succeeds {
     result.items.sum(item => item.total.paid) + result.new_work.sum(line => line.paid)
@@ -66,7 +68,7 @@ pub fn gather(items: [Line], added: [Line], links: [Link]) -> Work {
     }
   }
 
-  var work = follow_links(items, added, approved(links))
+  var work = follow_links(items, added, links)
   for edit item in work.items {
     item.total.built = combined_quantity(item.total, item.linked)
   }

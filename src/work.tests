@@ -21,7 +21,7 @@ test "the parts of a divided line are converted, and rounded together" {
 test "a line is new work unless its link is approved" {
   status: LinkStatus = each(:pending, :rejected, :revoked)
   (pipe, conduit) = (line("pipe", 100, 40, 400), line("conduit", 60, 70, 770))
-  work = gather([pipe], [conduit], [link("conduit", 1, status)])
+  work = gather([pipe], [conduit], approved([link("conduit", 1, status)]))
   expect work == Work { items: [Item { total: pipe, linked: [] }], new_work: [conduit] }
 }
 

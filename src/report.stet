@@ -1,0 +1,164 @@
+// What readers are told about a contract, worked out from everything that has been entered.
+import format { Flat }
+import json { Json }
+import ./amounts { Money }
+import ./overrun { Overrun }
+import ./pricing { Bid, Cost }
+import ./ranking { Standing }
+import ./upsets { Upset }
+import ./work { Item, Line, Link, LinkedLine }
+
+// `items` are the bid sheet's lines, and `added` are the change orders'.
+pub data Ledger {
+  items: List<Line>,
+  added: List<Line>,
+  links: List<Link>,
+  bids: List<Bid>,
+  is_final: Bool,
+}
+
+pub type Verdict = too_early | nothing_to_compare | winner_is_lowest | tied | another_is_lower
+
+pub type BidderCost = priced(Cost) | unknown
+
+// `costs` has one entry for each of the report's bids, in the same order.
+pub data ReportLine {
+  line: Flat<Line>,
+  is_bid_item: Bool,
+  is_compared: Bool,
+  linked: List<LinkedLine>,
+  overrun_parts: Overrun,
+  costs: List<BidderCost>,
+}
+
+// `paid` is the final cost if `is_final`. Until then, every figure is for the work paid so far.
+pub data Report {
+  is_final: Bool,
+  verdict: Verdict,
+  ranking_changed: Bool,
+  award: Money,
+  paid: Money,
+  overrun: Money,
+  overrun_parts: Overrun,
+  bids: List<Standing>,
+  upsets: List<Upset>,
+  lines: List<ReportLine>,
+}
+
+pub Report is Json
+
+pub data NoWinner {}
+
+pub fn of(ledger: Ledger) -> Report {
+  // The parts of the overrun add up to the final cost minus the award.
+  claim if succeeds {
+    parts = result.overrun_parts
+    parts.quantity + parts.price + parts.new_work == result.overrun
+      and result.overrun == result.paid - result.award
+  }
+
+  // The final cost is all that was paid, and the award is the winner's bid, whatever the links are.
+  claim if succeeds {
+    result.paid == ledger.items.sum(line => line.paid) + ledger.added.sum(line => line.paid)
+  }
+
+  claim if succeeds {
+    ledger.bids.first_where(bid => bid.is_winner) is some(winner)
+      and result.award.units
+        == ledger.items.sum(line => winner.cents_for(line.code, line.estimated))
+  }
+
+  // Every bid is repriced on the same work, and ranked by its total.
+  claim if succeeds {
+    done = work.gather(ledger.items, ledger.added, work.approved(ledger.links))
+    lines = done.items.map(item => item.total)
+    result.bids.size == ledger.bids.size
+      and every at, bid in ledger.bids { result.bids[at].reprices(bid, lines, ledger.bids) }
+  }
+
+  claim if succeeds { ranking.is_fair(result.bids) }
+
+  of_reviewed(Ledger { ..ledger, links: work.approved(ledger.links) })
+}
+
+// Links that aren't approved can be added, removed or changed, and the report stays the same.
+pub proof fn only_approved_links_matter(ledger: Ledger, links: List<Link>) {
+  require links.filter(link => link.status == :approved)
+    == ledger.links.filter(link => link.status == :approved)
+
+  claim outcome(Ledger { ..ledger, links }) == outcome(ledger)
+}
+
+fn outcome(ledger: Ledger) -> Report? {
+  of(ledger) catch _ { return none }
+}
+
+fn of_reviewed(ledger: Ledger) -> Report {
+  proved require every link in ledger.links { link.status == :approved }
+
+  Ledger { items, added, links, bids, is_final } = ledger
+  done = work.gather(items, added, links)
+  winner = bids.first_where(bid => bid.is_winner) else fail NoWinner {}
+  lines = done.items.map(item => item.total)
+  compared = ranking.compared_lines(lines, bids)
+  standings = ranking.rank(lines, bids)
+  award = winner.total(lines).as_bid
+  paid = done.items.sum(item => item.total.paid) + done.new_work.sum(line => line.paid)
+
+  Report {
+    is_final,
+    verdict: verdict(standings, compared.size, is_final),
+    ranking_changed: standings.any(each => each.rank_as_bid != each.rank_as_built),
+    award,
+    paid,
+    overrun: paid - award,
+    overrun_parts: overrun.split(done, winner),
+    bids: standings,
+    upsets: upsets.find(compared, bids),
+    lines: done.items.map(item => show_item(item, bids, winner))
+      + done.new_work.map(line => show_new_work(line, bids)),
+  }
+}
+
+// Part of a job says little about the whole of it, so there's no verdict until it's paid in full.
+fn verdict(standings: [Standing], compared_lines: Size, is_final: Bool) -> Verdict {
+  if not is_final { return :too_early }
+  if standings.size < 2 or compared_lines == 0 { return :nothing_to_compare }
+
+  lowest = standings.filter(each => each.rank_as_built == 1)
+  if not lowest.any(each => each.is_winner) { return :another_is_lower }
+  if lowest.size == 1 { :winner_is_lowest } else { :tied }
+}
+
+fn show_item(item: Item, bids: [Bid], winner: Bid) -> ReportLine {
+  claim if succeeds {
+    result.costs.size == bids.size and every at in 0..bids.size {
+      (result.costs[at] is :unknown) == not bids[at].prices.has(item.total.code)
+    }
+  }
+
+  var costs = List<BidderCost>()
+  for bid in bids {
+    costs.push(if bid.cost_of(item.total) is some(cost) { :priced(cost) } else { :unknown })
+  }
+
+  ReportLine {
+    line: Flat(item.total),
+    is_bid_item: true,
+    is_compared: ranking.is_compared(item.total, bids),
+    linked: item.linked,
+    overrun_parts: overrun.of_item(item.total, winner),
+    costs,
+  }
+}
+
+fn show_new_work(line: Line, bids: [Bid]) -> ReportLine {
+  ReportLine {
+    line: Flat(line),
+    is_bid_item: false,
+    is_compared: false,
+    linked: [],
+    overrun_parts: overrun.of_new_work(line),
+    costs: List.filled(bids.size, BidderCost.unknown),
+  }
+}
