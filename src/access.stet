@@ -1,10 +1,12 @@
 // Who is calling, and which rows they may reach. A statement takes each table from one of these
 // functions. Contracts are public records, so anyone may read them.
 
+import error
 import json { Json }
 import keys
 import sql { Row }
 import server/auth
+import server/db { Tx }
 import server/http { SignedIn, Staff }
 import server/tables
 
@@ -43,6 +45,32 @@ pub fn account_id(caller: Volunteer) -> Int {
   caller.id.to_int() else panic("sign_in names each caller by their account's id")
 }
 
+// Someone who is changing a contract. They hold its lock, so changes to one contract take
+// turns, and what a handler has checked is still true when it commits.
+pub check Editor { pub contract_id: Int, pub account_id: Int, is_reviewer: Bool }
+
+// Fails with 404 if there is no such contract.
+pub fn lock_contract(edit tx: Tx, caller: Volunteer, contract_id: Int) -> Editor {
+  _ = error.found(
+    tx.one<Int>("select id from {Contracts.rows()} where id = {contract_id} for update")
+  )
+  Editor {
+    contract_id,
+    account_id: account_id(caller),
+    is_reviewer: caller.role >= Int(Role.reviewer),
+  }
+}
+
+// A document is corrected or deleted by whoever entered it, or by a reviewer. `entered_by` is none
+// if there's no such document.
+pub fn Editor.check_may_correct(self, entered_by: Int?) {
+  claim succeeds == (entered_by is some(author) and (author == @account_id or @is_reviewer))
+
+  if error.found(entered_by) != @account_id and not @is_reviewer {
+    fail error.forbidden("Only a reviewer can change what someone else entered.")
+  }
+}
+
 // ## Tables
 
 pub type Writable<T> = sql.Writable<T, sql.Everyone>
@@ -59,6 +87,23 @@ Contracts is tables.Shared {
   fixed = ["entered_by"]
 }
 
+pub fn contracts() -> sql.Rows<Contracts> { Contracts.rows().read_only() }
+
 pub fn own_contracts(caller: Volunteer) -> Writable<Contracts> {
   Contracts.rows().restrict_to("entered_by = {account_id(caller)}")
+}
+
+pub fn Editor.contract(self) -> Writable<Contracts> {
+  Contracts.rows().restrict_to("id = {@contract_id}")
+}
+
+pub type Lines {}
+Lines is tables.Shared { name = "line" }
+
+pub fn lines(contract_id: Int) -> sql.Rows<Lines> {
+  Lines.rows().where("contract_id = {contract_id}").read_only()
+}
+
+pub fn Editor.lines(self) -> Writable<Lines> {
+  Lines.rows().restrict_to("contract_id = {@contract_id}")
 }

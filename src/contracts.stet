@@ -1,25 +1,103 @@
-// The routes for contracts.
+// The routes for contracts, each with the items that bidders were asked to price.
 import error
+import format { Flat }
 import json { Json }
 import sql { Row }
-import server/db { Tx }
-import server/http { Created }
+import server/db { Page, Tx }
+import server/http { Anyone, Created }
+import server/owned
 import server/verbs { Verbs }
-import ./access { Volunteer }
-import ./texts { Description, Name }
+import ./access { Editor, Volunteer }
+import ./amounts { LineQuantity }
+import ./lines { StoredLine }
+import ./texts { Code, Description, Name }
 
-pub fn add_routes(edit router: http.Router<Text>) { router.change("POST /contracts", add_contract) }
+pub fn add_routes(edit router: http.Router<Text>) {
+  router.read("GET /contracts", list_contracts)
+  router.change("POST /contracts", add_contract)
+  router.query("GET /contracts/:contract_id", show_contract)
+  router.change("PUT /contracts/:contract_id", correct_contract)
+  router.change("DELETE /contracts/:contract_id", delete_contract)
+}
 
-data ContractSheet is Json { agency: Name, number: Name, title: Description }
-data Added is Json, Row { id: Int }
+// The reply to a request that enters a document.
+pub data Added is Json, Row { id: Int }
+
+data Item is Json, Row { code: Code, description: Description, unit: Name, quantity: LineQuantity }
+data ContractSheet is Json { agency: Name, number: Name, title: Description, items: List<Item> }
+
+pub data Contract is Json, Row { id: Int, agency: Text, number: Text, title: Text, entered_by: Int }
+data WholeContract is Json { contract: Flat<Contract>, items: List<Item> }
+data Filter is http.Query { agency: Text? = none }
+
+fn list_contracts(_: Anyone, filter: Filter, paging: owned.Wanted<100>) -> Page<Contract> {
+  var rows = access.contracts()
+  if filter.agency is some(agency) { rows = rows.where("lower(agency) = lower({agency})") }
+  db.page<Contract>(rows, "id", paging.page())
+}
+
+pub fn find(edit tx: Tx, contract_id: Int) -> Contract {
+  error.found(tx.find<Contract>(access.contracts(), contract_id))
+}
+
+fn show_contract(_: Anyone, edit tx: Tx, contract_id: Int) -> WholeContract {
+  WholeContract {
+    contract: Flat(find(edit tx, contract_id)),
+    items: tx.all<Item>(
+      "select * from {access.lines(contract_id)} where change_order_id is null order by position"
+    ),
+  }
+}
 
 fn add_contract(caller: Volunteer, edit tx: Tx, sheet: ContractSheet) -> Created<Added> {
-  Created(
-    tx.execute_one<Added>("""
-      insert into {access.own_contracts(caller)} (agency, number, title, entered_by)
-      values ({sheet.agency}, {sheet.number}, {sheet.title}, {access.account_id(caller)})
-      on conflict do nothing returning id
-      """)
-      else fail error.conflict("That contract has already been entered.")
-  )
+  added = tx.execute_one<Added>("""
+    insert into {access.own_contracts(caller)} (agency, number, title, entered_by)
+    values ({sheet.agency}, {sheet.number}, {sheet.title}, {access.account_id(caller)})
+    on conflict do nothing returning id
+    """)
+    else fail error.conflict("That contract has already been entered.")
+
+  editor = access.lock_contract(edit tx, caller, added.id)
+  save_items(edit tx, editor, sheet.items)
+  Created(added)
+}
+
+fn correct_contract(caller: Volunteer, edit tx: Tx, contract_id: Int, sheet: ContractSheet) {
+  editor = access.lock_contract(edit tx, caller, contract_id)
+  editor.check_may_correct(tx.one<Int>("select entered_by from {editor.contract()}"))
+  tx.execute("""
+    update {editor.contract()}
+    set agency = {sheet.agency}, number = {sheet.number}, title = {sheet.title}
+    """)
+  save_items(edit tx, editor, sheet.items)
+}
+
+fn delete_contract(caller: Volunteer, edit tx: Tx, contract_id: Int) {
+  editor = access.lock_contract(edit tx, caller, contract_id)
+  editor.check_may_correct(tx.one<Int>("select entered_by from {editor.contract()}"))
+  _ = tx.try_execute("delete from {editor.contract()}") catch error.Error {
+    cause: :foreign_key(_),
+    ..,
+  } {
+    fail error.conflict("A contract can't be deleted while it has other documents.")
+  }
+}
+
+fn save_items(edit tx: Tx, editor: Editor, items: [Item]) {
+  error.check(not items.is_empty(), "A contract needs at least one item.")
+  stored = List.filled_by(items.size, position => {
+    Item { code, description, unit, quantity } = items[position]
+    StoredLine {
+      contract_id: editor.contract_id,
+      code,
+      change_order_id: none,
+      position,
+      description,
+      unit,
+      quantity,
+      unit_price: none,
+    }
+  })
+
+  lines.save(edit tx, editor, none, "items", stored)
 }

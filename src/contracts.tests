@@ -1,17 +1,51 @@
 import keys
 import server/scenarios { anonymous }
-import ./scene { join, with_server }
+import ./scene { elm_street, enter, join, with_server }
 
 with scenarios
 with Keys, keys.KeyChecks = scene.test_keys()
 
-test "a volunteer enters a contract once" {
+test "a volunteer enters a contract once, and anyone can read it" {
   with_server(() => {
     ann = join("ann")
-    sheet = `{"agency":"Springfield","number":"27-01","title":"Elm Street"}`
-    expect anonymous().post("/contracts", sheet).status() == 401
-    expect ann.post("/contracts", sheet).status() == 201
-    expect ann.post("/contracts", sheet.replace("Springfield", "SPRINGFIELD")).status() == 409
-    expect ann.post("/contracts", sheet.replace("Springfield", "Springfield ")).status() == 400
+    expect anonymous().post("/contracts", elm_street).status() == 401
+    job = enter(ann, "/contracts", elm_street)
+    expect ann.post("/contracts", elm_street.replace("Springfield", "SPRINGFIELD")).status() == 409
+    expect ann.post("/contracts", elm_street.replace("Springfield", "Springfield ")).status() == 400
+
+    expect anonymous().get(job).text_at("items.1.description") == "Rock excavation"
+    expect anonymous().get("/contracts?agency=springfield").int_at("items.size") == 1
+    expect anonymous().get("/contracts?agency=Shelbyville").int_at("items.size") == 0
+    expect anonymous().get("/contracts/99").status() == 404
+  })
+}
+
+test "a sheet with a bad item saves nothing, and the reply says which" {
+  with_server(() => {
+    ann = join("ann")
+    twice = ann.post("/contracts", elm_street.replace(`"sign"`, `"pipe"`))
+    expect twice.status() == 400 and twice.text_at("field") == "items[2].code"
+    for quantity in ["-1", "0.00001", "1000000001"] {
+      expect ann.post("/contracts", elm_street.replace("1000", quantity)).status() == 400
+    }
+
+    expect ann.post("/contracts", `{"agency":"A","number":"1","title":"T","items":[]}`).status()
+      == 400
+    expect ann.get("/contracts").int_at("items.size") == 0
+  })
+}
+
+test "a contract is corrected or deleted by its author or a reviewer" {
+  with_server(() => {
+    (ann, bo, rita) = (join("ann"), join("bo"), join("rita", :reviewer))
+    job = enter(ann, "/contracts", elm_street)
+    corrected = elm_street.replace(`"sign"`, `"post"`).replace("Elm", "Oak")
+    expect bo.put(job, corrected).status() == 403 and bo.delete(job).status() == 403
+    expect ann.put(job, corrected).status() == 204
+
+    shown = bo.get(job)
+    expect shown.text_at("title") == "Oak Street" and shown.int_at("items.size") == 3
+    expect shown.text_at("items.2.code") == "post"
+    expect rita.delete(job).status() == 204 and ann.put(job, corrected).status() == 404
   })
 }

@@ -35,5 +35,22 @@ pub Migrations is db.Schema {
         create unique index contract_entered_once on contract (lower(agency), lower(number))
         """,
     ),
+    // A line with no change order is an item of the bid sheet.
+    db.step(
+      "create_line",
+      """
+        create table line (
+          contract_id bigint not null references contract on delete cascade,
+          code text not null,
+          change_order_id bigint,
+          position integer not null,
+          description text not null,
+          unit text not null,
+          quantity numeric(14, 4) not null,
+          unit_price numeric(16, 5),
+          primary key (contract_id, code),
+          check ((change_order_id is null) = (unit_price is null)))
+        """,
+    ),
   ]
 }

@@ -13,9 +13,13 @@ import ./accounts
 import ./contracts
 import ./database
 
+// Room for a document with every line at its longest, and for the largest contract's report.
+const document_limits = http.Options { max_body: 16 << 20, cpu: 5s }
+
 fn add_routes(edit router: http.Router<Text>) {
   accounts.add_routes(edit router)
-  contracts.add_routes(edit router)
+  router.with(document_limits, group => { contracts.add_routes(edit group) })
+
   router.health("/healthz", () => true)
 }
 
@@ -34,9 +38,8 @@ pub fn main() {
   // Check the settings first, since a migration can't be undone.
   http_config.validate(host)
 
-  // Transactions behave as if they ran one at a time, across all copies of the server. So what a
-  // handler has checked is still true when it commits.
-  var opened = db.open_from_settings(db.all_serializable())
+  // Each change locks its contract (see access.Editor), so read committed is enough.
+  var opened = db.open_from_settings(db.all_read_committed())
   opened.migrate<database.Migrations>()
 
   // Up to four cores serve requests. They share what's created above, and the database's

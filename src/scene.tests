@@ -28,3 +28,19 @@ pub fn join(name: Str, role: Role = :volunteer) -> TestClient {
 }
 
 pub fn with_server(scene: fn()) { test_db.run(main.main, database.Migrations.steps, scene) }
+
+// ## Elm Street, a job whose winner bid low on pipe and high on rock
+
+pub const elm_street: Str = """
+  \{"agency": "Springfield", "number": "27-01", "title": "Elm Street", "items": [
+    \{"code": "pipe", "description": "Storm pipe", "unit": "FT", "quantity": 1000},
+    \{"code": "rock", "description": "Rock excavation", "unit": "CY", "quantity": 10},
+    \{"code": "sign", "description": "Signs", "unit": "EA", "quantity": 4}]}
+  """
+
+// Posts a document, and returns its path.
+pub fn enter(client: TestClient, path: Str, body: Str) -> Text {
+  reply = client.post(path, body)
+  expect reply.status() == 201
+  "{path}/{reply.int_at("id")}"
+}

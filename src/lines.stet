@@ -1,0 +1,69 @@
+// A contract's lines. Its bid sheet has the first ones, and change orders add more. Every other
+// document names them by their codes.
+import error
+import sql { Row }
+import server/db { Tx }
+import ./access { Editor }
+import ./amounts { LineQuantity, UnitPrice }
+
+pub const max_per_contract = 3000
+
+pub data StoredLine {
+  contract_id: Int,
+  code: Text,
+  change_order_id: Int?,
+  position: Int,
+  description: Text,
+  unit: Text,
+  quantity: LineQuantity,
+  unit_price: UnitPrice?,
+}
+
+StoredLine is Row
+
+// Replaces the lines of one change order, or with none, of the bid sheet. A line that keeps its
+// code keeps its prices and payments. `field` is the request's name for the list.
+pub fn save(edit tx: Tx, editor: Editor, change_order_id: Int?, field: Str, lines: [StoredLine]) {
+  codes = lines.map(line => line.code)
+  taken = Set.of(
+    tx.all<Text>(
+      "select code from {editor.lines()} where change_order_id is distinct from {change_order_id}"
+    )
+  )
+  check_distinct(field, codes)
+  if codes.find_where(code => taken.has(code)) is some(at) {
+    fail at_code(error.conflict("is already a line of this contract"), field, at)
+  }
+
+  if taken.size + lines.size > max_per_contract {
+    fail error.conflict("A contract can have at most {max_per_contract} lines.")
+  }
+
+  _ = tx.try_execute("""
+    delete from {editor.lines()}
+    where change_order_id is not distinct from {change_order_id} and code <> all({codes})
+    """) catch error.Error { cause: :foreign_key(_), .. } {
+    fail error.conflict("A line can't be removed while another document names it.")
+  }
+
+  _ = tx.insert_all(editor.lines(), lines, on_conflict: """
+    (contract_id, code) do update set position = excluded.position,
+      description = excluded.description, unit = excluded.unit,
+      quantity = excluded.quantity, unit_price = excluded.unit_price
+    """)
+}
+
+fn check_distinct(field: Str, codes: [Text]) {
+  var seen = Set<Text>()
+  for at, code in codes {
+    if seen.has(code) {
+      fail at_code(error.bad_request("is listed twice"), field, at)
+    }
+
+    seen.add(code)
+  }
+}
+
+fn at_code(take problem: error.Error, field: Str, at: Int) -> error.Error {
+  error.with_field(problem, "{field}[{at}].code")
+}
