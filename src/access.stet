@@ -107,3 +107,29 @@ pub fn lines(contract_id: Int) -> sql.Rows<Lines> {
 pub fn Editor.lines(self) -> Writable<Lines> {
   Lines.rows().restrict_to("contract_id = {@contract_id}")
 }
+
+pub type Bids {}
+
+Bids is tables.Shared {
+  name = "bid"
+  fixed = ["entered_by"]
+}
+
+pub fn bids(contract_id: Int) -> sql.Rows<Bids> {
+  Bids.rows().where("contract_id = {contract_id}").read_only()
+}
+
+pub fn Editor.bids(self) -> Writable<Bids> {
+  Bids.rows().restrict_to("contract_id = {@contract_id}")
+}
+
+pub type BidPrices {}
+BidPrices is tables.Shared { name = "bid_price" }
+
+pub fn bid_prices(contract_id: Int) -> sql.Rows<BidPrices> {
+  BidPrices.rows().where("contract_id = {contract_id}").read_only()
+}
+
+pub fn Editor.bid_prices(self) -> Writable<BidPrices> {
+  BidPrices.rows().restrict_to("contract_id = {@contract_id}")
+}

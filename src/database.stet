@@ -52,5 +52,26 @@ pub Migrations is db.Schema {
           check ((change_order_id is null) = (unit_price is null)))
         """,
     ),
+    db.step(
+      "create_bid",
+      """
+        create table bid (
+          id bigserial primary key,
+          contract_id bigint not null references contract,
+          bidder text not null,
+          is_winner boolean not null,
+          entered_by bigint not null references account);
+        create unique index bid_entered_once on bid (contract_id, lower(bidder));
+        create unique index one_winner on bid (contract_id) where is_winner;
+        create table bid_price (
+          bid_id bigint not null references bid on delete cascade,
+          contract_id bigint not null,
+          code text not null,
+          unit_price numeric(16, 5) not null,
+          primary key (bid_id, code),
+          foreign key (contract_id, code) references line);
+        create index bid_price_by_line on bid_price (contract_id, code)
+        """,
+    ),
   ]
 }

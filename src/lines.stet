@@ -53,6 +53,19 @@ pub fn save(edit tx: Tx, editor: Editor, change_order_id: Int?, field: Str, line
     """)
 }
 
+// Fails unless each code names a different item of the bid sheet.
+pub fn check_are_items(edit tx: Tx, editor: Editor, field: Str, codes: [Text]) {
+  items = tx.all<Text>("select code from {editor.lines()} where change_order_id is null")
+  check_among(Set.of(items), field, codes, error.bad_request("isn't an item of the bid sheet"))
+}
+
+fn check_among(known: Set<Text>, field: Str, codes: [Text], take if_unknown: error.Error) {
+  check_distinct(field, codes)
+  if codes.find_where(code => not known.has(code)) is some(at) {
+    fail at_code(if_unknown, field, at)
+  }
+}
+
 fn check_distinct(field: Str, codes: [Text]) {
   var seen = Set<Text>()
   for at, code in codes {

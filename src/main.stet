@@ -10,6 +10,7 @@ import server/db { Db }
 import server/http
 import ./access { Role }
 import ./accounts
+import ./bids
 import ./contracts
 import ./database
 
@@ -18,7 +19,10 @@ const document_limits = http.Options { max_body: 16 << 20, cpu: 5s }
 
 fn add_routes(edit router: http.Router<Text>) {
   accounts.add_routes(edit router)
-  router.with(document_limits, group => { contracts.add_routes(edit group) })
+  router.with(document_limits, group => {
+    contracts.add_routes(edit group)
+    bids.add_routes(edit group)
+  })
 
   router.health("/healthz", () => true)
 }

@@ -44,3 +44,20 @@ pub fn enter(client: TestClient, path: Str, body: Str) -> Text {
   expect reply.status() == 201
   "{path}/{reply.int_at("id")}"
 }
+
+pub const acme_bid: Str = """
+  \{"bidder": "Acme", "is_winner": true, "prices": [\{"code": "pipe", "unit_price": 40},
+    \{"code": "rock", "unit_price": 500}, \{"code": "sign", "unit_price": 100}]}
+  """
+
+pub const bolt_bid: Str = """
+  \{"bidder": "Bolt", "prices": [\{"code": "pipe", "unit_price": 50},
+    \{"code": "rock", "unit_price": 80}]}
+  """
+
+// Enters Elm Street and its two bids, and returns its path.
+pub fn awarded_job(client: TestClient) -> Text {
+  job = enter(client, "/contracts", elm_street)
+  for bid in [acme_bid, bolt_bid] { _ = enter(client, "{job}/bids", bid) }
+  job
+}

@@ -1,0 +1,61 @@
+import keys
+import tasks
+import server/scenarios { anonymous }
+import ./scene { acme_bid, awarded_job, bolt_bid, elm_street, enter, join, with_server }
+
+with scenarios
+with Keys, keys.KeyChecks = scene.test_keys()
+
+test "a bid prices the sheet's items, and is entered once" {
+  with_server(() => {
+    ann = join("ann")
+    job = awarded_job(ann)
+    expect anonymous().get("{job}/bids").text_at("1.bidder") == "Bolt"
+    expect anonymous().get("{job}/bids/2").json_at("prices.1")
+      == `{"code":"rock","unit_price":80.00000}`
+
+    expect ann.post("{job}/bids", bolt_bid.replace("Bolt", "BOLT")).status() == 409
+    expect ann.post("{job}/bids", `{"bidder":"Cole","prices":[]}`).status() == 400
+    for code in ["pipe", "gold"] {
+      refused = ann.post("{job}/bids", bolt_bid.replace("Bolt", "Cole").replace("rock", code))
+      expect refused.status() == 400 and refused.text_at("field") == "prices[1].code"
+    }
+  })
+}
+
+test "a bid is corrected or deleted by its author or a reviewer, under its own contract" {
+  with_server(() => {
+    (ann, bo, rita) = (join("ann"), join("bo"), join("rita", :reviewer))
+    bid = "{awarded_job(ann)}/bids/2"
+    other = enter(ann, "/contracts", elm_street.replace("27-01", "27-02"))
+    expect ann.put("{other}/bids/2", bolt_bid).status() == 404
+    expect bo.put(bid, bolt_bid).status() == 403 and bo.delete(bid).status() == 403
+
+    expect ann.put(bid, bolt_bid.replace("80", "85.125")).status() == 204
+    expect bo.get(bid).json_at("prices.1.unit_price") == "85.12500"
+    expect rita.delete(bid).status() == 204 and bo.get(bid).status() == 404
+  })
+}
+
+test "correcting the sheet keeps its bids, and can't drop an item that has a price" {
+  with_server(() => {
+    ann = join("ann")
+    job = awarded_job(ann)
+    expect ann.put(job, elm_street.replace("1000", "1100")).status() == 204
+    expect ann.put(job, elm_street.replace(`"sign"`, `"post"`)).contains("can't be removed")
+    expect ann.delete(job).status() == 409
+    expect ann.get("{job}/bids/1").int_at("prices.size") == 3
+  })
+}
+
+test "when two volunteers each enter a winner at once, only one is saved" {
+  with_server(() => {
+    people = [join("ann"), join("bo")]
+    job = enter(people[0], "/contracts", elm_street)
+    statuses = tasks.map_index(
+      2,
+      at => people[at].post("{job}/bids", acme_bid.replace("Acme", "Firm {at}")).status(),
+    )
+    expect statuses.sorted() == [201, 409]
+  })
+}
