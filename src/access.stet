@@ -133,3 +133,29 @@ pub fn bid_prices(contract_id: Int) -> sql.Rows<BidPrices> {
 pub fn Editor.bid_prices(self) -> Writable<BidPrices> {
   BidPrices.rows().restrict_to("contract_id = {@contract_id}")
 }
+
+pub type ChangeOrders {}
+
+ChangeOrders is tables.Shared {
+  name = "change_order"
+  fixed = ["entered_by"]
+}
+
+pub fn change_orders(contract_id: Int) -> sql.Rows<ChangeOrders> {
+  ChangeOrders.rows().where("contract_id = {contract_id}").read_only()
+}
+
+pub fn Editor.change_orders(self) -> Writable<ChangeOrders> {
+  ChangeOrders.rows().restrict_to("contract_id = {@contract_id}")
+}
+
+pub type LineChanges {}
+LineChanges is tables.Shared { name = "line_change" }
+
+pub fn line_changes(contract_id: Int) -> sql.Rows<LineChanges> {
+  LineChanges.rows().where("contract_id = {contract_id}").read_only()
+}
+
+pub fn Editor.line_changes(self) -> Writable<LineChanges> {
+  LineChanges.rows().restrict_to("contract_id = {@contract_id}")
+}

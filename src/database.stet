@@ -73,5 +73,29 @@ pub Migrations is db.Schema {
         create index bid_price_by_line on bid_price (contract_id, code)
         """,
     ),
+    db.step(
+      "create_change_order",
+      """
+        create table change_order (
+          id bigserial primary key,
+          contract_id bigint not null references contract,
+          number integer not null,
+          date date not null,
+          reason text not null,
+          entered_by bigint not null references account,
+          constraint change_order_entered_once unique (contract_id, number));
+        alter table line add foreign key (change_order_id) references change_order;
+        create index line_by_change_order on line (change_order_id);
+        create table line_change (
+          change_order_id bigint not null references change_order,
+          contract_id bigint not null,
+          code text not null,
+          quantity_change numeric(14, 4) not null,
+          unit_price numeric(16, 5),
+          primary key (change_order_id, code),
+          foreign key (contract_id, code) references line);
+        create index line_change_by_line on line_change (contract_id, code)
+        """,
+    ),
   ]
 }

@@ -59,6 +59,12 @@ pub fn check_are_items(edit tx: Tx, editor: Editor, field: Str, codes: [Text]) {
   check_among(Set.of(items), field, codes, error.bad_request("isn't an item of the bid sheet"))
 }
 
+// Fails unless each code names a different line of the contract.
+pub fn check_exist(edit tx: Tx, editor: Editor, field: Str, codes: [Text]) {
+  known = tx.all<Text>("select code from {editor.lines()}")
+  check_among(Set.of(known), field, codes, error.bad_request("isn't a line of this contract"))
+}
+
 fn check_among(known: Set<Text>, field: Str, codes: [Text], take if_unknown: error.Error) {
   check_distinct(field, codes)
   if codes.find_where(code => not known.has(code)) is some(at) {

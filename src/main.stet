@@ -11,6 +11,7 @@ import server/http
 import ./access { Role }
 import ./accounts
 import ./bids
+import ./change_orders
 import ./contracts
 import ./database
 
@@ -22,6 +23,7 @@ fn add_routes(edit router: http.Router<Text>) {
   router.with(document_limits, group => {
     contracts.add_routes(edit group)
     bids.add_routes(edit group)
+    change_orders.add_routes(edit group)
   })
 
   router.health("/healthz", () => true)

@@ -61,3 +61,11 @@ pub fn awarded_job(client: TestClient) -> Text {
   for bid in [acme_bid, bolt_bid] { _ = enter(client, "{job}/bids", bid) }
   job
 }
+
+// Rock comes back under a new name, and a fence is added.
+pub const ledge_order: Str = """
+  \{"number": 1, "date": "2027-04-01", "reason": "Site conditions", "added": [
+    \{"code": "ledge", "description": "Ledge", "unit": "CY", "quantity": 90, "unit_price": 550},
+    \{"code": "fence", "description": "Fence", "unit": "LS", "quantity": 1, "unit_price": 3000}],
+    "changed": [\{"code": "pipe", "quantity_change": -100}]}
+  """

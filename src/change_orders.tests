@@ -1,0 +1,48 @@
+import keys
+import server/scenarios { anonymous }
+import ./scene { awarded_job, bolt_bid, elm_street, enter, join, ledge_order, with_server }
+
+with scenarios
+with Keys, keys.KeyChecks = scene.test_keys()
+
+test "a change order adds lines and changes others, and leaves the bid sheet alone" {
+  with_server(() => {
+    ann = join("ann")
+    job = awarded_job(ann)
+    orders = "{job}/change-orders"
+    expect ann.post(orders, ledge_order.replace(`"fence"`, `"sign"`)).text_at("field")
+      == "added[1].code"
+    expect ann.post(orders, ledge_order.replace(`"pipe"`, `"gold"`)).text_at("field")
+      == "changed[0].code"
+
+    shown = anonymous().get(enter(ann, orders, ledge_order))
+    expect shown.text_at("added.1.code") == "fence"
+    expect shown.json_at("changed.0.quantity_change") == "-100.0000"
+    expect ann.post(orders, ledge_order).status() == 409
+    expect anonymous().get(orders).int_at("size") == 1
+
+    expect ann.get(job).int_at("items.size") == 3
+    expect ann.put("{job}/bids/2", bolt_bid.replace("rock", "ledge")).status() == 400
+    expect ann.put(job, elm_street).status() == 204
+    expect ann.get("{orders}/{shown.int_at("id")}").int_at("added.size") == 2
+  })
+}
+
+test "a change order can be corrected, and deleted once nothing names its lines" {
+  with_server(() => {
+    (ann, bo) = (join("ann"), join("bo"))
+    orders = "{awarded_job(ann)}/change-orders"
+    first = enter(ann, orders, ledge_order)
+    second = enter(
+      bo,
+      orders,
+      `{"number":2,"date":"2027-05-01","reason":"Fuel","changed":[{"code":"ledge","unit_price":9}]}`,
+    )
+    expect bo.put(first, ledge_order).status() == 403 and bo.delete(first).status() == 403
+    expect ann.put(first, ledge_order.replace(`"fence"`, `"gate"`)).status() == 204
+    expect ann.get(first).text_at("added.1.code") == "gate"
+
+    expect ann.delete(first).status() == 409
+    expect bo.delete(second).status() == 204 and ann.delete(first).status() == 204
+  })
+}
