@@ -159,3 +159,29 @@ pub fn line_changes(contract_id: Int) -> sql.Rows<LineChanges> {
 pub fn Editor.line_changes(self) -> Writable<LineChanges> {
   LineChanges.rows().restrict_to("contract_id = {@contract_id}")
 }
+
+pub type Payments {}
+
+Payments is tables.Shared {
+  name = "payment"
+  fixed = ["entered_by"]
+}
+
+pub fn payments(contract_id: Int) -> sql.Rows<Payments> {
+  Payments.rows().where("contract_id = {contract_id}").read_only()
+}
+
+pub fn Editor.payments(self) -> Writable<Payments> {
+  Payments.rows().restrict_to("contract_id = {@contract_id}")
+}
+
+pub type PaymentLines {}
+PaymentLines is tables.Shared { name = "payment_line" }
+
+pub fn payment_lines(contract_id: Int) -> sql.Rows<PaymentLines> {
+  PaymentLines.rows().where("contract_id = {contract_id}").read_only()
+}
+
+pub fn Editor.payment_lines(self) -> Writable<PaymentLines> {
+  PaymentLines.rows().restrict_to("contract_id = {@contract_id}")
+}

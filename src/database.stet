@@ -1,5 +1,6 @@
 // The tables.
 import server/db
+import server/db_rules
 import server/idempotency_sql
 
 pub type Migrations {}
@@ -96,6 +97,37 @@ pub Migrations is db.Schema {
           foreign key (contract_id, code) references line);
         create index line_change_by_line on line_change (contract_id, code)
         """,
+    ),
+    db.step(
+      "create_payment",
+      """
+        create table payment (
+          id bigserial primary key,
+          contract_id bigint not null references contract,
+          number integer not null,
+          date date not null,
+          is_final boolean not null,
+          entered_by bigint not null references account,
+          constraint payment_entered_once unique (contract_id, number));
+        create table payment_line (
+          payment_id bigint not null references payment on delete cascade,
+          contract_id bigint not null,
+          code text not null,
+          quantity numeric(14, 4) not null,
+          amount numeric(13, 2) not null,
+          primary key (payment_id, code),
+          foreign key (contract_id, code) references line);
+        create index payment_line_by_line on payment_line (contract_id, code)
+        """,
+    ),
+    db_rules.always(
+      "final_payment_is_last",
+      "contract",
+      """
+        (select coalesce(min(number) filter (where is_final) = max(number), true)
+          from payment where contract_id = contract.id)
+        """,
+      message: "No payment can come after the final one.",
     ),
   ]
 }

@@ -14,6 +14,7 @@ import ./bids
 import ./change_orders
 import ./contracts
 import ./database
+import ./payments
 
 // Room for a document with every line at its longest, and for the largest contract's report.
 const document_limits = http.Options { max_body: 16 << 20, cpu: 5s }
@@ -24,6 +25,7 @@ fn add_routes(edit router: http.Router<Text>) {
     contracts.add_routes(edit group)
     bids.add_routes(edit group)
     change_orders.add_routes(edit group)
+    payments.add_routes(edit group)
   })
 
   router.health("/healthz", () => true)

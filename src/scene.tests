@@ -69,3 +69,24 @@ pub const ledge_order: Str = """
     \{"code": "fence", "description": "Fence", "unit": "LS", "quantity": 1, "unit_price": 3000}],
     "changed": [\{"code": "pipe", "quantity_change": -100}]}
   """
+
+pub const first_payment: Str = """
+  \{"number": 1, "date": "2027-04-30", "lines": [\{"code": "pipe", "quantity": 950, "amount": 38000},
+    \{"code": "rock", "quantity": 10, "amount": 5000}]}
+  """
+
+pub const final_payment: Str = """
+  \{"number": 2, "date": "2027-05-31", "is_final": true, "lines": [
+    \{"code": "pipe", "quantity": -50, "amount": -2000},
+    \{"code": "sign", "quantity": 4, "amount": 400},
+    \{"code": "ledge", "quantity": 90, "amount": 49500},
+    \{"code": "fence", "quantity": 1, "amount": 3000}]}
+  """
+
+// Enters all of Elm Street's documents, and returns its path.
+pub fn finished_job(client: TestClient) -> Text {
+  job = awarded_job(client)
+  _ = enter(client, "{job}/change-orders", ledge_order)
+  for payment in [first_payment, final_payment] { _ = enter(client, "{job}/payments", payment) }
+  job
+}

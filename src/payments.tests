@@ -1,0 +1,58 @@
+import keys
+import tasks
+import server/scenarios { anonymous }
+import ./scene { awarded_job, final_payment, finished_job, first_payment, join, with_server }
+
+with scenarios
+with Keys, keys.KeyChecks = scene.test_keys()
+
+test "a payment is for the contract's lines, and none follows the final one" {
+  with_server(() => {
+    ann = join("ann")
+    job = finished_job(ann)
+    expect anonymous().get("{job}/payments").int_at("size") == 2
+    expect anonymous().get("{job}/payments/2").json_at("lines.2.amount") == "-2000.00"
+
+    third = first_payment.replace(`"number": 1`, `"number": 3`)
+    expect ann.post("{job}/payments", third.replace("rock", "gold")).text_at("field")
+      == "lines[1].code"
+    for late in [third, final_payment.replace(`"number": 2`, `"number": 3`)] {
+      refused = ann.post("{job}/payments", late)
+      expect refused.status() == 409 and refused.contains("after the final one")
+    }
+
+    expect ann.delete("{job}/change-orders/1").status() == 409
+  })
+}
+
+test "a payment is corrected or deleted by its author or a reviewer" {
+  with_server(() => {
+    (ann, bo, rita) = (join("ann"), join("bo"), join("rita", :reviewer))
+    payment = "{finished_job(ann)}/payments/2"
+    expect bo.put(payment, final_payment).status() == 403 and bo.delete(payment).status() == 403
+    expect ann.put(payment, first_payment).status() == 409
+    expect ann.put(payment, final_payment.replace("3000", "3100.50")).status() == 204
+    expect bo.get(payment).json_at("lines.0.amount") == "3100.50"
+    expect rita.delete(payment).status() == 204 and bo.get(payment).status() == 404
+  })
+}
+
+test "when two volunteers enter the same payment at once, it's saved once" {
+  with_server(() => {
+    people = [join("ann"), join("bo")]
+    payments = "{awarded_job(people[0])}/payments"
+    statuses = tasks.map_index(2, at => people[at].post(payments, first_payment).status())
+    expect statuses.sorted() == [201, 409]
+  })
+}
+
+test "a retry doesn't pay twice, even if a reply is lost" {
+  with_server(() => {
+    ann = join("ann")
+    payments = "{awarded_job(ann)}/payments"
+    retrying = ann.with_header("idempotency-key", "first")
+    _ = simulate(only: [:lost_reply], () => retrying.post(payments, first_payment))
+    expect retrying.post(payments, first_payment).status() == 201
+    expect ann.get(payments).int_at("size") == 1
+  })
+}
