@@ -10,6 +10,7 @@ import server/verbs { Verbs }
 import ./access { Editor, Volunteer }
 import ./amounts { UnitPrice }
 import ./contracts { Added }
+import ./ledgers
 import ./lines
 import ./texts { Code, Name }
 
@@ -91,4 +92,5 @@ fn check_fits(edit tx: Tx, editor: Editor, sheet: BidSheet, replaces: Int?) {
 fn add_prices(edit tx: Tx, editor: Editor, bid_id: Int, prices: [ItemPrice]) {
   stored = prices.map(price => StoredPrice { bid_id, contract_id: editor.contract_id, price })
   _ = tx.insert_all(editor.bid_prices(), stored)
+  ledgers.check_in_range(edit tx, editor)
 }

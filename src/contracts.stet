@@ -9,6 +9,7 @@ import server/owned
 import server/verbs { Verbs }
 import ./access { Editor, Volunteer }
 import ./amounts { LineQuantity }
+import ./ledgers
 import ./lines { StoredLine }
 import ./texts { Code, Description, Name }
 
@@ -70,6 +71,7 @@ fn correct_contract(caller: Volunteer, edit tx: Tx, contract_id: Int, sheet: Con
     set agency = {sheet.agency}, number = {sheet.number}, title = {sheet.title}
     """)
   save_items(edit tx, editor, sheet.items)
+  ledgers.check_in_range(edit tx, editor)
 }
 
 fn delete_contract(caller: Volunteer, edit tx: Tx, contract_id: Int) {

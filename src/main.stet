@@ -14,6 +14,7 @@ import ./bids
 import ./change_orders
 import ./contracts
 import ./database
+import ./ledgers
 import ./payments
 
 // Room for a document with every line at its longest, and for the largest contract's report.
@@ -26,6 +27,7 @@ fn add_routes(edit router: http.Router<Text>) {
     bids.add_routes(edit group)
     change_orders.add_routes(edit group)
     payments.add_routes(edit group)
+    ledgers.add_routes(edit group)
   })
 
   router.health("/healthz", () => true)

@@ -11,6 +11,7 @@ import server/verbs { Verbs }
 import ./access { Editor, Volunteer }
 import ./amounts { PaidAmount, QuantityChange }
 import ./contracts { Added }
+import ./ledgers
 import ./lines
 import ./texts { Code }
 
@@ -86,10 +87,12 @@ fn delete_payment(caller: Volunteer, edit tx: Tx, contract_id: Int, id: Int) {
   payments = editor.payments()
   editor.check_may_correct(tx.one<Int>("select entered_by from {payments} where id = {id}"))
   tx.execute("delete from {payments} where id = {id}")
+  ledgers.check_in_range(edit tx, editor)
 }
 
 fn add_lines(edit tx: Tx, editor: Editor, payment_id: Int, paid: [PaidLine]) {
   lines.check_exist(edit tx, editor, "lines", paid.map(line => line.code))
   stored = paid.map(line => StoredPaidLine { payment_id, contract_id: editor.contract_id, line })
   _ = tx.insert_all(editor.payment_lines(), stored)
+  ledgers.check_in_range(edit tx, editor)
 }

@@ -17,6 +17,12 @@ pub data Ledger {
   is_final: Bool,
 }
 
+// Fails with TooLarge if the report would, but needs no winner.
+pub fn Ledger.check_costs(self) {
+  lines = work.gather(@items, @added, work.approved(@links)).items.map(item => item.total)
+  for bid in @bids { _ = bid.total(lines) }
+}
+
 pub type Verdict = too_early | nothing_to_compare | winner_is_lowest | tied | another_is_lower
 
 pub type BidderCost = priced(Cost) | unknown

@@ -1,0 +1,110 @@
+// Reads everything that a contract's report depends on, and publishes the report.
+import error
+import sql { Row }
+import server/db { Tx }
+import server/http { Anyone }
+import server/row
+import server/verbs { Verbs }
+import ./access { Editor }
+import ./amounts { LineQuantity, Money, Quantity, UnitPrice }
+import ./contracts
+import ./pricing { Bid }
+import ./report { Ledger, NoWinner, Report }
+import ./work { Line, TooLarge }
+
+pub fn add_routes(edit router: http.Router<Text>) {
+  router.query("GET /contracts/:contract_id/report", show_report)
+}
+
+fn show_report(_: Anyone, edit tx: Tx, contract_id: Int) -> Report {
+  _ = contracts.find(edit tx, contract_id)
+  ledger = load(edit tx, contract_id)
+  report.of(ledger) catch problem {
+    match problem {
+      NoWinner(_) => fail error.conflict("The winning bid hasn't been entered.", code: "no_winner")
+      TooLarge(_) => panic("check_in_range refuses a change that makes a line too large")
+    }
+  }
+}
+
+// Call this at the end of a change to quantities, prices or links. It refuses a change that would
+// leave the contract with no report.
+pub fn check_in_range(edit tx: Tx, editor: Editor) {
+  ledger = load(edit tx, editor.contract_id)
+  ledger.check_costs() catch problem {
+    fail at_line(error.conflict("would have too large a quantity or cost"), problem.code)
+  }
+}
+
+fn at_line(take problem: error.Error, code: Str) -> error.Error {
+  error.with_field(problem, "line {code}")
+}
+
+data LineTotals is Row {
+  code: Text,
+  description: Text,
+  unit: Text,
+  quantity: LineQuantity,
+  change_order_id: Int?,
+  built: Quantity,
+  paid: Money,
+}
+
+fn load(edit tx: Tx, contract_id: Int) -> Ledger {
+  rows = tx.all<LineTotals>("""
+    select line.*, coalesce(totals.built, 0) as built, coalesce(totals.paid, 0) as paid
+    from {access.lines(contract_id)}
+    left join (
+      select code, sum(quantity) as built, sum(amount) as paid
+      from {access.payment_lines(contract_id)} group by code
+    ) totals using (code)
+    order by change_order_id, position
+    """)
+
+  Ledger {
+    items: rows.filter(each => each.change_order_id is none).map(each => each.line()),
+    added: rows.filter(each => each.change_order_id is not none).map(each => each.line()),
+    links: [],
+    bids: load_bids(edit tx, contract_id),
+    is_final: is_fully_entered(edit tx, contract_id),
+  }
+}
+
+fn LineTotals.line(self) -> Line {
+  built = LineQuantity.of(@built) else fail at_line(
+    error.conflict("would have a total quantity below 0 or over a billion"),
+    @code,
+  )
+  Line {
+    code: @code,
+    description: @description,
+    unit: @unit,
+    estimated: @quantity,
+    built,
+    paid: @paid,
+  }
+}
+
+data BidRow is Row { id: Int, bidder: Text, is_winner: Bool }
+data PriceRow is Row { code: Text, unit_price: UnitPrice }
+
+fn load_bids(edit tx: Tx, contract_id: Int) -> List<Bid> {
+  bids = tx.all<BidRow>("select * from {access.bids(contract_id)} order by id")
+  bids.map(bid => {
+    prices =
+      tx.all<PriceRow>("select * from {access.bid_prices(contract_id)} where bid_id = {bid.id}")
+    Bid {
+      bidder: bid.bidder,
+      is_winner: bid.is_winner,
+      prices: Map.of(prices, price => (price.code, price.unit_price)),
+    }
+  })
+}
+
+// Payments may be entered in any order, so the final one can be here before an earlier one is.
+fn is_fully_entered(edit tx: Tx, contract_id: Int) -> Bool {
+  row.required(tx.one<Bool>("""
+    select coalesce(max(number) filter (where is_final) = count(*), false)
+    from {access.payments(contract_id)}
+    """))
+}
