@@ -9,6 +9,7 @@ import server/auth
 import server/db { Tx }
 import server/http { SignedIn, Staff }
 import server/tables
+import server/verbs
 
 // ## Callers
 
@@ -17,7 +18,12 @@ pub type Role = volunteer | reviewer | admin
 pub Role is Json
 pub Role is Row
 
+const reviewer_rank = 1
+expect reviewer_rank == Int(Role.reviewer)
+
+// Each of these also lets in the roles above it.
 pub type Volunteer = SignedIn<Text>
+pub type Reviewer = verbs.HasRole<Text, reviewer_rank>
 pub type Admin = Staff<Text>
 
 // The first migration adds this account.
@@ -185,3 +191,21 @@ pub fn payment_lines(contract_id: Int) -> sql.Rows<PaymentLines> {
 pub fn Editor.payment_lines(self) -> Writable<PaymentLines> {
   PaymentLines.rows().restrict_to("contract_id = {@contract_id}")
 }
+
+pub type Links {}
+
+Links is tables.Shared {
+  name = "link"
+  fixed = ["line", "item", "factor", "proposed_by"]
+}
+
+pub fn links(contract_id: Int) -> sql.Rows<Links> {
+  Links.rows().where("contract_id = {contract_id}").read_only()
+}
+
+pub fn Editor.links(self) -> Writable<Links> {
+  Links.rows().restrict_to("contract_id = {@contract_id}")
+}
+
+// Proposals are the group's working notes. Readers see a link once it's approved, in the report.
+pub fn all_links(_: Volunteer) -> sql.Rows<Links> { Links.rows().read_only() }

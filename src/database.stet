@@ -129,5 +129,46 @@ pub Migrations is db.Schema {
         """,
       message: "No payment can come after the final one.",
     ),
+    db.step(
+      "create_link",
+      """
+        create table link (
+          id bigserial primary key,
+          contract_id bigint not null,
+          line text not null,
+          item text not null,
+          factor numeric(13, 6) not null,
+          reason text not null,
+          status text not null,
+          proposed_by bigint not null references account,
+          reviewed_by bigint references account,
+          foreign key (contract_id, line) references line on delete cascade,
+          foreign key (contract_id, item) references line on delete cascade,
+          constraint has_reviewer check ((status = 'pending') = (reviewed_by is null)),
+          constraint approved_by_another check (status <> 'approved' or reviewed_by <> proposed_by));
+        create unique index counted_once on link (contract_id, line) where status = 'approved';
+        create index link_by_line on link (contract_id, line);
+        create index link_by_item on link (contract_id, item);
+        create index link_by_status on link (status, id)
+        """,
+    ),
+    db_rules.on_delete(
+      "linked_line_stays",
+      "link",
+      "old.status in ('rejected', 'revoked')",
+      message: "A line can't be removed while it has a pending or approved link.",
+    ),
+    // Otherwise a correction could put other work under a link that a reviewer has already read.
+    db_rules.on_update(
+      "linked_line_keeps_its_meaning",
+      "line",
+      """
+        (new.description = old.description and new.unit = old.unit) or not exists (
+          select 1 from link
+          where link.contract_id = new.contract_id and new.code in (link.line, link.item)
+            and link.status in ('pending', 'approved'))
+        """,
+      message: "A line's description and unit can't change while it has a pending or approved link.",
+    ),
   ]
 }

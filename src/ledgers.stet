@@ -10,7 +10,7 @@ import ./amounts { LineQuantity, Money, Quantity, UnitPrice }
 import ./contracts
 import ./pricing { Bid }
 import ./report { Ledger, NoWinner, Report }
-import ./work { Line, TooLarge }
+import ./work { Line, Link, TooLarge }
 
 pub fn add_routes(edit router: http.Router<Text>) {
   router.query("GET /contracts/:contract_id/report", show_report)
@@ -64,7 +64,7 @@ fn load(edit tx: Tx, contract_id: Int) -> Ledger {
   Ledger {
     items: rows.filter(each => each.change_order_id is none).map(each => each.line()),
     added: rows.filter(each => each.change_order_id is not none).map(each => each.line()),
-    links: [],
+    links: tx.all<Link>("select * from {access.links(contract_id)} order by id"),
     bids: load_bids(edit tx, contract_id),
     is_final: is_fully_entered(edit tx, contract_id),
   }

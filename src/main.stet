@@ -15,6 +15,7 @@ import ./change_orders
 import ./contracts
 import ./database
 import ./ledgers
+import ./links
 import ./payments
 
 // Room for a document with every line at its longest, and for the largest contract's report.
@@ -28,6 +29,7 @@ fn add_routes(edit router: http.Router<Text>) {
     change_orders.add_routes(edit group)
     payments.add_routes(edit group)
     ledgers.add_routes(edit group)
+    links.add_routes(edit group)
   })
 
   router.health("/healthz", () => true)

@@ -1,0 +1,106 @@
+// The routes for links. A link says that a line from a change order is a bid item under another
+// name, or one of the parts that it was divided into. It only counts once a reviewer approves it.
+import error
+import json { Json }
+import sql { Row }
+import server/db { Page, Tx }
+import server/http { Created }
+import server/owned
+import server/row
+import server/verbs { Verbs }
+import ./access { Editor, Reviewer, Volunteer }
+import ./amounts { Factor }
+import ./contracts { Added }
+import ./ledgers
+import ./lines
+import ./texts { Code, Description }
+import ./work { LinkStatus }
+
+const max_pending = lines.max_per_contract
+
+pub fn add_routes(edit router: http.Router<Text>) {
+  router.read("GET /links", list_links)
+  router.change("POST /contracts/:contract_id/links", propose)
+  router.change("POST /contracts/:contract_id/links/:id/review", review)
+}
+
+data Link is Json, Row {
+  id: Int,
+  contract_id: Int,
+  line: Text,
+  item: Text,
+  factor: Factor,
+  reason: Text,
+  status: LinkStatus,
+  proposed_by: Int,
+  reviewed_by: Int?,
+}
+
+data Filter is http.Query { contract_id: Int? = none, status: LinkStatus? = none }
+
+fn list_links(caller: Volunteer, filter: Filter, paging: owned.Wanted<100>) -> Page<Link> {
+  var rows = access.all_links(caller)
+  if filter.contract_id is some(id) { rows = rows.where("contract_id = {id}") }
+  if filter.status is some(status) { rows = rows.where("status = {status}") }
+  db.page<Link>(rows, "id", paging.page())
+}
+
+data Proposal is Json { line: Code, item: Code, factor: Factor = 1, reason: Description }
+
+fn propose(caller: Volunteer, edit tx: Tx, contract_id: Int, new: Proposal) -> Created<Added> {
+  editor = access.lock_contract(edit tx, caller, contract_id)
+  line = tx.one<Text>(
+    "select code from {editor.lines()} where code = {new.line} and change_order_id is not null"
+  )
+  item = tx.one<Text>(
+    "select code from {editor.lines()} where code = {new.item} and change_order_id is null"
+  )
+  _ = error.check_field("line", line, "isn't a line that a change order added")
+  _ = error.check_field("item", item, "isn't an item of the bid sheet")
+
+  pending =
+    row.required(tx.one<Int>("select count(*) from {editor.links()} where status = 'pending'"))
+  if pending >= max_pending {
+    fail error.conflict("A contract can have at most {max_pending} links waiting for review.")
+  }
+
+  Created(row.required(tx.execute_one<Added>("""
+    insert into {editor.links()} (contract_id, line, item, factor, reason, status, proposed_by)
+    values ({contract_id}, {new.line}, {new.item}, {new.factor}, {new.reason}, 'pending',
+      {editor.account_id})
+    returning id
+    """)))
+}
+
+table Decision | before: LinkStatus | after: LinkStatus {
+  approve      | :pending           | :approved
+  reject       | :pending           | :rejected
+  revoke       | :approved          | :revoked
+}
+
+data Review is Json { decision: Decision }
+
+fn review(reviewer: Reviewer, edit tx: Tx, contract_id: Int, id: Int, sent: Review) {
+  editor = access.lock_contract(edit tx, reviewer.caller, contract_id)
+  link = error.found(tx.find<Link>(editor.links(), id))
+  if link.status != sent.decision.before { fail error.conflict("That link is {link.status}.") }
+  if sent.decision == :approve { check_may_approve(edit tx, editor, link) }
+
+  tx.execute("""
+    update {editor.links()} set status = {sent.decision.after}, reviewed_by = {editor.account_id}
+    where id = {id}
+    """)
+  ledgers.check_in_range(edit tx, editor)
+}
+
+fn check_may_approve(edit tx: Tx, editor: Editor, link: Link) {
+  if link.proposed_by == editor.account_id {
+    fail error.forbidden("Another reviewer has to approve a link that you proposed.")
+  }
+
+  rival =
+    tx.one<Int>("select id from {editor.links()} where line = {link.line} and status = 'approved'")
+  if rival is some(id) {
+    fail error.conflict("Link {id} is already approved for that line.")
+  }
+}

@@ -1,0 +1,101 @@
+import keys
+import tasks
+import server/scenarios { TestClient, anonymous }
+import ./scene { awarded_job, elm_street, enter, finished_job, join, ledge_order, with_server }
+
+with scenarios
+with Keys, keys.KeyChecks = scene.test_keys()
+
+fn proposal(line: Str = "ledge", item: Str = "rock", factor: amounts.Ratio = 1) -> Text {
+  json.object()
+    .put("line", line)
+    .put("item", item)
+    .put("factor", factor)
+    .put("reason", "Same work")
+    .finish()
+}
+
+fn decide(client: TestClient, link: Str, decision: Decision) -> Int {
+  client.post("{link}/review", json.encode(Review { decision })).status()
+}
+
+test "a link changes the report only while it's approved" {
+  with_server(() => {
+    (ann, rita) = (join("ann"), join("rita", :reviewer))
+    job = finished_job(ann)
+    unlinked = anonymous().get("{job}/report").body
+
+    link = enter(ann, "{job}/links", proposal())
+    expect decide(rita, enter(ann, "{job}/links", proposal("fence")), :reject) == 204
+    expect anonymous().get("{job}/report").body == unlinked
+    expect rita.get("/links?status=pending&contract_id=1").int_at("items.size") == 1
+    expect anonymous().get("/links").status() == 401
+
+    expect decide(rita, link, :approve) == 204
+    shown = anonymous().get("{job}/report")
+    expect shown.text_at("verdict") == "another_is_lower"
+      and shown.json_at("ranking_changed") == "true"
+    expect shown.json_at("overrun_parts")
+      == `{"quantity":41000.00,"price":4500.00,"new_work":3000.00}`
+    expect shown.json_at("upsets.0.lines") == `[{"code":"rock","swing":37800.00}]`
+    expect shown.text_at("lines.1.linked.0.line.code") == "ledge"
+
+    expect decide(rita, link, :revoke) == 204 and decide(rita, link, :approve) == 409
+    expect anonymous().get("{job}/report").body == unlinked
+  })
+}
+
+test "only a reviewer approves a link, and never their own" {
+  with_server(() => {
+    (ann, rita, ravi) = (join("ann"), join("rita", :reviewer), join("ravi", :reviewer))
+    link = enter(rita, "{finished_job(ann)}/links", proposal())
+    expect decide(anonymous(), link, :approve) == 401
+    expect decide(ann, link, :approve) == 403 and decide(rita, link, :approve) == 403
+    expect decide(ravi, link, :approve) == 204 and decide(ann, link, :revoke) == 403
+  })
+}
+
+test "a link leads from an added line to a bid item, and keeps it in range" {
+  with_server(() => {
+    (ann, rita) = (join("ann"), join("rita", :reviewer))
+    job = finished_job(ann)
+    for wrong in [
+      proposal("pipe"),
+      proposal("gold"),
+      proposal(item: "fence"),
+      proposal(factor: 0),
+    ] {
+      expect ann.post("{job}/links", wrong).status() == 400
+    }
+
+    expect ann.put("{job}/bids/2", scene.bolt_bid.replace("80", "80000")).status() == 204
+    expect decide(rita, enter(ann, "{job}/links", proposal(factor: 1_000_000)), :approve) == 409
+  })
+}
+
+test "when two links from one line are approved at once, only one counts" {
+  with_server(() => {
+    (ann, reviewers) = (join("ann"), [join("rita", :reviewer), join("ravi", :reviewer)])
+    job = finished_job(ann)
+    rivals = ["rock", "pipe"].map(item => enter(ann, "{job}/links", proposal("ledge", item)))
+    expect tasks.map_index(2, at => decide(reviewers[at], rivals[at], :approve)).sorted()
+      == [204, 409]
+  })
+}
+
+test "a linked line can't be removed or made into other work until its link is revoked" {
+  with_server(() => {
+    (ann, rita) = (join("ann"), join("rita", :reviewer))
+    job = awarded_job(ann)
+    order = enter(ann, "{job}/change-orders", ledge_order)
+    link = enter(ann, "{job}/links", proposal())
+    expect ann.put(order, ledge_order.replace("Ledge", "Topsoil")).status() == 409
+    expect decide(rita, link, :approve) == 204
+
+    expect ann.put(order, ledge_order.replace("Ledge", "Topsoil")).status() == 409
+    expect ann.put(job, elm_street.replace("CY", "TON")).status() == 409
+    expect ann.delete(order).status() == 409
+    expect ann.put(order, ledge_order.replace("550", "560")).status() == 204
+    expect decide(rita, link, :revoke) == 204 and ann.delete(order).status() == 204
+  })
+}
