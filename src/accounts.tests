@@ -15,3 +15,13 @@ test "only an admin hands out tokens, and a new token ends the last one" {
     expect rita.post("/accounts/2/token", "").status() == 401
   })
 }
+
+test "someone whose token is revoked can enter nothing more" {
+  with_server(() => {
+    ann = join("ann")
+    expect ann.get("/accounts").status() == 403
+    expect admin().get("/accounts").json_at("items.1") == `{"id":2,"name":"ann","role":"volunteer"}`
+    expect admin().delete("/accounts/2/token").status() == 204
+    expect ann.post("/contracts", scene.elm_street).status() == 401
+  })
+}

@@ -1,0 +1,76 @@
+// These tests find each route by themselves, so they also cover ones that are added later.
+import server/access_test { Customer }
+import server/request_search
+import server/scenarios
+import server/test_db
+import ./scene { enter, join, with_server }
+
+with scenarios
+with Keys, keys.KeyChecks = scene.test_keys()
+
+fn set_up_team(name: Str) -> Customer {
+  (author, other) = (join(name), join("{name} other"))
+  reviewer = join("{name} reviewer", :reviewer)
+
+  sheet = scene.elm_street.replace("Springfield", name)
+  job = enter(author, "/contracts", sheet)
+  expect author.put(job, sheet).status() == 204
+  for (kind, body) in [
+    ("bids", scene.acme_bid),
+    ("change-orders", scene.ledge_order),
+    (
+      "change-orders",
+      `{"number":2,"date":"2027-05-01","reason":"Fuel","changed":[{"code":"pipe","unit_price":9}]}`,
+    ),
+    ("payments", scene.first_payment),
+  ] {
+    expect author.put(enter(author, "{job}/{kind}", body), body).status() == 204
+  }
+
+  spare = enter(author, "{job}/change-orders", `{"number":3,"date":"2027-05-01","reason":"Rain"}`)
+  expect author.delete(spare).status() == 204
+
+  link = enter(author, "{job}/links", `{"line":"ledge","item":"rock","reason":"Renamed"}`)
+  expect reviewer.post("{link}/review", `{"decision":"approve"}`).status() == 204
+  _ = enter(author, "{job}/links", `{"line":"fence","item":"sign","reason":"Renamed"}`)
+
+  author_id = author.get(job).int_at("entered_by")
+  Customer {
+    people: [reviewer, author, other],
+    staff: [scene.admin()],
+    staff_only: ["/accounts/*"],
+    never_changes: [
+      ([author, other], "select * from link where status <> 'pending'"),
+      ([other], "select * from contract where entered_by = {author_id}"),
+      ([other], "select * from bid join bid_price on bid_id = id where entered_by = {author_id}"),
+      (
+        [other],
+        "select * from change_order join line on change_order_id = id where entered_by = {author_id}",
+      ),
+      (
+        [other],
+        "select * from payment join payment_line on payment_id = id where entered_by = {author_id}",
+      ),
+    ],
+  }
+}
+
+test "no route lets a role do more than it should" {
+  set_time_limit(15m)
+
+  // The whole group works on the same contracts, and their documents are for anyone to read.
+  access_test.run(
+    with_server,
+    set_up_team,
+    [:shared("/*"), :shared_reply("GET /contracts/*")],
+    read_rows: test_db.rows,
+  )
+}
+
+test "no sequence of requests causes a 500" (seed: request_search.Seed) {
+  set_time_limit(15m)
+
+  // Nobody on the team is an admin, so the search would keep trying these in vain.
+  for_admins = ["POST /accounts", "POST /accounts/:id/token", "DELETE /accounts/:id/token"]
+  request_search.run(with_server, seed, set_up_team, except: for_admins, requests: 100)
+}
