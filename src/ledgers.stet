@@ -13,12 +13,20 @@ import ./report { Ledger, NoWinner, Report }
 import ./work { Line, Link, TooLarge }
 
 pub fn add_routes(edit router: http.Router<Text>) {
-  router.query("GET /contracts/:contract_id/report", show_report)
+  router.read("GET /contracts/:contract_id/report", show_report)
 }
 
-fn show_report(_: Anyone, edit tx: Tx, contract_id: Int) -> Report {
-  _ = contracts.find(edit tx, contract_id)
-  ledger = load(edit tx, contract_id)
+// A large report takes a while to work out, so that's done off the core and the connection.
+fn show_report(_: Anyone, request: http.Request, contract_id: Int) -> Report {
+  ledger = db.snapshot(tx => {
+    _ = contracts.find(edit tx, contract_id)
+    load(edit tx, contract_id)
+  })
+
+  request.compute(() => report_on(ledger))
+}
+
+fn report_on(ledger: Ledger) -> Report {
   report.of(ledger) catch problem {
     match problem {
       NoWinner(_) => fail error.conflict("The winning bid hasn't been entered.", code: "no_winner")
