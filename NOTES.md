@@ -20,3 +20,26 @@
    ahead of a dearer one.
 6. Only a reviewer approves a link, and never one that they proposed.
 7. Readers change nothing, and a volunteer changes only what they entered.
+
+## Other rules
+- A line's cost is rounded to the cent, with a half going away from zero. Linked quantities are
+  added exactly, and then rounded once to four places.
+- A price of 0 is a price. Only an item that's left out of a bid is unpriced.
+- The ranking as bid covers the same lines as the ranking as built. So the winner may not be first
+  in it, and the verdict can be `another_is_lower` though the ranking didn't change.
+- Making or breaking a tie is a change in the ranking. An upset lists the 20 largest of its deciding
+  lines, and counts them all.
+- A report is final once the final payment and all those numbered before it, from 1, are entered.
+  Until then its figures are for the work paid so far. No payment is numbered after the final one.
+- Prices and paid amounts may be negative, and so may a payment's quantity, but a line's total
+  quantity can't go below 0. So a correction has to be entered after the payment that it corrects.
+- Codes are compared exactly. Agencies, contract numbers and bidders ignore case.
+- Only a change order adds a line, so a line that was renamed without one is entered as if it had one.
+- A link leads straight from an added line to a bid item, even if the line was renamed twice. It's
+  never edited, and one that's rejected or revoked has to be proposed again.
+- A line can't be removed while a bid, a change order or a payment names it. While it has a pending
+  or approved link, it can't be removed, and its description and unit can't change.
+- A correction replaces a document, and the earlier version isn't kept.
+- A contract has at most 3,000 lines, 50 bids, 1,000 change orders, 300 payments and 3,000 pending
+  links. A line's quantity is at most a billion, with 4 places. A unit price (5 places) or a paid
+  amount is at most 10 billion, a factor (6 places) a million, and a line's cost in any bid a trillion.

@@ -1,4 +1,98 @@
 # Would the Winner Still Win
 
-An HTTP service on Postgres that follows public contracts from bid to final payment, and reprices
-the losing bids at the quantities that were actually built.
+An HTTP service on Postgres that follows public contracts from bid to final payment. It reprices
+every bid at the quantities that were actually built, says whether the ranking changed and which
+lines changed it, and splits the overrun into quantity, price and new work.
+
+## Running it
+
+    stet build
+    export ADMIN_TOKEN=$(openssl rand -hex 16)
+    kit/bin/with-database tmp/main &
+
+That serves http://127.0.0.1:8080 on a development database, and needs Postgres 14 or later to be
+installed. In production, run the program by itself with `DATABASE_URL`, and set `HOST`, `PORT` and
+`HOSTS` (the names that it answers to).
+
+## An example
+
+Acme wins by bidding low on pipe and high on rock. The rock then grows tenfold, under a new name.
+
+    post() { curl -s "127.0.0.1:8080$2" -H "Authorization: Bearer $1" --json "$3"; }
+    post $ADMIN_TOKEN /accounts '{"name": "Ann", "role": "volunteer"}'
+    ann=$(post $ADMIN_TOKEN /accounts/2/token '' | jq -r .token)
+
+    post $ann /contracts '{"agency": "Springfield", "number": "27-01", "title": "Elm Street", "items": [
+      {"code": "pipe", "description": "Storm pipe", "unit": "FT", "quantity": 1000},
+      {"code": "rock", "description": "Rock excavation", "unit": "CY", "quantity": 10}]}'
+    post $ann /contracts/1/bids '{"bidder": "Acme", "is_winner": true, "prices": [
+      {"code": "pipe", "unit_price": 40}, {"code": "rock", "unit_price": 500}]}'
+    post $ann /contracts/1/bids '{"bidder": "Bolt", "prices": [
+      {"code": "pipe", "unit_price": 50}, {"code": "rock", "unit_price": 80}]}'
+    post $ann /contracts/1/change-orders '{"number": 1, "date": "2027-04-01", "reason": "Site conditions",
+      "added": [{"code": "ledge", "description": "Ledge", "unit": "CY", "quantity": 100, "unit_price": 550}],
+      "changed": [{"code": "rock", "quantity_change": -10}]}'
+    post $ann /contracts/1/payments '{"number": 1, "date": "2027-05-31", "is_final": true, "lines": [
+      {"code": "pipe", "quantity": 1000, "amount": 40000}, {"code": "ledge", "quantity": 100, "amount": 55000}]}'
+    post $ann /contracts/1/links '{"line": "ledge", "item": "rock", "reason": "The same work, renamed"}'
+    post $ADMIN_TOKEN /contracts/1/links/1/review '{"decision": "approve"}'
+
+    curl -s 127.0.0.1:8080/contracts/1/report | jq 'del(.lines)'
+
+The verdict is `another_is_lower`: Bolt comes to 58,000 and Acme to 90,000, because of the line
+`rock`. The overrun of 50,000 is 45,000 of quantity and 5,000 of price.
+
+## Routes
+
+Callers send a bearer token, and each role can do what the ones before it can: volunteer, reviewer,
+admin. A write that's retried with the same `Idempotency-Key` header is done once. In the table,
+DOCS is `bids`, `change-orders` or `payments`.
+
+| Route | Who | What |
+|-|-|-|
+| `GET /contracts?agency=`, `/contracts/:id` | anyone | The contracts, or one with its items |
+| `GET /contracts/:id/report` | anyone | The report |
+| `GET /contracts/:id/DOCS`, `…/DOCS/:id` | anyone | The documents, or one in full |
+| `POST /contracts`, `/contracts/:id/DOCS` | volunteer | Enters a document |
+| `PUT` or `DELETE` on `/contracts/:id`, `…/DOCS/:id` | its author, or a reviewer | Replaces or removes it |
+| `POST /contracts/:id/links` | volunteer | Proposes a link |
+| `GET /links?status=&contract_id=` | volunteer | Links that are `pending`, `approved`, `rejected` or `revoked` |
+| `POST /contracts/:id/links/:id/review` | reviewer | Decides to `approve`, `reject` or `revoke` |
+| `GET` or `POST /accounts`, `POST` or `DELETE /accounts/:id/token` | admin | Accounts and their tokens |
+
+Contracts, links and accounts are listed in pages. Pass a page's `next` as `?after=`.
+
+A payment has its own period's quantities and amounts, not the totals to date. For a divided item,
+link each of its parts. A link's `factor`, which is 1 if left out, is how many of the item's units
+one unit of the line stands for. So it's 1 for "north pipe" and "south pipe", 3 from yards to feet,
+and perhaps 0.6 and 0.4 for "furnish pipe" and "install pipe", which measure the same feet twice.
+
+## Reading a report
+
+| Field | Meaning |
+|-|-|
+| `verdict` | `winner_is_lowest`, `tied`, `another_is_lower`, `nothing_to_compare`, or `too_early` until `is_final` |
+| `award`, `paid`, `overrun` | The winner's bid, all the payments, and the difference |
+| `overrun_parts` | `quantity` is the change in quantities at the winner's bid prices, `price` is what was paid beyond those prices, and `new_work` is what was paid for work that the winner never priced |
+| `bids` | Each bid's total and rank on the compared lines, `as_bid` and `as_built`. `whole_bid` has its other items too |
+| `ranking_changed`, `upsets` | Each pair of bids whose order changed, with the fewest `lines` that would undo it, had they been built as estimated |
+| `lines` | Each line's quantities, links and share of the overrun. Its `costs` are in the order of `bids`, and if one is `unknown` the line isn't compared |
+
+## What's proved and what's tested
+
+These are proved for every report, given the lines, bids and links that were read from the database:
+- The three parts add up exactly to what was paid minus the award.
+- Whatever the links are, the report's `paid` is the sum of what was paid on every line, and its
+  `award` is the winner's bid.
+- Every bid's totals use its own prices, the same quantities, and just the items that all bidders priced.
+- A cheaper bid ranks ahead of a dearer one, and equal bids share a rank.
+- Adding, removing or changing links that aren't approved leaves the whole report the same.
+
+Postgres checks at each write that a payment is entered once, that a contract has at most one winner
+and a line at most one approved link, and that nobody approves their own link. The service checks
+that quantities and costs stay in range at each write that changes them.
+
+The rest is only tested. A plain model checks the quantities that links add up to, the rank numbers,
+what's shown as unknown and the lines behind an upset. Examples check the verdict. Runs of the whole
+server check the SQL that adds up payments, the JSON, the roles, races and retries. A script enters
+the largest contract, of 3,000 lines and 50 bids, whose report takes under a second.
