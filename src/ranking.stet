@@ -47,6 +47,14 @@ pub spec fn is_fair(standings: [Standing]) -> Bool {
   }
 }
 
+// A bid's rank is one more than the number of cheaper bids.
+pub spec fn is_numbered(standings: [Standing]) -> Bool {
+  every each in standings {
+    each.rank_as_bid == 1 + standings.count(other => other.as_bid < each.as_bid)
+      and each.rank_as_built == 1 + standings.count(other => other.as_built < each.as_built)
+  }
+}
+
 // Returns a standing for each bid, in the same order.
 pub fn rank(lines: [Line], bids: [Bid]) -> List<Standing> {
   claim if succeeds {
@@ -55,6 +63,7 @@ pub fn rank(lines: [Line], bids: [Bid]) -> List<Standing> {
   }
 
   claim if succeeds { is_fair(result) }
+  claim if succeeds { is_numbered(result) }
 
   compared = compared_lines(lines, bids)
   var totals = List<Total>()
@@ -89,6 +98,8 @@ pub fn rank(lines: [Line], bids: [Bid]) -> List<Standing> {
       and each.rank_as_built == 1 + cheaper(all_as_built, each.as_built)
   }
 
+  prove standings.map(each => each.as_bid) == all_as_bid
+  prove standings.map(each => each.as_built) == all_as_built
   proof cheaper_keeps_order(all_as_bid)
   proof cheaper_keeps_order(all_as_built)
   standings

@@ -25,6 +25,27 @@ pub fn Ledger.check_costs(self) {
 
 pub type Verdict = too_early | nothing_to_compare | winner_is_lowest | tied | another_is_lower
 
+// What a verdict tells readers, by the totals as built.
+pub spec fn Verdict.is_true_of(self, standings: [Standing]) -> Bool {
+  match self {
+    :too_early | :nothing_to_compare => true
+    :winner_is_lowest => any at, winner in standings {
+      winner.is_winner
+        and every rival, other in standings { rival == at or other.as_built > winner.as_built }
+    }
+    :tied => any at, winner in standings {
+      winner.is_winner
+        and (every other in standings { other.as_built >= winner.as_built })
+        and any rival, other in standings { rival != at and other.as_built == winner.as_built }
+    }
+    :another_is_lower => every winner in standings {
+      if winner.is_winner {
+        any other in standings { other.as_built < winner.as_built }
+      }
+    }
+  }
+}
+
 pub type BidderCost = priced(Cost) | unknown
 
 // `costs` has one entry for each of the report's bids, in the same order.
@@ -82,7 +103,28 @@ pub fn of(ledger: Ledger) -> Report {
       and every at, bid in ledger.bids { result.bids[at].reprices(bid, lines, ledger.bids) }
   }
 
-  claim if succeeds { ranking.is_fair(result.bids) }
+  claim if succeeds {
+    ranking.is_fair(result.bids) and ranking.is_numbered(result.bids)
+  }
+
+  // The verdict is true, and is only withheld from a job that's unfinished or has no comparison.
+  claim if succeeds { result.verdict.is_true_of(result.bids) }
+  claim if succeeds {
+    can_compare = ledger.bids.size >= 2 and any item in ledger.items {
+      every bid in ledger.bids { bid.prices.has(item.code) }
+    }
+
+    result.is_final == ledger.is_final
+      and (result.verdict == :too_early) == not ledger.is_final
+      and (result.verdict == :nothing_to_compare) == (ledger.is_final and not can_compare)
+  }
+
+  // The ranking changed just if two bids swapped places, or made or broke a tie.
+  claim if succeeds {
+    result.ranking_changed == any a in result.bids {
+      any b in result.bids { (a.as_bid < b.as_bid) != (a.as_built < b.as_built) }
+    }
+  }
 
   of_reviewed(Ledger { ..ledger, links: work.approved(ledger.links) })
 }
@@ -128,12 +170,47 @@ fn of_reviewed(ledger: Ledger) -> Report {
 
 // Part of a job says little about the whole of it, so there's no verdict until it's paid in full.
 fn verdict(standings: [Standing], compared_lines: Size, is_final: Bool) -> Verdict {
+  proved require ranking.is_numbered(standings)
+
+  claim result.is_true_of(standings)
+
   if not is_final { return :too_early }
   if standings.size < 2 or compared_lines == 0 { return :nothing_to_compare }
 
   lowest = standings.filter(each => each.rank_as_built == 1)
   if not lowest.any(each => each.is_winner) { return :another_is_lower }
+
+  spec winner = standings.find_where(each => each.is_winner and each.rank_as_built == 1) else 0
+  prove standings[winner].is_winner and standings[winner].rank_as_built == 1
+  proof first_place_is_shared(standings, winner)
+  prove every first in standings {
+    if first.rank_as_built == 1 {
+      every other in standings { other.as_built >= first.as_built }
+    }
+  }
+
+  prove every other in standings { other.as_built >= standings[winner].as_built }
+  prove every other in standings {
+    (other.rank_as_built == 1) == (other.as_built == standings[winner].as_built)
+  }
+
+  prove lowest.size >= 1
+  prove if lowest.size != 1 {
+    any rival, other in standings {
+      rival != winner and other.as_built == standings[winner].as_built
+    }
+  }
+
   if lowest.size == 1 { :winner_is_lowest } else { :tied }
+}
+
+proof fn first_place_is_shared(standings: [Standing], at: Int) {
+  require 0 <= at < standings.size and standings[at].rank_as_built == 1
+
+  claim (standings.count(each => each.rank_as_built == 1) > 1)
+    == any rival, other in standings { rival != at and other.rank_as_built == 1 }
+
+  prove standings == standings[..at] + [standings[at]] + standings[at + 1..]
 }
 
 fn show_item(item: Item, bids: [Bid], winner: Bid) -> ReportLine {

@@ -17,6 +17,20 @@ test "the verdict says where the winner ends up, if that can be known" {
   expect verdict_for([bid("Other", [])]) fails NoWinner {}
 }
 
+test "the verdict doesn't depend on the order of the bids, or on a tie between the others" {
+  (first, second, expected): (Int, Int, Verdict) = each(
+    (4, 4, :another_is_lower),
+    (4, 5, :another_is_lower),
+    (6, 4, :another_is_lower),
+    (5, 5, :tied),
+    (6, 5, :tied),
+    (6, 6, :winner_is_lowest),
+  )
+  var bids: List<Bid> = [bid("A", [("pipe", Price(first))]), bid("B", [("pipe", Price(second))])]
+  bids.insert(each(0..=2), bid("Winner", [("pipe", 5)]))
+  expect verdict_for(bids) == expected
+}
+
 // ## A plain model, in whole numbers, of three bids on three items. The first bid won.
 
 type Small = Int where 0 <= it <= 9
