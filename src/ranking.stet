@@ -24,7 +24,13 @@ pub fn is_compared(line: Line, bids: [Bid]) -> Bool {
   bids.all(bid => bid.prices.has(line.code))
 }
 
+pub spec fn share_an_item(bids: [Bid], items: [Line]) -> Bool {
+  any item in items { every bid in bids { bid.prices.has(item.code) } }
+}
+
 pub fn compared_lines(lines: [Line], bids: [Bid]) -> List<Line> {
+  claim (result.size > 0) == share_an_item(bids, lines)
+
   lines.filter(line => is_compared(line, bids))
 }
 
@@ -103,6 +109,20 @@ pub fn rank(lines: [Line], bids: [Bid]) -> List<Standing> {
   proof cheaper_keeps_order(all_as_bid)
   proof cheaper_keeps_order(all_as_built)
   standings
+}
+
+// Two bids swapped places, or made or broke a tie.
+pub spec fn has_reordered_pair(standings: [Standing]) -> Bool {
+  opaque
+  any a in standings { any b in standings { (a.as_bid < b.as_bid) != (a.as_built < b.as_built) } }
+}
+
+pub fn has_changed(standings: [Standing]) -> Bool {
+  proved require is_fair(standings) and is_numbered(standings)
+
+  claim result == has_reordered_pair(standings)
+
+  standings.any(each => each.rank_as_bid != each.rank_as_built)
 }
 
 fn place(total: Money, totals: [Money]) -> Int { 1 + totals.count(other => other < total) }

@@ -6,7 +6,7 @@ import ./overrun { Overrun }
 import ./pricing { Bid, Cost }
 import ./ranking { Standing }
 import ./upsets { Upset }
-import ./work { Item, Line, Link, LinkedLine }
+import ./work { Item, Line, Link, LinkedLine, Work }
 
 // `items` are the bid sheet's lines, and `added` are the change orders'.
 pub data Ledger {
@@ -74,6 +74,16 @@ pub data Report {
 
 pub Report is Json
 
+spec fn Report.lists(self, ledger: Ledger) -> Bool {
+  (items, new_work) = (ledger.items, work.unlinked(ledger.added, ledger.links))
+  @lines.size == items.size + new_work.size
+    and (every at, shown in @lines { shown.is_bid_item == (at < items.size) })
+    and (every at, item in items {
+      @lines[at].line.value.code == item.code and @lines[at].line.value.estimated == item.estimated
+    })
+    and every at, line in new_work { @lines[items.size + at].line.value == line }
+}
+
 pub data NoWinner {}
 
 pub fn of(ledger: Ledger) -> Report {
@@ -95,10 +105,19 @@ pub fn of(ledger: Ledger) -> Report {
         == ledger.items.sum(line => winner.cents_for(line.code, line.estimated))
   }
 
-  // Every bid is repriced on the same work, and ranked by its total.
+  // The lines are the bid sheet's items, and then the added lines that have no approved link.
+  claim if succeeds { result.lists(ledger) }
+
+  // An item was built and paid for under its own code, and those of its approved links.
+  claim if succeeds and work.has_distinct_codes(ledger.items) {
+    every at, item in ledger.items {
+      result.lines[at].line.value.is_total_of(item, ledger.added, ledger.links)
+    }
+  }
+
+  // Every bid is repriced at the quantities that are shown, and ranked by its total.
   claim if succeeds {
-    done = work.gather(ledger.items, ledger.added, work.approved(ledger.links))
-    lines = done.items.map(item => item.total)
+    lines = result.lines[..ledger.items.size].map(shown => shown.line.value)
     result.bids.size == ledger.bids.size
       and every at, bid in ledger.bids { result.bids[at].reprices(bid, lines, ledger.bids) }
   }
@@ -110,22 +129,18 @@ pub fn of(ledger: Ledger) -> Report {
   // The verdict is true, and is only withheld from a job that's unfinished or has no comparison.
   claim if succeeds { result.verdict.is_true_of(result.bids) }
   claim if succeeds {
-    can_compare = ledger.bids.size >= 2 and any item in ledger.items {
-      every bid in ledger.bids { bid.prices.has(item.code) }
-    }
+    can_compare = ledger.bids.size >= 2 and ranking.share_an_item(ledger.bids, ledger.items)
 
     result.is_final == ledger.is_final
       and (result.verdict == :too_early) == not ledger.is_final
       and (result.verdict == :nothing_to_compare) == (ledger.is_final and not can_compare)
   }
 
-  // The ranking changed just if two bids swapped places, or made or broke a tie.
   claim if succeeds {
-    result.ranking_changed == any a in result.bids {
-      any b in result.bids { (a.as_bid < b.as_bid) != (a.as_built < b.as_built) }
-    }
+    result.ranking_changed == ranking.has_reordered_pair(result.bids)
   }
 
+  proof work.others_are_ignored(ledger.added, ledger.links)
   of_reviewed(Ledger { ..ledger, links: work.approved(ledger.links) })
 }
 
@@ -149,6 +164,11 @@ fn of_reviewed(ledger: Ledger) -> Report {
   winner = bids.first_where(bid => bid.is_winner) else fail NoWinner {}
   lines = done.items.map(item => item.total)
   compared = ranking.compared_lines(lines, bids)
+  prove (compared.size > 0) == ranking.share_an_item(bids, items) by {
+    prove every at in 0..items.size { lines[at].code == items[at].code }
+    prove (compared.size > 0) == ranking.share_an_item(bids, lines)
+  }
+
   standings = ranking.rank(lines, bids)
   award = winner.total(lines).as_bid
   paid = done.items.sum(item => item.total.paid) + done.new_work.sum(line => line.paid)
@@ -156,15 +176,14 @@ fn of_reviewed(ledger: Ledger) -> Report {
   Report {
     is_final,
     verdict: verdict(standings, compared.size, is_final),
-    ranking_changed: standings.any(each => each.rank_as_bid != each.rank_as_built),
+    ranking_changed: ranking.has_changed(standings),
     award,
     paid,
     overrun: paid - award,
     overrun_parts: overrun.split(done, winner),
     bids: standings,
     upsets: upsets.find(compared, bids),
-    lines: done.items.map(item => show_item(item, bids, winner))
-      + done.new_work.map(line => show_new_work(line, bids)),
+    lines: show_lines(done, bids, winner),
   }
 }
 
@@ -213,7 +232,24 @@ proof fn first_place_is_shared(standings: [Standing], at: Int) {
   prove standings == standings[..at] + [standings[at]] + standings[at + 1..]
 }
 
+fn show_lines(done: Work, bids: [Bid], winner: Bid) -> List<ReportLine> {
+  claim if succeeds {
+    result.size == done.items.size + done.new_work.size
+      and (every at, shown in result { shown.is_bid_item == (at < done.items.size) })
+      and (every at, item in done.items { result[at].line.value == item.total })
+      and every at, line in done.new_work { result[done.items.size + at].line.value == line }
+  }
+
+  claim if succeeds {
+    result[..done.items.size].map(shown => shown.line.value) == done.items.map(item => item.total)
+  }
+
+  done.items.map(item => show_item(item, bids, winner))
+    + done.new_work.map(line => show_new_work(line, bids))
+}
+
 fn show_item(item: Item, bids: [Bid], winner: Bid) -> ReportLine {
+  claim if succeeds { result.line.value == item.total and result.is_bid_item }
   claim if succeeds {
     result.costs.size == bids.size and every at in 0..bids.size {
       (result.costs[at] is :unknown) == not bids[at].prices.has(item.total.code)

@@ -36,6 +36,69 @@ pub data TooLarge { code: Text }
 
 pub fn approved(links: [Link]) -> List<Link> { links.filter(link => link.status == :approved) }
 
+// The table's primary key sees to this.
+pub spec fn has_distinct_codes(lines: [Line]) -> Bool {
+  every a in 0..lines.size {
+    every b in 0..a { lines[a].code != lines[b].code }
+  }
+}
+
+// The factor, in millionths, of the line's approved link to this item, or 0 if it has none. The
+// database allows a line only one approved link.
+pub spec fn factor_toward(item: Str, line: Str, links: [Link]) -> Int {
+  link = links.first_where(link => link.line == line and link.status == :approved) else return 0
+  if link.item == item { link.factor.units } else { 0 }
+}
+
+// An item's own quantity plus its linked lines' at their factors, rounded once to four places.
+pub spec fn built_units(item: Line, added: [Line], links: [Link]) -> Int {
+  millionths = added.sum(line => line.built.units * factor_toward(item.code, line.code, links))
+  item.built.units + (millionths + 500_000) / 1_000_000
+}
+
+pub spec fn paid_cents(item: Line, added: [Line], links: [Link]) -> Int {
+  item.paid.units + added.sum(line => if factor_toward(item.code, line.code, links) > 0 {
+    line.paid.units
+  } else {
+    0
+  })
+}
+
+pub spec fn Line.is_total_of(self, item: Line, added: [Line], links: [Link]) -> Bool {
+  @built.units == built_units(item, added, links) and @paid.units == paid_cents(item, added, links)
+}
+
+pub spec fn unlinked(added: [Line], links: [Link]) -> [Line] {
+  added.filter(line => not links.any(link => link.line == line.code and link.status == :approved))
+}
+
+pub proof fn others_are_ignored(added: [Line], links: [Link]) {
+  claim unlinked(added, links.filter(link => link.status == :approved)) == unlinked(added, links)
+  claim every item: Line {
+    built_units(item, added, links.filter(link => link.status == :approved))
+        == built_units(item, added, links)
+      and paid_cents(item, added, links.filter(link => link.status == :approved))
+        == paid_cents(item, added, links)
+  }
+
+  same_link_is_found(links)
+  prove every line in added {
+    links.filter(link => link.status == :approved).any(link => link.line == line.code and link.status == :approved)
+      == links.any(link => link.line == line.code and link.status == :approved)
+  }
+}
+
+proof fn same_link_is_found(links: [Link]) {
+  claim every item: Text {
+    every line: Text {
+      factor_toward(item, line, links.filter(link => link.status == :approved))
+        == factor_toward(item, line, links)
+    }
+  }
+
+  if not links.is_empty() { same_link_is_found(links[..links.size - 1]) }
+}
+
 pub fn gather(items: [Line], added: [Line], links: [Link]) -> Work {
   proved require every link in links { link.status == :approved }
 
@@ -47,6 +110,13 @@ pub fn gather(items: [Line], added: [Line], links: [Link]) -> Work {
 
   // The bid sheet stays as it was.
   claim if succeeds { are_same_items(result.items, items) }
+
+  // Each item has its own quantity and payments, and those of the lines that are linked to it.
+  claim if succeeds and has_distinct_codes(items) {
+    every at, item in items { result.items[at].total.is_total_of(item, added, links) }
+  }
+
+  claim if succeeds { result.new_work == unlinked(added, links) }
 
   // A line only counts toward an item by an approved link, and is only new work without one.
   claim if succeeds {
@@ -69,7 +139,23 @@ pub fn gather(items: [Line], added: [Line], links: [Link]) -> Work {
   }
 
   var work = follow_links(items, added, links)
-  for edit item in work.items {
+  spec moved = work.items
+  for done, edit item in work.items {
+    invariant work.items.size == moved.size
+    invariant every at in 0..moved.size {
+      work.items[at].linked == moved[at].linked
+        and work.items[at].total == Line { ..moved[at].total, built: work.items[at].total.built }
+    }
+
+    invariant work.items.sum(item => item.total.paid) == moved.sum(item => item.total.paid)
+    invariant every at in done..moved.size { work.items[at] == moved[at] }
+    invariant every at in 0..done {
+      work.items[at].total.built.units
+        == moved[at].total.built.units
+          + (moved[at].linked.sum(each => each.line.built.units * each.factor.units) + 500_000)
+            / 1_000_000
+    }
+
     item.total.built = combined_quantity(item.total, item.linked)
   }
 
@@ -84,8 +170,26 @@ pub spec fn are_same_items(items: [Item], lines: [Line]) -> Bool {
 
 // Moves each linked line, and what was paid for it, to its item.
 fn follow_links(items: [Line], added: [Line], links: [Link]) -> Work {
+  proved require every link in links { link.status == :approved }
+
+  claim result.items.sum(item => item.total.paid) + result.new_work.sum(line => line.paid)
+    == items.sum(line => line.paid) + added.sum(line => line.paid)
+  claim are_same_items(result.items, items)
+  claim result.new_work == unlinked(added, links)
+  claim if has_distinct_codes(items) {
+    every at, item in items { result.items[at].holds(item, added, links) }
+  }
+
   var work = Work { items: items.map(line => Item { total: line, linked: [] }), new_work: [] }
-  for line in added {
+  for done, line in added {
+    invariant work.items.sum(item => item.total.paid) + work.new_work.sum(line => line.paid)
+      == items.sum(line => line.paid) + added[..done].sum(line => line.paid)
+    invariant are_same_items(work.items, items)
+    invariant work.new_work == unlinked(added[..done], links)
+    invariant if has_distinct_codes(items) {
+      every at, item in items { work.items[at].holds(item, added[..done], links) }
+    }
+
     if links.first_where(link => link.line == line.code) is some(link) {
       edit item = work.items.first_where(item => item.total.code == link.item)
         else panic("a link leads to a bid item")
@@ -97,6 +201,14 @@ fn follow_links(items: [Line], added: [Line], links: [Link]) -> Work {
   }
 
   work
+}
+
+// Its linked lines have been moved to it, but their quantities haven't yet been added to its own.
+spec fn Item.holds(self, item: Line, added: [Line], links: [Link]) -> Bool {
+  @total.built == item.built
+    and @total.paid.units == paid_cents(item, added, links)
+    and @linked.sum(each => each.line.built.units * each.factor.units)
+      == added.sum(line => line.built.units * factor_toward(item.code, line.code, links))
 }
 
 // This rounds once, at the end, so that three thirds of a lump sum make a whole one.
