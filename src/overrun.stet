@@ -8,6 +8,16 @@ import ./work { Line, Work }
 pub data Overrun { quantity: Money, price: Money, new_work: Money }
 pub Overrun is Json
 
+// The quantity part is how much the winner's own bid grew, and the new-work part is what was paid
+// for work that it had no price for. That leaves the rest of the overrun to the price part.
+pub spec fn Overrun.has_causes(self, items: [Line], new_work: [Line], winner: Bid) -> Bool {
+  opaque
+  @quantity.units == items.sum(line => winner.cents_for(line.code, line.built))
+      - items.sum(line => winner.cents_for(line.code, line.estimated))
+    and @new_work.units == new_work.sum(line => line.paid.units)
+      + items.sum(line => if winner.prices.has(line.code) { 0 } else { line.paid.units })
+}
+
 pub fn of_new_work(line: Line) -> Overrun { Overrun { quantity: 0, price: 0, new_work: line.paid } }
 
 // A change in quantity is valued at the winner's bid price, and the rest of what was paid is price.
@@ -26,26 +36,14 @@ pub fn split(done: Work, winner: Bid) -> Overrun {
         - done.items.sum(item => winner.cents_for(item.total.code, item.total.estimated))
   }
 
-  // The quantity part is how much the winner's own bid grew.
-  claim if succeeds {
-    result.quantity.units
-      == done.items.sum(item => winner.cents_for(item.total.code, item.total.built))
-        - done.items.sum(item => winner.cents_for(item.total.code, item.total.estimated))
-  }
-
-  // The new-work part is what was paid for work that the winner's bid had no price for.
-  claim if succeeds {
-    result.new_work.units
-      == done.new_work.sum(line => line.paid.units)
-        + done.items.sum(item => if winner.prices.has(item.total.code) {
-          0
-        } else {
-          item.total.paid.units
-        })
-  }
+  claim if succeeds { result.has_causes(done.items.map(item => item.total), done.new_work, winner) }
 
   var total = Overrun { quantity: 0, price: 0, new_work: done.new_work.sum(line => line.paid) }
-  for item in done.items {
+  for at, item in done.items {
+    invariant total.quantity.units == done.items[..at].sum(item => winner.cents_for(item.total.code, item.total.built))
+      - done.items[..at].sum(item => winner.cents_for(item.total.code, item.total.estimated))
+    invariant total.new_work.units == done.new_work.sum(line => line.paid.units) + done.items[..at].sum(item => if winner.prices.has(item.total.code) { 0 } else { item.total.paid.units })
+
     part = of_item(item.total, winner)
     total.quantity += part.quantity
     total.price += part.price

@@ -16,13 +16,16 @@ pub spec fn Bid.cents_for(self, code: Str, quantity: LineQuantity) -> Int {
   if @prices.get(code) is some(price) { amounts.cents_for(price, quantity) } else { 0 }
 }
 
+pub spec fn Cost.is_of(self, bid: Bid, line: Line) -> Bool {
+  bid.prices.get(line.code) == some(@unit_price)
+    and @as_bid.units == bid.cents_for(line.code, line.estimated)
+    and @as_built.units == bid.cents_for(line.code, line.built)
+}
+
 // Returns none if the bidder never priced the line.
 pub fn Bid.cost_of(self, line: Line) -> Cost? {
   claim if succeeds { (result is none) == not @prices.has(line.code) }
-  claim if succeeds and result is some(cost) {
-    cost.as_bid.units == @cents_for(line.code, line.estimated)
-      and cost.as_built.units == @cents_for(line.code, line.built)
-  }
+  claim if succeeds and result is some(cost) { cost.is_of(self, line) }
 
   unit_price = try @prices.get(line.code)
   Cost {

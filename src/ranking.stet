@@ -25,6 +25,7 @@ pub fn is_compared(line: Line, bids: [Bid]) -> Bool {
 }
 
 pub spec fn share_an_item(bids: [Bid], items: [Line]) -> Bool {
+  opaque
   any item in items { every bid in bids { bid.prices.has(item.code) } }
 }
 
@@ -39,6 +40,7 @@ pub spec fn Standing.reprices(self, bid: Bid, lines: [Line], bids: [Bid]) -> Boo
   shared = lines.filter(line => bids.all(each => each.prices.has(line.code)))
   @bidder == bid.bidder
     and @is_winner == bid.is_winner
+    and @whole_bid.units == lines.sum(line => bid.cents_for(line.code, line.estimated))
     and @as_bid.units == shared.sum(line => bid.cents_for(line.code, line.estimated))
     and @as_built.units == shared.sum(line => bid.cents_for(line.code, line.built))
 }

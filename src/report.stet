@@ -58,6 +58,20 @@ pub data ReportLine {
   costs: List<BidderCost>,
 }
 
+// Each bidder's cost is at their own price, or is unknown if they never priced the work, which
+// goes for all new work. A line is compared just if nobody's cost is unknown.
+spec fn ReportLine.shows_costs_of(self, bids: [Bid]) -> Bool {
+  line = @line.value
+  @costs.size == bids.size
+    and (@is_compared == (@is_bid_item and every cost in @costs { cost is :priced(_) }))
+    and every at, bid in bids {
+      match @costs[at] {
+        :unknown => not @is_bid_item or not bid.prices.has(line.code)
+        :priced(cost) => @is_bid_item and cost.is_of(bid, line)
+      }
+    }
+}
+
 // `paid` is the final cost if `is_final`. Until then, every figure is for the work paid so far.
 pub data Report {
   is_final: Bool,
@@ -113,6 +127,17 @@ pub fn of(ledger: Ledger) -> Report {
     every at, item in ledger.items {
       result.lines[at].line.value.is_total_of(item, ledger.added, ledger.links)
     }
+  }
+
+  // Each part of the overrun has its own cause.
+  claim if succeeds and ledger.bids.first_where(bid => bid.is_winner) is some(winner) {
+    items = result.lines[..ledger.items.size].map(shown => shown.line.value)
+    result.overrun_parts.has_causes(items, work.unlinked(ledger.added, ledger.links), winner)
+  }
+
+  // Work that a bidder never priced is shown as unknown, and isn't compared.
+  claim if succeeds {
+    every shown in result.lines { shown.shows_costs_of(ledger.bids) }
   }
 
   // Every bid is repriced at the quantities that are shown, and ranked by its total.
@@ -244,20 +269,27 @@ fn show_lines(done: Work, bids: [Bid], winner: Bid) -> List<ReportLine> {
     result[..done.items.size].map(shown => shown.line.value) == done.items.map(item => item.total)
   }
 
+  claim if succeeds {
+    every shown in result { shown.shows_costs_of(bids) }
+  }
+
   done.items.map(item => show_item(item, bids, winner))
     + done.new_work.map(line => show_new_work(line, bids))
 }
 
 fn show_item(item: Item, bids: [Bid], winner: Bid) -> ReportLine {
   claim if succeeds { result.line.value == item.total and result.is_bid_item }
-  claim if succeeds {
-    result.costs.size == bids.size and every at in 0..bids.size {
-      (result.costs[at] is :unknown) == not bids[at].prices.has(item.total.code)
-    }
-  }
+  claim if succeeds { result.shows_costs_of(bids) }
 
   var costs = List<BidderCost>()
-  for bid in bids {
+  for done, bid in bids {
+    invariant costs.size == done and every at in 0..done {
+      match costs[at] {
+        :unknown => not bids[at].prices.has(item.total.code)
+        :priced(cost) => cost.is_of(bids[at], item.total)
+      }
+    }
+
     costs.push(if bid.cost_of(item.total) is some(cost) { :priced(cost) } else { :unknown })
   }
 
@@ -272,6 +304,8 @@ fn show_item(item: Item, bids: [Bid], winner: Bid) -> ReportLine {
 }
 
 fn show_new_work(line: Line, bids: [Bid]) -> ReportLine {
+  claim result.shows_costs_of(bids)
+
   ReportLine {
     line: Flat(line),
     is_bid_item: false,
