@@ -25,12 +25,16 @@ pub spec fn cents_for(price: UnitPrice, quantity: LineQuantity) -> Int {
   (exact + if exact < 0 { -5_000_000 } else { 5_000_000 }) / 10_000_000
 }
 
+// The cost of this many ten-thousandths rounds to a trillion at most, either way.
+pub spec fn is_in_range(price: UnitPrice, quantity_units: Int) -> Bool {
+  opaque
+  (price.units * quantity_units).abs() < 1_000_000_000_000 * 1_000_000_000 + 5_000_000
+}
+
 // Returns none if the cost is too large for one line.
 pub fn cost(price: UnitPrice, quantity: LineQuantity) -> LineCost? {
   claim if result is some(money) { money.units == cents_for(price, quantity) }
-  claim if (price.units * quantity.units).abs() <= 1_000_000_000_000 * 1_000_000_000 {
-    result is not none
-  }
+  claim (result is not none) == is_in_range(price, quantity.units)
 
   cents = try price.units.mul_div(quantity.units, 10_000_000, :half_up)
   LineCost.of(Money.units(cents))

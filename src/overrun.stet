@@ -28,6 +28,8 @@ pub fn of_item(line: Line, winner: Bid) -> Overrun {
 }
 
 pub fn split(done: Work, winner: Bid) -> Overrun {
+  claim if every item in done.items { winner.can_cost(item.total) } { succeeds }
+
   // The parts add up to the final cost minus the award.
   claim if succeeds {
     result.quantity.units + result.price.units + result.new_work.units

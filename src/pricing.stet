@@ -16,6 +16,18 @@ pub spec fn Bid.cents_for(self, code: Str, quantity: LineQuantity) -> Int {
   if @prices.get(code) is some(price) { amounts.cents_for(price, quantity) } else { 0 }
 }
 
+pub spec fn Bid.is_in_range(self, code: Str, quantity_units: Int) -> Bool {
+  if @prices.get(code) is some(price) { amounts.is_in_range(price, quantity_units) } else { true }
+}
+
+pub spec fn Bid.can_cost(self, line: Line) -> Bool {
+  @is_in_range(line.code, line.estimated.units) and @is_in_range(line.code, line.built.units)
+}
+
+pub spec fn can_cost_all(bids: [Bid], lines: [Line]) -> Bool {
+  every bid in bids { every line in lines { bid.can_cost(line) } }
+}
+
 pub spec fn Cost.is_of(self, bid: Bid, line: Line) -> Bool {
   bid.prices.get(line.code) == some(@unit_price)
     and @as_bid.units == bid.cents_for(line.code, line.estimated)
@@ -24,6 +36,7 @@ pub spec fn Cost.is_of(self, bid: Bid, line: Line) -> Bool {
 
 // Returns none if the bidder never priced the line.
 pub fn Bid.cost_of(self, line: Line) -> Cost? {
+  claim succeeds == @can_cost(line)
   claim if succeeds { (result is none) == not @prices.has(line.code) }
   claim if succeeds and result is some(cost) { cost.is_of(self, line) }
 
@@ -42,6 +55,7 @@ pub spec fn Total.is_of(self, bid: Bid, lines: [Line]) -> Bool {
 
 // Adds up those of the lines that the bidder priced.
 pub fn Bid.total(self, lines: [Line]) -> Total {
+  claim succeeds == every line in lines { @can_cost(line) }
   claim if succeeds { result.is_of(self, lines) }
 
   var total = Total { as_bid: 0, as_built: 0 }

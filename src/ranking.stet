@@ -65,6 +65,7 @@ pub spec fn is_numbered(standings: [Standing]) -> Bool {
 
 // Returns a standing for each bid, in the same order.
 pub fn rank(lines: [Line], bids: [Bid]) -> List<Standing> {
+  claim succeeds == pricing.can_cost_all(bids, lines)
   claim if succeeds {
     result.size == bids.size
       and every at in 0..bids.size { result[at].reprices(bids[at], lines, bids) }

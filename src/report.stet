@@ -17,10 +17,35 @@ pub data Ledger {
   is_final: Bool,
 }
 
+// No item's quantity is over a billion, and no bid has a line that costs over a trillion.
+pub spec fn Ledger.is_in_range(self) -> Bool {
+  opaque
+  every item in @items {
+    built = work.built_units(item, @added, @links)
+    built <= work.max_built_units and every bid in @bids {
+      bid.is_in_range(item.code, item.estimated.units) and bid.is_in_range(item.code, built)
+    }
+  }
+}
+
 // Fails with TooLarge if the report would, but needs no winner.
 pub fn Ledger.check_costs(self) {
+  claim if work.has_distinct_codes(@items) { succeeds == @is_in_range() }
+
+  proof work.others_are_ignored(@added, @links)
   lines = work.gather(@items, @added, work.approved(@links)).items.map(item => item.total)
+  proof range_is_of_costs(self, lines)
   for bid in @bids { _ = bid.total(lines) }
+}
+
+proof fn range_is_of_costs(ledger: Ledger, lines: [Line]) {
+  claim if lines.size == ledger.items.size and every at, item in ledger.items {
+    lines[at].code == item.code
+      and lines[at].estimated == item.estimated
+      and lines[at].built.units == work.built_units(item, ledger.added, ledger.links)
+  } {
+    ledger.is_in_range() == pricing.can_cost_all(ledger.bids, lines)
+  }
 }
 
 pub type Verdict = too_early | nothing_to_compare | winner_is_lowest | tied | another_is_lower
@@ -101,6 +126,11 @@ spec fn Report.lists(self, ledger: Ledger) -> Bool {
 pub data NoWinner {}
 
 pub fn of(ledger: Ledger) -> Report {
+  // Every contract that's in range has a report, once it has a winner.
+  claim if work.has_distinct_codes(ledger.items) and ledger.is_in_range() {
+    if ledger.bids.any(bid => bid.is_winner) { succeeds } else { fails NoWinner }
+  }
+
   // The parts of the overrun add up to the final cost minus the award.
   claim if succeeds {
     parts = result.overrun_parts
@@ -184,10 +214,15 @@ fn outcome(ledger: Ledger) -> Report? {
 fn of_reviewed(ledger: Ledger) -> Report {
   proved require every link in ledger.links { link.status == :approved }
 
+  claim if work.has_distinct_codes(ledger.items) and ledger.is_in_range() {
+    if ledger.bids.any(bid => bid.is_winner) { succeeds } else { fails NoWinner }
+  }
+
   Ledger { items, added, links, bids, is_final } = ledger
   done = work.gather(items, added, links)
   winner = bids.first_where(bid => bid.is_winner) else fail NoWinner {}
   lines = done.items.map(item => item.total)
+  proof range_is_of_costs(ledger, lines)
   compared = ranking.compared_lines(lines, bids)
   prove (compared.size > 0) == ranking.share_an_item(bids, items) by {
     prove every at in 0..items.size { lines[at].code == items[at].code }
@@ -258,6 +293,11 @@ proof fn first_place_is_shared(standings: [Standing], at: Int) {
 }
 
 fn show_lines(done: Work, bids: [Bid], winner: Bid) -> List<ReportLine> {
+  claim if pricing.can_cost_all(bids, done.items.map(item => item.total))
+      and every item in done.items { winner.can_cost(item.total) } {
+    succeeds
+  }
+
   claim if succeeds {
     result.size == done.items.size + done.new_work.size
       and (every at, shown in result { shown.is_bid_item == (at < done.items.size) })
@@ -278,6 +318,10 @@ fn show_lines(done: Work, bids: [Bid], winner: Bid) -> List<ReportLine> {
 }
 
 fn show_item(item: Item, bids: [Bid], winner: Bid) -> ReportLine {
+  claim if winner.can_cost(item.total) and every bid in bids { bid.can_cost(item.total) } {
+    succeeds
+  }
+
   claim if succeeds { result.line.value == item.total and result.is_bid_item }
   claim if succeeds { result.shows_costs_of(bids) }
 

@@ -28,6 +28,8 @@ data Repriced { bidder: Text, total: Total, growth: List<Money> }
 
 // Every bid has to have a price for each of the lines.
 pub fn find(compared: [Line], bids: [Bid]) -> List<Upset> {
+  claim if pricing.can_cost_all(bids, compared) { succeeds }
+
   repriced = bids.map(bid => reprice(bid, compared))
   var upsets = List<Upset>()
   for rising in repriced {
@@ -40,6 +42,8 @@ pub fn find(compared: [Line], bids: [Bid]) -> List<Upset> {
 }
 
 fn reprice(bid: Bid, compared: [Line]) -> Repriced {
+  claim if every line in compared { bid.can_cost(line) } { succeeds }
+
   growth: List<Money> = compared.map(line => {
     cost = bid.cost_of(line) else panic("every bidder priced a line that's compared")
     cost.as_built - cost.as_bid

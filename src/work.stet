@@ -56,6 +56,9 @@ pub spec fn built_units(item: Line, added: [Line], links: [Link]) -> Int {
   item.built.units + (millionths + 500_000) / 1_000_000
 }
 
+// A billion, in ten-thousandths.
+pub const max_built_units = 1_000_000_000 * 10_000
+
 pub spec fn paid_cents(item: Line, added: [Line], links: [Link]) -> Int {
   item.paid.units + added.sum(line => if factor_toward(item.code, line.code, links) > 0 {
     line.paid.units
@@ -101,6 +104,10 @@ proof fn same_link_is_found(links: [Link]) {
 
 pub fn gather(items: [Line], added: [Line], links: [Link]) -> Work {
   proved require every link in links { link.status == :approved }
+
+  claim if has_distinct_codes(items) {
+    succeeds == every item in items { built_units(item, added, links) <= max_built_units }
+  }
 
   // No payment is lost or counted twice.
   claim if succeeds {
@@ -213,6 +220,7 @@ spec fn Item.holds(self, item: Line, added: [Line], links: [Link]) -> Bool {
 
 // This rounds once, at the end, so that three thirds of a lump sum make a whole one.
 fn combined_quantity(own: Line, linked: [LinkedLine]) -> LineQuantity {
+  claim succeeds == (own.built.units + (linked.sum(each => each.line.built.units * each.factor.units) + 500_000) / 1_000_000 <= max_built_units)
   claim if succeeds {
     exact =
       own.built.units * 1_000_000 + linked.sum(each => each.line.built.units * each.factor.units)
