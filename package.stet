@@ -8,3 +8,6 @@ limits src/main.stet
   // One file says which rows a statement can reach. Plain SQL can reach any.
   only src/access may use server/tables
   nobody may use db.unchecked
+
+  // So that no route can change a report's figures without checking their range.
+  only src/ledgers may use src/access.Editor.unchecked_figures

@@ -77,6 +77,13 @@ pub fn Editor.check_may_correct(self, entered_by: Int?) {
   }
 }
 
+// An editor who may also write what a report is worked out from: the bid sheet's items, prices,
+// payments and links' statuses. Get one from `ledgers.change_figures`, which then checks the
+// result.
+pub check Figures { pub editor: read Editor }
+
+pub fn Editor.unchecked_figures(self) -> Figures { Figures { editor: self } }
+
 // ## Tables
 
 pub type Writable<T> = sql.Writable<T, sql.Everyone>
@@ -110,8 +117,14 @@ pub fn lines(contract_id: Int) -> sql.Rows<Lines> {
   Lines.rows().where("contract_id = {contract_id}").read_only()
 }
 
-pub fn Editor.lines(self) -> Writable<Lines> {
-  Lines.rows().restrict_to("contract_id = {@contract_id}")
+pub fn Figures.items(self) -> Writable<Lines> {
+  Lines.rows().restrict_to("contract_id = {@editor.contract_id} and change_order_id is null")
+}
+
+// Nobody bid on these, and one that has a payment or an approved link can't be removed. So no
+// change to them can take a contract out of range.
+pub fn Editor.added_lines(self) -> Writable<Lines> {
+  Lines.rows().restrict_to("contract_id = {@contract_id} and change_order_id is not null")
 }
 
 pub type Bids {}
@@ -136,8 +149,8 @@ pub fn bid_prices(contract_id: Int) -> sql.Rows<BidPrices> {
   BidPrices.rows().where("contract_id = {contract_id}").read_only()
 }
 
-pub fn Editor.bid_prices(self) -> Writable<BidPrices> {
-  BidPrices.rows().restrict_to("contract_id = {@contract_id}")
+pub fn Figures.bid_prices(self) -> Writable<BidPrices> {
+  BidPrices.rows().restrict_to("contract_id = {@editor.contract_id}")
 }
 
 pub type ChangeOrders {}
@@ -177,8 +190,8 @@ pub fn payments(contract_id: Int) -> sql.Rows<Payments> {
   Payments.rows().where("contract_id = {contract_id}").read_only()
 }
 
-pub fn Editor.payments(self) -> Writable<Payments> {
-  Payments.rows().restrict_to("contract_id = {@contract_id}")
+pub fn Figures.payments(self) -> Writable<Payments> {
+  Payments.rows().restrict_to("contract_id = {@editor.contract_id}")
 }
 
 pub type PaymentLines {}
@@ -188,8 +201,8 @@ pub fn payment_lines(contract_id: Int) -> sql.Rows<PaymentLines> {
   PaymentLines.rows().where("contract_id = {contract_id}").read_only()
 }
 
-pub fn Editor.payment_lines(self) -> Writable<PaymentLines> {
-  PaymentLines.rows().restrict_to("contract_id = {@contract_id}")
+pub fn Figures.payment_lines(self) -> Writable<PaymentLines> {
+  PaymentLines.rows().restrict_to("contract_id = {@editor.contract_id}")
 }
 
 pub type Links {}
@@ -203,8 +216,12 @@ pub fn links(contract_id: Int) -> sql.Rows<Links> {
   Links.rows().where("contract_id = {contract_id}").read_only()
 }
 
-pub fn Editor.links(self) -> Writable<Links> {
-  Links.rows().restrict_to("contract_id = {@contract_id}")
+pub fn Editor.pending_links(self) -> Writable<Links> {
+  Links.rows().restrict_to("contract_id = {@contract_id} and status = 'pending'")
+}
+
+pub fn Figures.links(self) -> Writable<Links> {
+  Links.rows().restrict_to("contract_id = {@editor.contract_id}")
 }
 
 // Proposals are the group's working notes. Readers see a link once it's approved, in the report.

@@ -53,7 +53,7 @@ fn add_bid(caller: Volunteer, edit tx: Tx, contract_id: Int, sheet: BidSheet) ->
     values ({contract_id}, {sheet.bidder}, {sheet.is_winner}, {editor.account_id}) returning id
     """))
 
-  add_prices(edit tx, editor, added.id, sheet.prices)
+  save_prices(edit tx, editor, added.id, sheet.prices)
   Created(added)
 }
 
@@ -65,8 +65,7 @@ fn correct_bid(caller: Volunteer, edit tx: Tx, contract_id: Int, id: Int, sheet:
     update {editor.bids()} set bidder = {sheet.bidder}, is_winner = {sheet.is_winner}
     where id = {id}
     """)
-  tx.execute("delete from {editor.bid_prices()} where bid_id = {id}")
-  add_prices(edit tx, editor, id, sheet.prices)
+  save_prices(edit tx, editor, id, sheet.prices)
 }
 
 fn delete_bid(caller: Volunteer, edit tx: Tx, contract_id: Int, id: Int) {
@@ -89,8 +88,10 @@ fn check_fits(edit tx: Tx, editor: Editor, sheet: BidSheet, replaces: Int?) {
   }
 }
 
-fn add_prices(edit tx: Tx, editor: Editor, bid_id: Int, prices: [ItemPrice]) {
+fn save_prices(edit tx: Tx, editor: Editor, bid_id: Int, prices: [ItemPrice]) {
   stored = prices.map(price => StoredPrice { bid_id, contract_id: editor.contract_id, price })
-  _ = tx.insert_all(editor.bid_prices(), stored)
-  ledgers.check_in_range(edit tx, editor)
+  ledgers.change_figures(edit tx, editor, (edit same, figures) => {
+    same.execute("delete from {figures.bid_prices()} where bid_id = {bid_id}")
+    _ = same.insert_all(figures.bid_prices(), stored)
+  })
 }

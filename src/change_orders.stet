@@ -128,7 +128,7 @@ fn save_lines(
     }
   })
 
-  lines.save(edit tx, editor, change_order_id, "added", new_lines)
+  lines.save(edit tx, editor, editor.added_lines(), change_order_id, "added", new_lines)
   lines.check_exist(edit tx, editor, "changed", changed.map(change => change.code))
   changes = changed.map(change => StoredChange { change_order_id, contract_id, change })
   _ = tx.insert_all(editor.line_changes(), changes)

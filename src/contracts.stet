@@ -71,7 +71,6 @@ fn correct_contract(caller: Volunteer, edit tx: Tx, contract_id: Int, sheet: Con
     set agency = {sheet.agency}, number = {sheet.number}, title = {sheet.title}
     """)
   save_items(edit tx, editor, sheet.items)
-  ledgers.check_in_range(edit tx, editor)
 }
 
 fn delete_contract(caller: Volunteer, edit tx: Tx, contract_id: Int) {
@@ -101,5 +100,7 @@ fn save_items(edit tx: Tx, editor: Editor, items: [Item]) {
     }
   })
 
-  lines.save(edit tx, editor, none, "items", stored)
+  ledgers.change_figures(edit tx, editor, (edit same, figures) => {
+    lines.save(edit same, editor, figures.items(), none, "items", stored)
+  })
 }

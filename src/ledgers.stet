@@ -5,7 +5,7 @@ import server/db { Tx }
 import server/http { Anyone }
 import server/row
 import server/verbs { Verbs }
-import ./access { Editor }
+import ./access { Editor, Figures }
 import ./amounts { LineQuantity, Money, Quantity, UnitPrice }
 import ./contracts
 import ./pricing { Bid }
@@ -30,14 +30,28 @@ fn report_on(ledger: Ledger) -> Report {
   report.of(ledger) catch problem {
     match problem {
       NoWinner(_) => fail error.conflict("The winning bid hasn't been entered.", code: "no_winner")
-      TooLarge(_) => panic("check_in_range refuses a change that makes a line too large")
+      TooLarge(_) => panic("change_figures refuses a change that makes a line too large")
     }
   }
 }
 
-// Call this at the end of a change to quantities, prices or links. It refuses a change that would
-// leave the contract with no report.
-pub fn check_in_range(edit tx: Tx, editor: Editor) {
+// This is the only way to write items, prices, payments or a link's status. It refuses a change
+// that would leave the contract with no report.
+pub fn change_figures<R: Owned>(
+  edit tx: Tx,
+  editor: Editor,
+  change: fn(edit Tx, Figures) -> R fails error.Error,
+) -> R {
+  outcome = change(edit tx, editor.unchecked_figures())
+  check_in_range(edit tx, editor)
+  outcome
+}
+
+fn check_in_range(edit tx: Tx, editor: Editor) {
+  claim if succeeds {
+    last load(_, editor.contract_id) returned ledger and Ledger.check_costs(ledger) returned _
+  }
+
   ledger = load(edit tx, editor.contract_id)
   ledger.check_costs() catch problem {
     fail at_line(error.conflict("would have too large a quantity or cost"), problem.code)

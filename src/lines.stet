@@ -3,7 +3,7 @@
 import error
 import sql { Row }
 import server/db { Tx }
-import ./access { Editor }
+import ./access { Editor, Lines, Writable }
 import ./amounts { LineQuantity, UnitPrice }
 
 pub const max_per_contract = 3000
@@ -23,11 +23,18 @@ StoredLine is Row
 
 // Replaces the lines of one change order, or with none, of the bid sheet. A line that keeps its
 // code keeps its prices and payments. `field` is the request's name for the list.
-pub fn save(edit tx: Tx, editor: Editor, change_order_id: Int?, field: Str, lines: [StoredLine]) {
+pub fn save(
+  edit tx: Tx,
+  editor: Editor,
+  rows: Writable<Lines>,
+  change_order_id: Int?,
+  field: Str,
+  lines: [StoredLine],
+) {
   codes = lines.map(line => line.code)
   taken = Set.of(
     tx.all<Text>(
-      "select code from {editor.lines()} where change_order_id is distinct from {change_order_id}"
+      "select code from {access.lines(editor.contract_id)} where change_order_id is distinct from {change_order_id}"
     )
   )
   check_distinct(field, codes)
@@ -40,13 +47,13 @@ pub fn save(edit tx: Tx, editor: Editor, change_order_id: Int?, field: Str, line
   }
 
   _ = tx.try_execute("""
-    delete from {editor.lines()}
+    delete from {rows}
     where change_order_id is not distinct from {change_order_id} and code <> all({codes})
     """) catch error.Error { cause: :foreign_key(_), .. } {
     fail error.conflict("A line can't be removed while another document names it.")
   }
 
-  _ = tx.insert_all(editor.lines(), lines, on_conflict: """
+  _ = tx.insert_all(rows, lines, on_conflict: """
     (contract_id, code) do update set position = excluded.position,
       description = excluded.description, unit = excluded.unit,
       quantity = excluded.quantity, unit_price = excluded.unit_price
@@ -55,13 +62,15 @@ pub fn save(edit tx: Tx, editor: Editor, change_order_id: Int?, field: Str, line
 
 // Fails unless each code names a different item of the bid sheet.
 pub fn check_are_items(edit tx: Tx, editor: Editor, field: Str, codes: [Text]) {
-  items = tx.all<Text>("select code from {editor.lines()} where change_order_id is null")
+  items = tx.all<Text>(
+    "select code from {access.lines(editor.contract_id)} where change_order_id is null"
+  )
   check_among(Set.of(items), field, codes, error.bad_request("isn't an item of the bid sheet"))
 }
 
 // Fails unless each code names a different line of the contract.
 pub fn check_exist(edit tx: Tx, editor: Editor, field: Str, codes: [Text]) {
-  known = tx.all<Text>("select code from {editor.lines()}")
+  known = tx.all<Text>("select code from {access.lines(editor.contract_id)}")
   check_among(Set.of(known), field, codes, error.bad_request("isn't a line of this contract"))
 }
 

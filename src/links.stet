@@ -50,22 +50,21 @@ data Proposal is Json { line: Code, item: Code, factor: Factor = 1, reason: Desc
 fn propose(caller: Volunteer, edit tx: Tx, contract_id: Int, new: Proposal) -> Created<Added> {
   editor = access.lock_contract(edit tx, caller, contract_id)
   line = tx.one<Text>(
-    "select code from {editor.lines()} where code = {new.line} and change_order_id is not null"
+    "select code from {access.lines(contract_id)} where code = {new.line} and change_order_id is not null"
   )
   item = tx.one<Text>(
-    "select code from {editor.lines()} where code = {new.item} and change_order_id is null"
+    "select code from {access.lines(contract_id)} where code = {new.item} and change_order_id is null"
   )
   _ = error.check_field("line", line, "isn't a line that a change order added")
   _ = error.check_field("item", item, "isn't an item of the bid sheet")
 
-  pending =
-    row.required(tx.one<Int>("select count(*) from {editor.links()} where status = 'pending'"))
+  pending = row.required(tx.one<Int>("select count(*) from {editor.pending_links()}"))
   if pending >= max_pending {
     fail error.conflict("A contract can have at most {max_pending} links waiting for review.")
   }
 
   Created(row.required(tx.execute_one<Added>("""
-    insert into {editor.links()} (contract_id, line, item, factor, reason, status, proposed_by)
+    insert into {editor.pending_links()} (contract_id, line, item, factor, reason, status, proposed_by)
     values ({contract_id}, {new.line}, {new.item}, {new.factor}, {new.reason}, 'pending',
       {editor.account_id})
     returning id
@@ -82,15 +81,16 @@ data Review is Json { decision: Decision }
 
 fn review(reviewer: Reviewer, edit tx: Tx, contract_id: Int, id: Int, sent: Review) {
   editor = access.lock_contract(edit tx, reviewer.caller, contract_id)
-  link = error.found(tx.find<Link>(editor.links(), id))
+  link = error.found(tx.find<Link>(access.links(contract_id), id))
   if link.status != sent.decision.before { fail error.conflict("That link is {link.status}.") }
   if sent.decision == :approve { check_may_approve(edit tx, editor, link) }
 
-  tx.execute("""
-    update {editor.links()} set status = {sent.decision.after}, reviewed_by = {editor.account_id}
-    where id = {id}
-    """)
-  ledgers.check_in_range(edit tx, editor)
+  ledgers.change_figures(edit tx, editor, (edit same, figures) => {
+    same.execute("""
+      update {figures.links()} set status = {sent.decision.after}, reviewed_by = {editor.account_id}
+      where id = {id}
+      """)
+  })
 }
 
 fn check_may_approve(edit tx: Tx, editor: Editor, link: Link) {
@@ -98,8 +98,8 @@ fn check_may_approve(edit tx: Tx, editor: Editor, link: Link) {
     fail error.forbidden("Another reviewer has to approve a link that you proposed.")
   }
 
-  rival =
-    tx.one<Int>("select id from {editor.links()} where line = {link.line} and status = 'approved'")
+  links = access.links(editor.contract_id)
+  rival = tx.one<Int>("select id from {links} where line = {link.line} and status = 'approved'")
   if rival is some(id) {
     fail error.conflict("Link {id} is already approved for that line.")
   }

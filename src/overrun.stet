@@ -12,10 +12,12 @@ pub Overrun is Json
 // for work that it had no price for. That leaves the rest of the overrun to the price part.
 pub spec fn Overrun.has_causes(self, items: [Line], new_work: [Line], winner: Bid) -> Bool {
   opaque
-  @quantity.units == items.sum(line => winner.cents_for(line.code, line.built))
-      - items.sum(line => winner.cents_for(line.code, line.estimated))
-    and @new_work.units == new_work.sum(line => line.paid.units)
-      + items.sum(line => if winner.prices.has(line.code) { 0 } else { line.paid.units })
+  @quantity.units
+      == items.sum(line => winner.cents_for(line.code, line.built))
+        - items.sum(line => winner.cents_for(line.code, line.estimated))
+    and @new_work.units
+      == new_work.sum(line => line.paid.units)
+        + items.sum(line => if winner.prices.has(line.code) { 0 } else { line.paid.units })
 }
 
 pub fn of_new_work(line: Line) -> Overrun { Overrun { quantity: 0, price: 0, new_work: line.paid } }
@@ -38,13 +40,22 @@ pub fn split(done: Work, winner: Bid) -> Overrun {
         - done.items.sum(item => winner.cents_for(item.total.code, item.total.estimated))
   }
 
-  claim if succeeds { result.has_causes(done.items.map(item => item.total), done.new_work, winner) }
+  claim if succeeds {
+    result.has_causes(done.items.map(item => item.total), done.new_work, winner)
+  }
 
   var total = Overrun { quantity: 0, price: 0, new_work: done.new_work.sum(line => line.paid) }
   for at, item in done.items {
-    invariant total.quantity.units == done.items[..at].sum(item => winner.cents_for(item.total.code, item.total.built))
-      - done.items[..at].sum(item => winner.cents_for(item.total.code, item.total.estimated))
-    invariant total.new_work.units == done.new_work.sum(line => line.paid.units) + done.items[..at].sum(item => if winner.prices.has(item.total.code) { 0 } else { item.total.paid.units })
+    invariant total.quantity.units
+      == done.items[..at].sum(item => winner.cents_for(item.total.code, item.total.built))
+        - done.items[..at].sum(item => winner.cents_for(item.total.code, item.total.estimated))
+    invariant total.new_work.units
+      == done.new_work.sum(line => line.paid.units)
+        + done.items[..at].sum(item => if winner.prices.has(item.total.code) {
+          0
+        } else {
+          item.total.paid.units
+        })
 
     part = of_item(item.total, winner)
     total.quantity += part.quantity

@@ -8,7 +8,7 @@ import time { Date }
 import server/db { Tx }
 import server/http { Anyone, Created }
 import server/verbs { Verbs }
-import ./access { Editor, Volunteer }
+import ./access { Figures, Volunteer }
 import ./amounts { PaidAmount, QuantityChange }
 import ./contracts { Added }
 import ./ledgers
@@ -59,40 +59,45 @@ fn add_payment(
   sheet: PaymentSheet,
 ) -> Created<Added> {
   editor = access.lock_contract(edit tx, caller, contract_id)
-  added = tx.execute_one<Added>("""
-    insert into {editor.payments()} (contract_id, number, date, is_final, entered_by)
-    values ({contract_id}, {sheet.number}, {sheet.date}, {sheet.is_final}, {editor.account_id})
-    on conflict (contract_id, number) do nothing returning id
-    """)
-    else fail error.conflict("That payment has already been entered.")
+  ledgers.change_figures(edit tx, editor, (edit same, figures) => {
+    added = same.execute_one<Added>("""
+      insert into {figures.payments()} (contract_id, number, date, is_final, entered_by)
+      values ({contract_id}, {sheet.number}, {sheet.date}, {sheet.is_final}, {editor.account_id})
+      on conflict (contract_id, number) do nothing returning id
+      """)
+      else fail error.conflict("That payment has already been entered.")
 
-  add_lines(edit tx, editor, added.id, sheet.lines)
-  Created(added)
+    add_lines(edit same, figures, added.id, sheet.lines)
+    Created(added)
+  })
 }
 
 fn correct_payment(caller: Volunteer, edit tx: Tx, contract_id: Int, id: Int, sheet: PaymentSheet) {
   editor = access.lock_contract(edit tx, caller, contract_id)
-  payments = editor.payments()
+  payments = access.payments(contract_id)
   editor.check_may_correct(tx.one<Int>("select entered_by from {payments} where id = {id}"))
-  tx.execute("""
-    update {payments} set number = {sheet.number}, date = {sheet.date}, is_final = {sheet.is_final}
-    where id = {id}
-    """)
-  tx.execute("delete from {editor.payment_lines()} where payment_id = {id}")
-  add_lines(edit tx, editor, id, sheet.lines)
+  ledgers.change_figures(edit tx, editor, (edit same, figures) => {
+    same.execute("""
+      update {figures.payments()}
+      set number = {sheet.number}, date = {sheet.date}, is_final = {sheet.is_final} where id = {id}
+      """)
+    same.execute("delete from {figures.payment_lines()} where payment_id = {id}")
+    add_lines(edit same, figures, id, sheet.lines)
+  })
 }
 
 fn delete_payment(caller: Volunteer, edit tx: Tx, contract_id: Int, id: Int) {
   editor = access.lock_contract(edit tx, caller, contract_id)
-  payments = editor.payments()
+  payments = access.payments(contract_id)
   editor.check_may_correct(tx.one<Int>("select entered_by from {payments} where id = {id}"))
-  tx.execute("delete from {payments} where id = {id}")
-  ledgers.check_in_range(edit tx, editor)
+  ledgers.change_figures(edit tx, editor, (edit same, figures) => {
+    same.execute("delete from {figures.payments()} where id = {id}")
+  })
 }
 
-fn add_lines(edit tx: Tx, editor: Editor, payment_id: Int, paid: [PaidLine]) {
+fn add_lines(edit tx: Tx, figures: Figures, payment_id: Int, paid: [PaidLine]) {
+  editor = figures.editor
   lines.check_exist(edit tx, editor, "lines", paid.map(line => line.code))
   stored = paid.map(line => StoredPaidLine { payment_id, contract_id: editor.contract_id, line })
-  _ = tx.insert_all(editor.payment_lines(), stored)
-  ledgers.check_in_range(edit tx, editor)
+  _ = tx.insert_all(figures.payment_lines(), stored)
 }

@@ -25,7 +25,9 @@ pub spec fn Bid.can_cost(self, line: Line) -> Bool {
 }
 
 pub spec fn can_cost_all(bids: [Bid], lines: [Line]) -> Bool {
-  every bid in bids { every line in lines { bid.can_cost(line) } }
+  every bid in bids {
+    every line in lines { bid.can_cost(line) }
+  }
 }
 
 pub spec fn Cost.is_of(self, bid: Bid, line: Line) -> Bool {

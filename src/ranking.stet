@@ -26,7 +26,9 @@ pub fn is_compared(line: Line, bids: [Bid]) -> Bool {
 
 pub spec fn share_an_item(bids: [Bid], items: [Line]) -> Bool {
   opaque
-  any item in items { every bid in bids { bid.prices.has(item.code) } }
+  any item in items {
+    every bid in bids { bid.prices.has(item.code) }
+  }
 }
 
 pub fn compared_lines(lines: [Line], bids: [Bid]) -> List<Line> {
@@ -117,7 +119,9 @@ pub fn rank(lines: [Line], bids: [Bid]) -> List<Standing> {
 // Two bids swapped places, or made or broke a tie.
 pub spec fn has_reordered_pair(standings: [Standing]) -> Bool {
   opaque
-  any a in standings { any b in standings { (a.as_bid < b.as_bid) != (a.as_built < b.as_built) } }
+  any a in standings {
+    any b in standings { (a.as_bid < b.as_bid) != (a.as_built < b.as_built) }
+  }
 }
 
 pub fn has_changed(standings: [Standing]) -> Bool {

@@ -86,7 +86,9 @@ pub proof fn others_are_ignored(added: [Line], links: [Link]) {
 
   same_link_is_found(links)
   prove every line in added {
-    links.filter(link => link.status == :approved).any(link => link.line == line.code and link.status == :approved)
+    links
+        .filter(link => link.status == :approved)
+        .any(link => link.line == line.code and link.status == :approved)
       == links.any(link => link.line == line.code and link.status == :approved)
   }
 }
@@ -220,7 +222,10 @@ spec fn Item.holds(self, item: Line, added: [Line], links: [Link]) -> Bool {
 
 // This rounds once, at the end, so that three thirds of a lump sum make a whole one.
 fn combined_quantity(own: Line, linked: [LinkedLine]) -> LineQuantity {
-  claim succeeds == (own.built.units + (linked.sum(each => each.line.built.units * each.factor.units) + 500_000) / 1_000_000 <= max_built_units)
+  claim succeeds
+    == (own.built.units
+        + (linked.sum(each => each.line.built.units * each.factor.units) + 500_000) / 1_000_000
+      <= max_built_units)
   claim if succeeds {
     exact =
       own.built.units * 1_000_000 + linked.sum(each => each.line.built.units * each.factor.units)
