@@ -1,5 +1,8 @@
+import random { Rng }
+import sim
 import ./amounts { Factor, Price, Quantity, Ratio }
-import ./samples { bid, line }
+import ./model
+import ./samples { bid, line, some_amount, some_factor, some_price, some_quantity }
 import ./work { LinkStatus }
 
 fn verdict_for(bids: List<Bid>, is_final: Bool = true) -> Verdict {
@@ -31,15 +34,15 @@ test "the verdict doesn't depend on the order of the bids, or on a tie between t
   expect verdict_for(bids) == expected
 }
 
-// ## A plain model, in whole numbers, of three bids on three items. The first bid won.
+// ## Three bids on three items, in small whole numbers. The first bid won.
 
 type Small = Int where 0 <= it <= 9
 type Third = Int where 0 <= it <= 2
-data ModelItem { estimated: Small, built: Small, paid: Small, prices: [Small; 3], blank_for: Small }
-data ModelAdded { built: Small, paid: Small, item: Third, extra_factor: Third, status: LinkStatus }
-data Model { items: [ModelItem; 3], added: List<ModelAdded> }
+data SmallItem { estimated: Small, built: Small, paid: Small, prices: [Small; 3], blank_for: Small }
+data SmallAdded { built: Small, paid: Small, item: Third, extra_factor: Third, status: LinkStatus }
+data SmallJob { items: [SmallItem; 3], added: List<SmallAdded> }
 
-fn Model.ledger(self) -> Ledger {
+fn SmallJob.ledger(self) -> Ledger {
   bids: List<Bid> = [bid("Winner", []), bid("B", []), bid("C", [])]
   var ledger = Ledger { items: [], added: [], links: [], bids, is_final: true }
   for at, item in @items {
@@ -62,66 +65,58 @@ fn Model.ledger(self) -> Ledger {
   ledger
 }
 
-fn Model.built(self, at: Int) -> Int {
-  linked = @added.filter(added => added.item == at and added.status == :approved)
-  @items[at].built + linked.sum(added => added.built * (1 + added.extra_factor))
+test "a report in whole numbers matches the model" (job: SmallJob) {
+  model.expect_report(of(job.ledger()), job.ledger())
 }
 
-// The bidder's total, had the items in `as_estimated` been built just as they were estimated.
-fn Model.total(self, bidder: Int, as_estimated: [Int]) -> Int {
-  var total = 0
-  for at, item in @items {
-    if item.blank_for < 3 { continue }
-    total += item.prices[bidder] * if as_estimated.has(at) { item.estimated } else { @built(at) }
-  }
+// ## Fractions, credits and extremes, with any number of bids and any of them as the winner
 
-  total
+fn some_line(edit rng: Rng, code: Str) -> Line {
+  line(code, some_quantity(edit rng), some_quantity(edit rng), some_amount(edit rng))
 }
 
-fn Model.has_passed(self, rising: Int, falling: Int, as_estimated: [Int]) -> Bool {
-  before = @total(rising, [0, 1, 2]) - @total(falling, [0, 1, 2])
-  after = @total(rising, as_estimated) - @total(falling, as_estimated)
-  (before > 0 and after <= 0) or (before == 0 and after < 0)
-}
+fn some_ledger(edit rng: Rng) -> Ledger {
+  items = List.filled_by(1 + rng.below(4), at => some_line(edit rng, "{at}"))
+  added = List.filled_by(rng.below(5), at => some_line(edit rng, "new {at}"))
 
-test "totals, ranks and unknown work match the model" (model: Model) {
-  report = of(model.ledger())
-  totals = List.filled_by(3, bidder => model.total(bidder, []))
-  for bidder, standing in report.bids {
-    expect standing.as_bid == Money(model.total(bidder, [0, 1, 2]))
-    expect standing.as_built == Money(totals[bidder])
-    expect standing.rank_as_built - 1 == totals.sorted().find(totals[bidder])
-    for at, shown in report.lines {
-      expect (shown.costs[bidder] == :unknown) == (at >= 3 or model.items[at].blank_for == bidder)
-      expect shown.is_compared == not shown.costs.has(:unknown)
+  var links = List<Link>()
+  for each in added {
+    for status in LinkStatus.all {
+      if rng.below(2) == 0 { continue }
+      item = items[rng.below(items.size)].code
+      links.push(Link { line: each.code, item, factor: some_factor(edit rng), status })
     }
   }
 
-  expect report.overrun_parts == Overrun {
-    quantity: report.lines.sum(each => each.overrun_parts.quantity),
-    price: report.lines.sum(each => each.overrun_parts.price),
-    new_work: report.lines.sum(each => each.overrun_parts.new_work),
-  }
+  var bids = List.filled_by(1 + rng.below(5), at => {
+    priced = items.filter(_ => rng.below(10) > 0)
+    bid(
+      if at == 0 { "Winner" } else { "Firm {at}" },
+      priced.map(item => (item.code, some_price(edit rng))),
+    )
+  })
+
+  rng.shuffle(edit links)
+  rng.shuffle(edit bids)
+  Ledger { items, added, links, bids, is_final: rng.below(8) > 0 }
 }
 
-const subsets: List<List<Int>> = [[], [0], [1], [2], [0, 1], [0, 2], [1, 2], [0, 1, 2]]
-
-test "an upset's lines undo it, and no fewer would" (model: Model) {
-  report = of(model.ledger())
-  expect report.ranking_changed == not report.upsets.is_empty()
-  for rising, first in report.bids {
-    for falling, second in report.bids {
-      found = report.upsets.first_where(
-        each => each.bidder == first.bidder and each.passed == second.bidder
-      )
-      expect (found is not none) == model.has_passed(rising, falling, [])
-
-      upset = found else continue
-      named = upset.lines.filter_map(each => each.code.to_int())
-      expect not model.has_passed(rising, falling, named)
-      expect subsets.all(
-        fewer => fewer.size >= named.size or model.has_passed(rising, falling, fewer)
-      )
+test "a report matches the model, and only fails if it's out of range" (seed: sim.Seed) {
+  var rng = random.new(seed), verdicts = Set<Verdict>(), refused = 0
+  for _ in 0..400 {
+    ledger = some_ledger(edit rng)
+    if model.is_in_range(ledger) {
+      expect ledger.check_costs() succeeds
+      report = of(ledger)
+      model.expect_report(report, ledger)
+      verdicts.add(report.verdict)
+    } else {
+      expect ledger.check_costs() fails work.TooLarge { .. }
+      expect of(ledger) fails work.TooLarge { .. }
+      refused += 1
     }
   }
+
+  // Otherwise the ledgers have stopped being varied enough.
+  expect verdicts.size == Verdict.all.size and refused > 0
 }
