@@ -1,9 +1,12 @@
 import keys
+import sim
 import tasks
 import server/scenarios { anonymous, kill, start }
 import ./scene {
   awarded_job, bolt_bid, elm_street, enter, finished_job, first_payment, join, with_server,
 }
+
+import ./walk
 
 with scenarios
 with Keys, keys.KeyChecks = scene.test_keys()
@@ -87,5 +90,51 @@ test "corrections can't take a quantity below zero, even if they're entered at o
     expect statuses.sorted() == [201, 409]
     expect people[0].delete(first).status() == 409
     expect anonymous().get("{job}/report").json_at("lines.1.built") == "4.0000"
+  })
+}
+
+type FewSeeds = sim.Seed where it < 8
+
+test "the report follows the documents through corrections, deletions and reviews" (
+  seed: FewSeeds,
+) {
+  set_time_limit(5m)
+  with_server(() => walk.run(seed, contracts: 6, steps: 100))
+}
+
+test "a report that's read during a correction has all of it or none" {
+  with_server(() => {
+    ann = join("ann")
+    job = finished_job(ann)
+    before = ann.get("{job}/report").body
+
+    // The amounts and `is_final` are read by different statements.
+    corrected = scene.final_payment.replace("3000", "3100").replace("true", "false")
+    replies = simulate(only: [], () => tasks.map_index(4, at => {
+      if at == 0 { ann.put("{job}/payments/2", corrected) } else { anonymous().get("{job}/report") }
+    }))
+
+    after = ann.get("{job}/report").body
+    expect replies[0].status() == 204 and after != before
+    expect replies[1..].all(reply => reply.body == before or reply.body == after)
+  })
+}
+
+test "a link and a price that are only too large together can't both be saved" {
+  with_server(() => {
+    (ann, rita) = (join("ann"), join("rita", :reviewer))
+    job = finished_job(ann)
+    link =
+      enter(ann, "{job}/links", `{"line":"ledge","item":"rock","factor":1000000,"reason":"Typo"}`)
+    statuses = simulate(only: [], () => tasks.map_index(2, at => {
+      if at == 0 {
+        return ann.put("{job}/bids/2", bolt_bid.replace("80", "80000")).status()
+      }
+
+      rita.post("{link}/review", `{"decision":"approve"}`).status()
+    }))
+
+    expect statuses.sorted() == [204, 409]
+    expect anonymous().get("{job}/report").status() == 200
   })
 }

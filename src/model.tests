@@ -75,8 +75,11 @@ fn item_line(item: Line, ledger: Ledger, winner: Int) -> ReportLine {
     linked,
     overrun_parts: match costs[winner] {
       :unknown => Overrun { quantity: 0, price: 0, new_work: line.paid }
-      :priced(bid) =>
-        Overrun { quantity: bid.as_built - bid.as_bid, price: line.paid - bid.as_built, new_work: 0 }
+      :priced(bid) => Overrun {
+        quantity: bid.as_built - bid.as_bid,
+        price: line.paid - bid.as_built,
+        new_work: 0,
+      }
     },
     costs,
   }
@@ -209,7 +212,8 @@ fn expect_upset(upset: Upset, pair: Pair) {
 
   named = upset.lines.map(each => each.code)
   expect upset.deciding_lines == named.size and not pair.has_passed(named)
-  expect subsets(codes(pair.compared)).all(fewer => fewer.size >= named.size or pair.has_passed(fewer))
+  expect subsets(codes(pair.compared))
+    .all(fewer => fewer.size >= named.size or pair.has_passed(fewer))
 
   swings = codes(pair.compared).map(code => pair.gap([code]) - pair.gap([]))
   expect upset.lines.all(each => each.swing == pair.gap([each.code]) - pair.gap([]))

@@ -1,0 +1,294 @@
+// Has a team enter, correct, delete and review random documents. After each request, its status and
+// the published report have to be the ones that the plain models give.
+import json { Json }
+import random { Rng }
+import server/scenarios { TestClient, anonymous }
+import ./model
+import ./records {
+  BidSheet, ContractSheet, Entered, OrderSheet, Paid, PaymentSheet, Priced, Proposal, Records,
+  SheetLine,
+}
+import ./report { Report }
+import ./samples { some_amount, some_factor, some_price, some_quantity }
+import ./scene { enter, join }
+import ./work { Link, LinkStatus }
+
+// ## Random documents
+// They only name lines that exist. Every contract has the same codes, so that a statement that
+// forgot its contract would mix them.
+
+// So that some change orders can still be deleted.
+const never_paid: Str = "sod"
+
+fn is_likely(edit rng: Rng) -> Bool { rng.below(6) > 0 }
+
+fn some_lines(edit rng: Rng, codes: [Str], is_added: Bool) -> List<SheetLine> {
+  var lines = codes.map(code => SheetLine {
+    code,
+    description: if rng.below(15) > 0 { "Work on {code}" } else { "Other work" },
+    unit: if rng.below(15) > 0 { "FT" } else { "YD" },
+    quantity: some_quantity(edit rng),
+    unit_price: if is_added { some_price(edit rng) } else { none },
+  })
+
+  rng.shuffle(edit lines)
+  if not is_likely(edit rng) { _ = lines.pop() }
+  lines
+}
+
+fn some_contract(edit rng: Rng, number: Int) -> ContractSheet {
+  ContractSheet {
+    number: "{number}",
+    items: some_lines(edit rng, ["pipe", "rock", "sign"], is_added: false),
+  }
+}
+
+fn some_prices(edit rng: Rng, lines: [SheetLine]) -> List<Priced> {
+  var prices = lines.map(line => Priced { code: line.code, unit_price: some_price(edit rng) })
+  if not is_likely(edit rng) { _ = prices.remove(rng.below(prices.size)) }
+  prices
+}
+
+fn some_bid(edit rng: Rng, now: Records) -> BidSheet {
+  bidder = ["Acme", "Acme", "Bolt", "BOLT", "Cole", "Dunn"][rng.below(6)]
+  is_winner = (bidder == "Acme") == is_likely(edit rng)
+  BidSheet { bidder, is_winner, prices: some_prices(edit rng, now.items) }
+}
+
+fn some_order(edit rng: Rng, now: Records) -> OrderSheet {
+  number = 1 + rng.below(3)
+  codes: List<Str> = match number {
+    1 => ["ledge", "fence"]
+    2 => ["gate"]
+    else => [never_paid]
+  }
+
+  OrderSheet {
+    number,
+    added: some_lines(edit rng, codes, is_added: true),
+    changed: some_prices(edit rng, now.items),
+  }
+}
+
+fn some_payment(edit rng: Rng, now: Records) -> PaymentSheet {
+  number = 1 + rng.below(3)
+  lines = now.lines().filter(line => line.code != never_paid and rng.below(2) == 0).map(line => {
+    quantity = some_quantity(edit rng)
+    Paid {
+      code: line.code,
+      quantity: if is_likely(edit rng) { quantity } else { -quantity },
+      amount: some_amount(edit rng),
+    }
+  })
+
+  PaymentSheet { number, is_final: (number == 2) == is_likely(edit rng), lines }
+}
+
+// ## The walk
+
+data Person { client: TestClient, is_reviewer: Bool }
+
+// `seen` has each kind of request that succeeded, and of report that was read.
+data Walk {
+  rng: Rng,
+  team: List<Person>,
+  number: Int,
+  job: Text,
+  now: Records,
+  seen: Set<Text> = Set(),
+}
+
+// The team works on several contracts in turn, since one soon gets hard to change.
+pub fn run(seed: Int, contracts: Int, steps: Int) {
+  team: List<Person> = [
+    Person { client: join("ann"), is_reviewer: false },
+    Person { client: join("bo"), is_reviewer: false },
+    Person { client: join("rita", :reviewer), is_reviewer: true },
+    Person { client: join("ravi", :reviewer), is_reviewer: true },
+  ]
+
+  var walks = List.filled_by(contracts, number => {
+    var rng = random.stream(seed, number)
+    sheet = some_contract(edit rng, number)
+    job = enter(team[0].client, "/contracts", json.encode(sheet))
+    Walk { rng, team, number, job, now: Records { items: sheet.items } }
+  })
+
+  for edit walk in walks {
+    for _ in 0..steps { walk.step() }
+  }
+
+  // No contract was changed by the work on a later one.
+  for edit walk in walks { walk.expect_report() }
+  expect_variety(walks)
+}
+
+fn Walk.step(edit self) {
+  by = @rng.below(@team.size)
+  var next = copy @now
+  request = match @rng.below(14) {
+    0 => {
+      sheet = some_contract(edit @rng, @number)
+      next.items = sheet.items
+      is_allowed = by == 0 or @team[by].is_reviewer
+      Request { kind: "contract", verb: :put, path: "", body: json.encode(sheet), is_allowed }
+    }
+    1..=3 => @change(by, "bids", edit next.bids, some_bid(edit @rng, @now))
+    4..=6 => @change(by, "change-orders", edit next.orders, some_order(edit @rng, @now))
+    7..=9 => @change(by, "payments", edit next.payments, some_payment(edit @rng, @now))
+    10 => @propose(by, edit next) else return
+    else => @review(by, edit next) else return
+  }
+
+  @send(by, request, next)
+  @expect_report()
+}
+
+table Verb | success: Int {
+  post     | 201
+  put      | 204
+  delete   | 204
+  review   | 204
+}
+
+// `is_allowed` says whether the sender may, and `is_timely` whether a link is in the right state.
+data Request {
+  kind: Text,
+  verb: Verb,
+  path: Text,
+  body: Text,
+  is_allowed: Bool = true,
+  is_timely: Bool = true,
+}
+
+// Adds, corrects or deletes one of the documents.
+fn Walk.change<T: Json + Copy>(
+  edit self,
+  by: Int,
+  kind: Str,
+  edit entered: List<Entered<T>>,
+  content: T,
+) -> Request {
+  from content
+
+  body = json.encode(content)
+  if entered.is_empty() or @rng.below(5) < 2 {
+    entered.push(Entered { id: 0, by, content })
+    return Request { kind, verb: :post, path: "/{kind}", body }
+  }
+
+  at = @rng.below(entered.size)
+  (path, is_allowed) = ("/{kind}/{entered[at].id}", entered[at].by == by or @team[by].is_reviewer)
+  if @rng.below(4) == 0 {
+    _ = entered.remove(at)
+    return Request { kind, verb: :delete, path, body: "", is_allowed }
+  }
+
+  entered[at].content = content
+  Request { kind, verb: :put, path, body, is_allowed }
+}
+
+fn Walk.propose(edit self, by: Int, edit next: Records) -> Request? {
+  added = @now.added()
+  (line, item) = ((try @rng.choice(added)).code, (try @rng.choice(@now.items)).code)
+  factor = some_factor(edit @rng)
+  next.links.push(Entered { id: 0, by, content: Link { line, item, factor, status: :pending } })
+  Request {
+    kind: "links",
+    verb: :post,
+    path: "/links",
+    body: json.encode(Proposal { line, item, factor }),
+  }
+}
+
+table Decision | before: LinkStatus | after: LinkStatus {
+  approve      | :pending           | :approved
+  reject       | :pending           | :rejected
+  revoke       | :approved          | :revoked
+}
+
+fn Walk.review(edit self, by: Int, edit next: Records) -> Request? {
+  decision = [Decision.approve, :approve, :reject, :revoke][@rng.below(4)]
+  may_be_late = not is_likely(edit @rng)
+  choices = next.links.filter(link => may_be_late or link.content.status == decision.before)
+  id = (try @rng.choice(choices)).id
+  edit link = try next.links.first_where(link => link.id == id)
+  is_timely = link.content.status == decision.before
+  link.content.status = decision.after
+  Request {
+    kind: decision.name,
+    verb: :review,
+    path: "/links/{link.id}/review",
+    body: json.object().put("decision", decision.name).finish(),
+    is_allowed: @team[by].is_reviewer
+      and not (is_timely and decision == :approve and link.by == by),
+    is_timely,
+  }
+}
+
+fn Walk.send(edit self, by: Int, request: Request, take next: Records) {
+  expected = if not request.is_allowed {
+    403
+  } else if request.is_timely and next.may_follow(@now) {
+    request.verb.success
+  } else {
+    409
+  }
+
+  (client, path) = (@team[by].client, @job + request.path)
+  reply = match request.verb {
+    :post | :review => client.post(path, request.body)
+    :put => client.put(path, request.body)
+    :delete => client.delete(path)
+  }
+
+  expect reply.status() == expected
+  if expected != request.verb.success { return }
+
+  @seen.add("{request.verb} {request.kind}")
+  if request.verb == :post { give_id(edit next, reply.int_at("id")) }
+  next.drop_loose_links()
+  @now = next
+}
+
+// Whatever was just added has had an id of 0.
+fn give_id(edit next: Records, id: Int) {
+  for edit each in next.bids {
+    if each.id == 0 { each.id = id }
+  }
+
+  for edit each in next.orders {
+    if each.id == 0 { each.id = id }
+  }
+
+  for edit each in next.payments {
+    if each.id == 0 { each.id = id }
+  }
+
+  for edit each in next.links {
+    if each.id == 0 { each.id = id }
+  }
+}
+
+fn Walk.expect_report(edit self) {
+  (reply, ledger) = (anonymous().get("{@job}/report"), @now.ledger())
+  if ledger.bids.any(bid => bid.is_winner) {
+    shown = json.decode_strict<Report>(reply.body)
+    model.expect_report(shown, ledger)
+    if shown.is_final { @seen.add("final report") }
+    if shown.ranking_changed { @seen.add("upset") }
+  } else {
+    expect reply.status() == 409 and reply.text_at("code") == "no_winner"
+  }
+}
+
+// Walks that were mostly refused would pass without showing much.
+fn expect_variety(walks: [Walk]) {
+  documents = ["bids", "change-orders", "payments"]
+  wanted: List<Text> = documents.flat_map(kind => ["post {kind}", "put {kind}", "delete {kind}"])
+    + [
+      "put contract", "post links", "review approve", "review reject", "review revoke",
+      "final report", "upset",
+    ]
+  expect wanted.filter(each => not walks.any(walk => walk.seen.has(each))) == []
+}
