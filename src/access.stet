@@ -111,7 +111,11 @@ pub fn Editor.contract(self) -> Writable<Contracts> {
 }
 
 pub type Lines {}
-Lines is tables.Shared { name = "line" }
+
+Lines is tables.Shared {
+  name = "line"
+  fixed = ["change_order_id"]
+}
 
 pub fn lines(contract_id: Int) -> sql.Rows<Lines> {
   Lines.rows().where("contract_id = {contract_id}").read_only()

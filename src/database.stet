@@ -170,5 +170,27 @@ pub Migrations is db.Schema {
         """,
       message: "A line's description and unit can't change while it has a pending or approved link.",
     ),
+    // The routes test these first, and say what's wrong. They're here for a route that doesn't.
+    db_rules.on_insert(
+      "link_starts_as_a_proposal",
+      "link",
+      """
+        new.status = 'pending'
+          and exists (select 1 from line where line.contract_id = new.contract_id
+            and line.code = new.line and line.change_order_id is not null)
+          and exists (select 1 from line where line.contract_id = new.contract_id
+            and line.code = new.item and line.change_order_id is null)
+        """,
+    ),
+    db_rules.on_update(
+      "link_changes_only_by_review",
+      "link",
+      """
+        (old.status, new.status)
+            in (('pending', 'approved'), ('pending', 'rejected'), ('approved', 'revoked'))
+          and exists (select 1 from account
+            where account.id = new.reviewed_by and account.role in ('reviewer', 'admin'))
+        """,
+    ),
   ]
 }
