@@ -30,9 +30,16 @@ fn set_up_team(name: Str) -> Customer {
   spare = enter(author, "{job}/change-orders", `{"number":3,"date":"2027-05-01","reason":"Rain"}`)
   expect author.delete(spare).status() == 204
 
-  link = enter(author, "{job}/links", `{"line":"ledge","item":"rock","reason":"Renamed"}`)
-  expect reviewer.post("{link}/review", `{"decision":"approve"}`).status() == 204
-  _ = enter(author, "{job}/links", `{"line":"fence","item":"sign","reason":"Renamed"}`)
+  // The search replays these. An approval is refused the second time, but a rejection isn't.
+  ledge = `{"line":"ledge","item":"rock","reason":"Renamed"}`
+  fence = `{"line":"fence","item":"sign","reason":"Renamed"}`
+  for (proposal, review) in [(fence, `{"decision":"reject"}`), (ledge, `{"decision":"approve"}`)] {
+    link = enter(author, "{job}/links", proposal)
+    expect reviewer.post("{link}/review", review).status() == 204
+  }
+
+  _ = enter(author, "{job}/links", fence)
+  expect author.get("{job}/report").status() == 200
 
   author_id = author.get(job).int_at("entered_by")
   Customer {
@@ -67,13 +74,14 @@ test "no route lets a role do more than it should" {
   )
 }
 
-// Each seed takes over a minute on Postgres, so all 128 would take most of an hour.
+// Before it searches at all, each seed starts some 260 servers to find its requests, which takes
+// over two minutes. So a few long searches try far more in the same time than 128 short ones would.
 type FewSeeds = request_search.Seed where it < 4
 
 test "no sequence of requests causes a 500" (seed: FewSeeds) {
-  set_time_limit(15m)
+  set_time_limit(30m)
 
   // Nobody on the team is an admin, so the search would keep trying these in vain.
   for_admins = ["POST /accounts", "POST /accounts/:id/token", "DELETE /accounts/:id/token"]
-  request_search.run(with_server, seed, set_up_team, except: for_admins, requests: 100)
+  request_search.run(with_server, seed, set_up_team, except: for_admins, requests: 10_000)
 }
