@@ -110,7 +110,6 @@ pub fn rank(lines: [Line], bids: [Bid]) -> List<Standing> {
   }
 
   prove standings.map(each => each.as_bid) == all_as_bid
-  prove standings.map(each => each.as_built) == all_as_built
   proof cheaper_keeps_order(all_as_bid)
   proof cheaper_keeps_order(all_as_built)
   standings

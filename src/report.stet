@@ -222,12 +222,18 @@ fn of_reviewed(ledger: Ledger) -> Report {
   done = work.gather(items, added, links)
   winner = bids.first_where(bid => bid.is_winner) else fail NoWinner {}
   lines = done.items.map(item => item.total)
+
+  // `lines` are the bid sheet's items as they were built, so they have the same range.
   proof range_is_of_costs(ledger, lines)
+
+  // They have the same estimates.
+  prove lines.sum(line => winner.cents_for(line.code, line.estimated))
+    == items.sum(line => winner.cents_for(line.code, line.estimated))
+
+  // They have the same codes.
+  prove ranking.share_an_item(bids, lines) == ranking.share_an_item(bids, items)
+
   compared = ranking.compared_lines(lines, bids)
-  prove (compared.size > 0) == ranking.share_an_item(bids, items) by {
-    prove every at in 0..items.size { lines[at].code == items[at].code }
-    prove (compared.size > 0) == ranking.share_an_item(bids, lines)
-  }
 
   standings = ranking.rank(lines, bids)
   award = winner.total(lines).as_bid
@@ -259,21 +265,14 @@ fn verdict(standings: [Standing], compared_lines: Size, is_final: Bool) -> Verdi
   lowest = standings.filter(each => each.rank_as_built == 1)
   if not lowest.any(each => each.is_winner) { return :another_is_lower }
 
+  // Everyone in first place has the lowest total, so a second one there is tied with the winner.
   spec winner = standings.find_where(each => each.is_winner and each.rank_as_built == 1) else 0
-  prove standings[winner].is_winner and standings[winner].rank_as_built == 1
-  proof first_place_is_shared(standings, winner)
   prove every first in standings {
     if first.rank_as_built == 1 {
       every other in standings { other.as_built >= first.as_built }
     }
   }
 
-  prove every other in standings { other.as_built >= standings[winner].as_built }
-  prove every other in standings {
-    (other.rank_as_built == 1) == (other.as_built == standings[winner].as_built)
-  }
-
-  prove lowest.size >= 1
   prove if lowest.size != 1 {
     any rival, other in standings {
       rival != winner and other.as_built == standings[winner].as_built
@@ -281,15 +280,6 @@ fn verdict(standings: [Standing], compared_lines: Size, is_final: Bool) -> Verdi
   }
 
   if lowest.size == 1 { :winner_is_lowest } else { :tied }
-}
-
-proof fn first_place_is_shared(standings: [Standing], at: Int) {
-  require 0 <= at < standings.size and standings[at].rank_as_built == 1
-
-  claim (standings.count(each => each.rank_as_built == 1) > 1)
-    == any rival, other in standings { rival != at and other.rank_as_built == 1 }
-
-  prove standings == standings[..at] + [standings[at]] + standings[at + 1..]
 }
 
 fn show_lines(done: Work, bids: [Bid], winner: Bid) -> List<ReportLine> {

@@ -36,7 +36,7 @@ pub data TooLarge { code: Text }
 
 pub fn approved(links: [Link]) -> List<Link> { links.filter(link => link.status == :approved) }
 
-// The table's primary key sees to this.
+// A line's code is part of its primary key, so this holds of any that were read.
 pub spec fn has_distinct_codes(lines: [Line]) -> Bool {
   every a in 0..lines.size {
     every b in 0..a { lines[a].code != lines[b].code }
@@ -71,37 +71,9 @@ pub spec fn Line.is_total_of(self, item: Line, added: [Line], links: [Link]) -> 
   @built.units == built_units(item, added, links) and @paid.units == paid_cents(item, added, links)
 }
 
+// The added lines that have no approved link, which makes them new work.
 pub spec fn unlinked(added: [Line], links: [Link]) -> [Line] {
   added.filter(line => not links.any(link => link.line == line.code and link.status == :approved))
-}
-
-pub proof fn others_are_ignored(added: [Line], links: [Link]) {
-  claim unlinked(added, links.filter(link => link.status == :approved)) == unlinked(added, links)
-  claim every item: Line {
-    built_units(item, added, links.filter(link => link.status == :approved))
-        == built_units(item, added, links)
-      and paid_cents(item, added, links.filter(link => link.status == :approved))
-        == paid_cents(item, added, links)
-  }
-
-  same_link_is_found(links)
-  prove every line in added {
-    links
-        .filter(link => link.status == :approved)
-        .any(link => link.line == line.code and link.status == :approved)
-      == links.any(link => link.line == line.code and link.status == :approved)
-  }
-}
-
-proof fn same_link_is_found(links: [Link]) {
-  claim every item: Text {
-    every line: Text {
-      factor_toward(item, line, links.filter(link => link.status == :approved))
-        == factor_toward(item, line, links)
-    }
-  }
-
-  if not links.is_empty() { same_link_is_found(links[..links.size - 1]) }
 }
 
 pub fn gather(items: [Line], added: [Line], links: [Link]) -> Work {
@@ -129,16 +101,7 @@ pub fn gather(items: [Line], added: [Line], links: [Link]) -> Work {
 
   // A line only counts toward an item by an approved link, and is only new work without one.
   claim if succeeds {
-    every item in result.items {
-      every each in item.linked {
-        links.has(Link {
-          line: each.line.code,
-          item: item.total.code,
-          factor: each.factor,
-          status: :approved,
-        })
-      }
-    }
+    every item in result.items { item.has_only_links_among(links) }
   }
 
   claim if succeeds {
@@ -171,6 +134,17 @@ pub fn gather(items: [Line], added: [Line], links: [Link]) -> Work {
   work
 }
 
+pub spec fn Item.has_only_links_among(self, links: [Link]) -> Bool {
+  every each in @linked {
+    links.has(Link {
+      line: each.line.code,
+      item: @total.code,
+      factor: each.factor,
+      status: :approved,
+    })
+  }
+}
+
 pub spec fn are_same_items(items: [Item], lines: [Line]) -> Bool {
   items.size == lines.size and every at in 0..lines.size {
     items[at].total.code == lines[at].code and items[at].total.estimated == lines[at].estimated
@@ -185,6 +159,7 @@ fn follow_links(items: [Line], added: [Line], links: [Link]) -> Work {
     == items.sum(line => line.paid) + added.sum(line => line.paid)
   claim are_same_items(result.items, items)
   claim result.new_work == unlinked(added, links)
+  claim every item in result.items { item.has_only_links_among(links) }
   claim if has_distinct_codes(items) {
     every at, item in items { result.items[at].holds(item, added, links) }
   }
@@ -194,6 +169,7 @@ fn follow_links(items: [Line], added: [Line], links: [Link]) -> Work {
     invariant work.items.sum(item => item.total.paid) + work.new_work.sum(line => line.paid)
       == items.sum(line => line.paid) + added[..done].sum(line => line.paid)
     invariant are_same_items(work.items, items)
+    invariant every item in work.items { item.has_only_links_among(links) }
     invariant work.new_work == unlinked(added[..done], links)
     invariant if has_distinct_codes(items) {
       every at, item in items { work.items[at].holds(item, added[..done], links) }
@@ -236,4 +212,36 @@ fn combined_quantity(own: Line, linked: [LinkedLine]) -> LineQuantity {
   units = Int.of((millionths + 500_000) / 1_000_000 + own.built.units)
     else fail TooLarge { code: own.code }
   LineQuantity.of(Quantity.units(units)) else fail TooLarge { code: own.code }
+}
+
+// ## Lemmas
+
+// Dropping the links that aren't approved changes no total.
+pub proof fn others_are_ignored(added: [Line], links: [Link]) {
+  claim unlinked(added, links.filter(link => link.status == :approved)) == unlinked(added, links)
+  claim every item: Line {
+    built_units(item, added, links.filter(link => link.status == :approved))
+        == built_units(item, added, links)
+      and paid_cents(item, added, links.filter(link => link.status == :approved))
+        == paid_cents(item, added, links)
+  }
+
+  same_link_is_found(links)
+  prove every line in added {
+    links
+        .filter(link => link.status == :approved)
+        .any(link => link.line == line.code and link.status == :approved)
+      == links.any(link => link.line == line.code and link.status == :approved)
+  }
+}
+
+proof fn same_link_is_found(links: [Link]) {
+  claim every item: Text {
+    every line: Text {
+      factor_toward(item, line, links.filter(link => link.status == :approved))
+        == factor_toward(item, line, links)
+    }
+  }
+
+  if not links.is_empty() { same_link_is_found(links[..links.size - 1]) }
 }
