@@ -52,6 +52,7 @@ test "when two volunteers each enter a winner at once, only one is saved" {
   with_server(() => {
     people = [join("ann"), join("bo")]
     job = enter(people[0], "/contracts", elm_street)
+    scene.open_connections()
     statuses = tasks.map_index(
       2,
       at => people[at].post("{job}/bids", acme_bid.replace("Acme", "Firm {at}")).status(),

@@ -85,6 +85,7 @@ test "corrections can't take a quantity below zero, even if they're entered at o
     people = [join("ann"), join("bo")]
     job = awarded_job(people[0])
     first = enter(people[0], "{job}/payments", rock_payment(1, 10))
+    scene.open_connections()
     statuses =
       tasks.map_index(2, at => people[at].post("{job}/payments", rock_payment(2 + at, -6)).status())
     expect statuses.sorted() == [201, 409]
@@ -110,6 +111,7 @@ test "a report that's read during a correction has all of it or none" {
 
     // The amounts and `is_final` are read by different statements.
     corrected = scene.final_payment.replace("3000", "3100").replace("true", "false")
+    scene.open_connections()
     replies = simulate(only: [], () => tasks.map_index(4, at => {
       if at == 0 { ann.put("{job}/payments/2", corrected) } else { anonymous().get("{job}/report") }
     }))
@@ -126,6 +128,7 @@ test "a link and a price that are only too large together can't both be saved" {
     job = finished_job(ann)
     link =
       enter(ann, "{job}/links", `{"line":"ledge","item":"rock","factor":1000000,"reason":"Typo"}`)
+    scene.open_connections()
     statuses = simulate(only: [], () => tasks.map_index(2, at => {
       if at == 0 {
         return ann.put("{job}/bids/2", bolt_bid.replace("80", "80000")).status()

@@ -78,6 +78,7 @@ test "when two links from one line are approved at once, only one counts" {
     (ann, reviewers) = (join("ann"), [join("rita", :reviewer), join("ravi", :reviewer)])
     job = finished_job(ann)
     rivals = ["rock", "pipe"].map(item => enter(ann, "{job}/links", proposal("ledge", item)))
+    scene.open_connections()
     expect tasks.map_index(2, at => decide(reviewers[at], rivals[at], :approve)).sorted()
       == [204, 409]
   })
@@ -97,5 +98,23 @@ test "a linked line can't be removed or made into other work until its link is r
     expect ann.delete(order).status() == 409
     expect ann.put(order, ledge_order.replace("550", "560")).status() == 204
     expect decide(rita, link, :revoke) == 204 and ann.delete(order).status() == 204
+  })
+}
+
+// No constraint stands behind this, so it fails if changes to a contract stop taking turns.
+test "when two links that are only too large together are approved at once, one is refused" {
+  with_server(() => {
+    (ann, reviewers) = (join("ann"), [join("rita", :reviewer), join("ravi", :reviewer)])
+    job = finished_job(ann)
+    expect ann.put("{job}/bids/2", scene.bolt_bid.replace("80", "800000")).status() == 204
+    links = [proposal("ledge", factor: 10_000), proposal("fence", factor: 1_000_000)].map(
+      body => enter(ann, "{job}/links", body)
+    )
+
+    scene.open_connections()
+    statuses =
+      simulate(only: [], () => tasks.map_index(2, at => decide(reviewers[at], links[at], :approve)))
+    expect statuses.sorted() == [204, 409]
+    expect anonymous().get("{job}/report").status() == 200
   })
 }

@@ -41,6 +41,7 @@ test "when two volunteers enter the same payment at once, it's saved once" {
   with_server(() => {
     people = [join("ann"), join("bo")]
     payments = "{awarded_job(people[0])}/payments"
+    scene.open_connections()
     statuses = tasks.map_index(2, at => people[at].post(payments, first_payment).status())
     expect statuses.sorted() == [201, 409]
   })

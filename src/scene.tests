@@ -1,8 +1,9 @@
 // Helpers for tests that run the real server beside an empty database.
 import json
 import keys { FakeKeys }
+import tasks
 import server/db { Schema }
-import server/scenarios { TestClient, as_user }
+import server/scenarios { TestClient, anonymous, as_user }
 import server/test_db
 import ./access { Role }
 import ./database
@@ -28,6 +29,10 @@ pub fn join(name: Str, role: Role = :volunteer) -> TestClient {
 }
 
 pub fn with_server(scene: fn()) { test_db.run(main.main, database.Migrations.steps, scene) }
+
+// Call this before a race. Otherwise the second request waits for a new connection to the database,
+// and the first is over before it begins.
+pub fn open_connections() { _ = tasks.map_index(8, _ => anonymous().get("/contracts")) }
 
 // ## Elm Street, a job whose winner bid low on pipe and high on rock
 
