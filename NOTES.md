@@ -20,6 +20,8 @@
    ahead of a dearer one.
 6. Only a reviewer approves a link, and never one that they proposed.
 7. Readers change nothing, and a volunteer changes only what they entered.
+8. A contract that has a winner always has a report. A change that would take it out of range is
+   refused.
 
 ## Other rules
 - A line's cost is rounded to the cent, with a half going away from zero. Linked quantities are
@@ -38,7 +40,8 @@
 - A link leads straight from an added line to a bid item, even if the line was renamed twice. It's
   never edited, and one that's rejected or revoked has to be proposed again.
 - A line can't be removed while a bid, a change order or a payment names it. While it has a pending
-  or approved link, it can't be removed, and its description and unit can't change.
+  or approved link, it can't be removed, and its description and unit can't change. Removing a line
+  also removes its rejected and revoked links, whoever proposed them.
 - A correction replaces a document, and the earlier version isn't kept.
 - A contract has at most 3,000 lines, 50 bids, 1,000 change orders, 300 payments and 3,000 pending
   links. A line's quantity is at most a billion, with 4 places. A unit price (5 places) or a paid

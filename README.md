@@ -80,19 +80,47 @@ and perhaps 0.6 and 0.4 for "furnish pipe" and "install pipe", which measure the
 
 ## What's proved and what's tested
 
-These are proved for every report, given the lines, bids and links that were read from the database:
-- The three parts add up exactly to what was paid minus the award.
-- Whatever the links are, the report's `paid` is the sum of what was paid on every line, and its
-  `award` is the winner's bid.
-- Every bid's totals use its own prices, the same quantities, and just the items that all bidders priced.
-- A cheaper bid ranks ahead of a dearer one, and equal bids share a rank.
+**Proved** of every report, given the lines, bids and links that were read from the database:
+- The three parts add up exactly to what was paid minus the award. The quantity part is how much the
+  winner's bid grew, and the new-work part is what was paid for work that it had no price for.
+- Whatever the links are, `paid` is the sum of what was paid on every line, and `award` is the
+  winner's bid.
+- An item's built quantity is its own plus its approved links' at their factors, rounded once. Its
+  payments are its own plus theirs. Every added line with no approved link is listed as new work.
+- A bidder's cost is `unknown` just where they didn't price the item, and on all new work. Every
+  other cost is at their own price, to the nearest cent.
+- Every bid's compared totals use its own prices, the quantities that are shown, and just the items
+  that all bidders priced.
+- A bid's rank is one more than the number of cheaper bids, and `ranking_changed` is true just if two
+  bids swapped places, or made or broke a tie.
+- The verdict is true of the totals as built. It's withheld just if the job isn't final, or there's
+  only one bid, or no item was priced by everyone.
 - Adding, removing or changing links that aren't approved leaves the whole report the same.
+- The range check accepts just the contracts whose quantities and costs are within NOTES.md's limits,
+  and the report refuses none of those that has a winner.
 
-Postgres checks at each write that a payment is entered once, that a contract has at most one winner
-and a line at most one approved link, and that nobody approves their own link. The service checks
-that quantities and costs stay in range at each write that changes them.
+The proofs stop at the rows that go in and the record that comes out, and don't rule out a panic.
+Those about linked quantities and the range take it from Postgres that a contract's codes differ, and
+that a line has at most one approved link.
 
-The rest is only tested. A plain model checks the quantities that links add up to, the rank numbers,
-what's shown as unknown and the lines behind an upset. Examples check the verdict. Runs of the whole
-server check the SQL that adds up payments, the JSON, the roles, races and retries. A script enters
-the largest contract, of 3,000 lines and 50 bids, whose report takes under a second.
+**Checked by the compiler:** a route can only write a contract's documents or links once it holds the
+contract's lock, and only write its items, prices, payments or a link's status inside the function
+that ends with the range check. The exception is the contract's own row, which its author can reach
+without the lock in order to add it.
+
+**Checked at run time.** The service makes that range check on each such write. Postgres checks that a
+payment is entered once and none follows the final one, and that a contract has at most one winner. It
+also checks that a link starts as a proposal from an added line to a bid item, that a reviewer who
+didn't propose it is recorded as approving it, and that a line has at most one approved link.
+
+**Only tested:**
+- The upsets and their deciding lines, and each line's `linked` and `overrun_parts`. A plain model
+  checks every field of the report, with fractions, credits, rounding, ties and the largest amounts.
+- The SQL that reads a contract, whether it's final, and the JSON. A team makes thousands of random
+  entries, corrections, deletions and reviews. After each, the status and the published report have
+  to match a plain model of the documents.
+- Who may use each route, and races and retries, in runs of the whole server.
+- That no request gets a 500, by a search of about 40,000 that gets every write to save, apart from the
+  admin's.
+- The largest contract, of 3,000 lines and 50 bids, which a script enters. Its report takes under a
+  second.
