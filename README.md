@@ -105,8 +105,8 @@ that a line has at most one approved link.
 
 **Checked by the compiler:** a route can only write a contract's documents or links once it holds the
 contract's lock, and only write its items, prices, payments or a link's status inside the function
-that ends with the range check. The exception is the contract's own row, which its author can reach
-without the lock in order to add it.
+that ends with the range check. Deleting a whole bid or contract needs no check, and a contract's own
+row can be written by its author without the lock, which is how it's added.
 
 **Checked at run time.** The service makes that range check on each such write. Postgres checks that a
 payment is entered once and none follows the final one, and that a contract has at most one winner. It

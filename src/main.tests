@@ -1,4 +1,5 @@
 // These tests find each route by themselves, so they also cover ones that are added later.
+import json
 import server/access_test { Customer }
 import server/request_search
 import server/scenarios
@@ -33,9 +34,18 @@ fn set_up_team(name: Str) -> Customer {
   // The search replays these. An approval is refused the second time, but a rejection isn't.
   ledge = `{"line":"ledge","item":"rock","reason":"Renamed"}`
   fence = `{"line":"fence","item":"sign","reason":"Renamed"}`
-  for (proposal, review) in [(fence, `{"decision":"reject"}`), (ledge, `{"decision":"approve"}`)] {
+  reviews: List<(Str, List<Str>)> = [
+    (fence, ["reject"]),
+    (fence, ["approve", "revoke"]),
+    (ledge, ["approve"]),
+  ]
+  for (proposal, decisions) in reviews {
     link = enter(author, "{job}/links", proposal)
-    expect reviewer.post("{link}/review", review).status() == 204
+    for decision in decisions {
+      expect reviewer.post("{link}/review", json.object().put("decision", decision).finish())
+          .status()
+        == 204
+    }
   }
 
   _ = enter(author, "{job}/links", fence)
