@@ -122,5 +122,5 @@ didn't propose it is recorded as approving it, and that a line has at most one a
 - Who may use each route, and races and retries, in runs of the whole server.
 - That no request gets a 500, by a search of about 40,000 that gets every write to save, apart from the
   admin's.
-- The largest contract, of 3,000 lines and 50 bids, which a script enters. Its report takes under a
-  second.
+- The largest contract, of 3,000 lines and 50 bids, which a script enters. Its report takes about
+  1.3 s in the development build that the script runs.
