@@ -6,45 +6,15 @@ how many payments to enter. The limit is 300, which takes minutes.
 """
 import json
 import os
-import subprocess
 import time
-import urllib.error
-import urllib.request
 from concurrent.futures import ThreadPoolExecutor
 from decimal import Decimal
 
+from service import call, enter, running
+
 LINES, BIDS = 3000, 50
 PAYMENTS = int(os.environ.get("PAYMENTS", 3))
-TOKEN = "the-admin-token-for-this-script"
 CODES = [f"{n:040}" for n in range(LINES)]
-
-
-def call(method, path, body=None, expect=200):
-    request = urllib.request.Request(
-        os.environ["URL"] + path,
-        method=method,
-        data=None if body is None else json.dumps(body, ensure_ascii=False).encode(),
-        headers={} if method == "GET" else {
-            "Authorization": f"Bearer {TOKEN}",
-            "Content-Type": "application/json",
-        },
-    )
-    try:
-        reply = urllib.request.urlopen(request, timeout=60)
-    except urllib.error.HTTPError as refusal:
-        reply = refusal
-    text = reply.read()
-    assert reply.status == expect, (method, path, reply.status, text[:200])
-    return text
-
-
-def wait_until_up():
-    for _ in range(300):
-        try:
-            return call("GET", "/healthz")
-        except (OSError, AssertionError):
-            time.sleep(0.1)
-    raise SystemExit("the server didn't start")
 
 
 def sheet(codes):
@@ -70,7 +40,7 @@ def payment(number):
 
 def enter_contract():
     call("POST", "/contracts", sheet(CODES + ["one too many"]), 409)
-    job = f"/contracts/{json.loads(call('POST', '/contracts', sheet(CODES), 201))['id']}"
+    job = enter("/contracts", sheet(CODES))
     for bidder in range(BIDS):
         call("POST", f"{job}/bids", bid(bidder), 201)
     call("POST", f"{job}/bids", bid(BIDS), 409)
@@ -98,7 +68,6 @@ def check(report):
 
 
 def main():
-    wait_until_up()
     start = time.monotonic()
     job = enter_contract()
     entered = time.monotonic()
@@ -111,9 +80,5 @@ def main():
         assert all(readers.map(lambda _: call("GET", f"{job}/report") == text, range(8)))
 
 
-server = subprocess.Popen([os.environ["PROGRAM"]], env={**os.environ, "ADMIN_TOKEN": TOKEN})
-try:
+with running():
     main()
-finally:
-    server.terminate()
-    server.wait()
