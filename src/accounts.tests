@@ -1,6 +1,7 @@
 import keys
-import server/scenarios { anonymous }
-import ./scene { admin, join, with_server }
+import tasks
+import server/scenarios { anonymous, wait }
+import ./scene { admin, enter, join, with_server }
 
 with scenarios
 with Keys, keys.KeyChecks = scene.test_keys()
@@ -23,5 +24,26 @@ test "someone whose token is revoked can enter nothing more" {
     expect admin().get("/accounts").json_at("items.1") == `{"id":2,"name":"ann","role":"volunteer"}`
     expect admin().delete("/accounts/2/token").status() == 204
     expect ann.post("/contracts", scene.elm_street).status() == 401
+  })
+}
+
+test "an approval that's still arriving when its reviewer's token is revoked isn't saved" {
+  with_server(() => {
+    (ann, rita) = (join("ann"), join("rita", :reviewer))
+    job = scene.finished_job(ann)
+    link = enter(ann, "{job}/links", `{"line":"ledge","item":"rock","reason":"Renamed"}`)
+    before = anonymous().get("{job}/report").body
+
+    statuses = tasks.map_index(2, at => {
+      if at == 0 {
+        return rita.with_slow_body(1s).post("{link}/review", `{"decision":"approve"}`).status()
+      }
+
+      wait(500ms)
+      admin().delete("/accounts/3/token").status()
+    })
+
+    expect statuses == [401, 204]
+    expect anonymous().get("{job}/report").body == before
   })
 }
