@@ -21,58 +21,77 @@ pub Role is Row
 const reviewer_rank = 1
 expect reviewer_rank == Int(Role.reviewer)
 
+// `token_hash` is none for ADMIN_TOKEN, which isn't stored.
+pub type Login { account_id: Int, token_hash: [u8; 32]? }
+
 // Each of these also lets in the roles above it.
-pub type Volunteer = SignedIn<Text>
-pub type Reviewer = verbs.HasRole<Text, reviewer_rank>
-pub type Admin = Staff<Text>
+pub type Volunteer = SignedIn<Login>
+pub type Reviewer = verbs.HasRole<Login, reviewer_rank>
+pub type Admin = Staff<Login>
 
 // The first migration adds this account.
-const admin_id: Str = "1"
+const admin_id = 1
 
 data TokenOwner is Row { id: Int, role: Role }
 
 // The admin's token is a setting. Every other is stored, as its hash.
-pub fn sign_in(request: http.SignInRequest, admin_token: keys.Key) -> auth.SignIn<Text> {
+pub fn sign_in(request: http.SignInRequest, admin_token: keys.Key) -> auth.SignIn<Login> {
   proof = auth.verify_key("ADMIN_TOKEN", request.bearer(), admin_token) catch e {
     return auth.key_unavailable(e)
   }
 
   if proof is not none {
-    return auth.by_proof_lookup(proof, _ => :found(copy admin_id, Int(Role.admin)))
+    return auth.by_proof_lookup_with_id(
+      proof,
+      _ => :found(Login { account_id: admin_id, token_hash: none }, Int(Role.admin)),
+      login => "{login.account_id}",
+    )
   }
 
-  auth.by_hash(request.bearer(), hash => {
-    owner = Accounts.whole().find_by_token<TokenOwner>("token_hash", hash) else return :unknown
-    :found("{owner.id}", Int(owner.role))
-  })
+  auth.by_hash_with_id(
+    request.bearer(),
+    hash => {
+      owner = Accounts.whole().find_by_token<TokenOwner>("token_hash", hash) else return :unknown
+      :found(Login { account_id: owner.id, token_hash: hash }, Int(owner.role))
+    },
+    login => "{login.account_id}",
+  )
 }
 
-pub fn account_id(caller: Volunteer) -> Int {
-  caller.id.to_int() else panic("sign_in names each caller by their account's id")
+// Someone whose token still works, and can't be revoked until this transaction ends. No table can
+// be written without one.
+pub check Writer { pub account_id: Int, is_reviewer: Bool }
+
+// Fails with 401 if the token has ended since the request was signed in. Call this before taking any
+// other lock. It makes an account's writes take turns, since Postgres would let an endless run of
+// shared locks keep a revocation waiting.
+pub fn lock_account(edit tx: Tx, caller: Volunteer) -> Writer {
+  if caller.id.token_hash is some(hash) {
+    _ = tx.one<Int>("select id from {Accounts.rows()} where token_hash = {hash} for update")
+      else fail error.new(401, "That token has been revoked.")
+  }
+
+  Writer { account_id: caller.id.account_id, is_reviewer: caller.role >= Int(Role.reviewer) }
 }
 
 // Someone who is changing a contract. They hold its lock, so changes to one contract take
 // turns, and what a handler has checked is still true when it commits.
-pub check Editor { pub contract_id: Int, pub account_id: Int, is_reviewer: Bool }
+pub check Editor { pub contract_id: Int, pub writer: Writer }
 
 // Fails with 404 if there is no such contract.
 pub fn lock_contract(edit tx: Tx, caller: Volunteer, contract_id: Int) -> Editor {
   _ = error.found(
     tx.one<Int>("select id from {Contracts.rows()} where id = {contract_id} for update")
   )
-  Editor {
-    contract_id,
-    account_id: account_id(caller),
-    is_reviewer: caller.role >= Int(Role.reviewer),
-  }
+  Editor { contract_id }
 }
 
 // A document is corrected or deleted by whoever entered it, or by a reviewer. `entered_by` is none
 // if there's no such document.
 pub fn Editor.check_may_correct(self, entered_by: Int?) {
-  claim succeeds == (entered_by is some(author) and (author == @account_id or @is_reviewer))
+  claim succeeds == (entered_by is some(author) and (author == @writer.account_id or @writer.is_reviewer))
 
-  if error.found(entered_by) != @account_id and not @is_reviewer {
+  if error.found(entered_by) != @writer.account_id and not @writer.is_reviewer {
     fail error.forbidden("Only a reviewer can change what someone else entered.")
   }
 }
@@ -91,7 +110,9 @@ pub type Writable<T> = sql.Writable<T, sql.Everyone>
 pub type Accounts {}
 Accounts is tables.Shared { name = "account" }
 
-pub fn accounts_for(_: Admin) -> Writable<Accounts> { Accounts.rows() }
+pub fn accounts_for(_: Admin) -> sql.Rows<Accounts> { Accounts.rows().read_only() }
+
+pub fn Writer.accounts(self, _: Admin) -> Writable<Accounts> { Accounts.rows() }
 
 pub type Contracts {}
 
@@ -102,8 +123,8 @@ Contracts is tables.Shared {
 
 pub fn contracts() -> sql.Rows<Contracts> { Contracts.rows().read_only() }
 
-pub fn own_contracts(caller: Volunteer) -> Writable<Contracts> {
-  Contracts.rows().restrict_to("entered_by = {account_id(caller)}")
+pub fn Writer.own_contracts(self) -> Writable<Contracts> {
+  Contracts.rows().restrict_to("entered_by = {@account_id}")
 }
 
 pub fn Editor.contract(self) -> Writable<Contracts> {

@@ -7,7 +7,7 @@ import server/db { Tx }
 import server/http { Anyone, Created }
 import server/row
 import server/verbs { Verbs }
-import ./access { Editor, Volunteer }
+import ./access { Editor, Login, Volunteer }
 import ./amounts { UnitPrice }
 import ./contracts { Added }
 import ./ledgers
@@ -16,7 +16,7 @@ import ./texts { Code, Name }
 
 const max_per_contract = 50
 
-pub fn add_routes(edit router: http.Router<Text>) {
+pub fn add_routes(edit router: http.Router<Login>) {
   router.query("GET /contracts/:contract_id/bids", list_bids)
   router.change("POST /contracts/:contract_id/bids", add_bid)
   router.query("GET /contracts/:contract_id/bids/:id", show_bid)
@@ -50,7 +50,7 @@ fn add_bid(caller: Volunteer, edit tx: Tx, contract_id: Int, sheet: BidSheet) ->
   check_fits(edit tx, editor, sheet, replaces: none)
   added = row.required(tx.execute_one<Added>("""
     insert into {editor.bids()} (contract_id, bidder, is_winner, entered_by)
-    values ({contract_id}, {sheet.bidder}, {sheet.is_winner}, {editor.account_id}) returning id
+    values ({contract_id}, {sheet.bidder}, {sheet.is_winner}, {editor.writer.account_id}) returning id
     """))
 
   save_prices(edit tx, editor, added.id, sheet.prices)

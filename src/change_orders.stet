@@ -8,13 +8,13 @@ import time { Date }
 import server/db { Tx }
 import server/http { Anyone, Created }
 import server/verbs { Verbs }
-import ./access { Editor, Volunteer }
+import ./access { Editor, Login, Volunteer }
 import ./amounts { LineQuantity, QuantityChange, UnitPrice }
 import ./contracts { Added }
 import ./lines { StoredLine }
 import ./texts { Code, Description, Name }
 
-pub fn add_routes(edit router: http.Router<Text>) {
+pub fn add_routes(edit router: http.Router<Login>) {
   router.query("GET /contracts/:contract_id/change-orders", list_orders)
   router.change("POST /contracts/:contract_id/change-orders", add_order)
   router.query("GET /contracts/:contract_id/change-orders/:id", show_order)
@@ -76,7 +76,7 @@ fn add_order(
   editor = access.lock_contract(edit tx, caller, contract_id)
   added = tx.execute_one<Added>("""
     insert into {editor.change_orders()} (contract_id, number, date, reason, entered_by)
-    values ({contract_id}, {sheet.number}, {sheet.date}, {sheet.reason}, {editor.account_id})
+    values ({contract_id}, {sheet.number}, {sheet.date}, {sheet.reason}, {editor.writer.account_id})
     on conflict (contract_id, number) do nothing returning id
     """)
     else fail error.conflict("That change order has already been entered.")

@@ -7,13 +7,13 @@ import server/db { Page, Tx }
 import server/http { Anyone, Created }
 import server/owned
 import server/verbs { Verbs }
-import ./access { Editor, Volunteer }
+import ./access { Editor, Login, Volunteer }
 import ./amounts { LineQuantity }
 import ./ledgers
 import ./lines { StoredLine }
 import ./texts { Code, Description, Name }
 
-pub fn add_routes(edit router: http.Router<Text>) {
+pub fn add_routes(edit router: http.Router<Login>) {
   router.read("GET /contracts", list_contracts)
   router.change("POST /contracts", add_contract)
   router.query("GET /contracts/:contract_id", show_contract)

@@ -5,14 +5,14 @@ import server/db { Tx }
 import server/http { Anyone }
 import server/row
 import server/verbs { Verbs }
-import ./access { Editor, Figures }
+import ./access { Editor, Figures, Login }
 import ./amounts { LineQuantity, Money, Quantity, UnitPrice }
 import ./contracts
 import ./pricing { Bid }
 import ./report { Ledger, NoWinner, Report }
 import ./work { Line, Link, TooLarge }
 
-pub fn add_routes(edit router: http.Router<Text>) {
+pub fn add_routes(edit router: http.Router<Login>) {
   router.read("GET /contracts/:contract_id/report", show_report)
 }
 

@@ -8,7 +8,7 @@ import server/http { Created }
 import server/owned
 import server/row
 import server/verbs { Verbs }
-import ./access { Editor, Reviewer, Volunteer }
+import ./access { Editor, Login, Reviewer, Volunteer }
 import ./amounts { Factor }
 import ./contracts { Added }
 import ./ledgers
@@ -18,7 +18,7 @@ import ./work { LinkStatus }
 
 const max_pending = lines.max_per_contract
 
-pub fn add_routes(edit router: http.Router<Text>) {
+pub fn add_routes(edit router: http.Router<Login>) {
   router.read("GET /links", list_links)
   router.change("POST /contracts/:contract_id/links", propose)
   router.change("POST /contracts/:contract_id/links/:id/review", review)
@@ -66,7 +66,7 @@ fn propose(caller: Volunteer, edit tx: Tx, contract_id: Int, new: Proposal) -> C
   Created(row.required(tx.execute_one<Added>("""
     insert into {editor.pending_links()} (contract_id, line, item, factor, reason, status, proposed_by)
     values ({contract_id}, {new.line}, {new.item}, {new.factor}, {new.reason}, 'pending',
-      {editor.account_id})
+      {editor.writer.account_id})
     returning id
     """)))
 }
@@ -87,14 +87,14 @@ fn review(reviewer: Reviewer, edit tx: Tx, contract_id: Int, id: Int, sent: Revi
 
   ledgers.change_figures(edit tx, editor, (edit same, figures) => {
     same.execute("""
-      update {figures.links()} set status = {sent.decision.after}, reviewed_by = {editor.account_id}
+      update {figures.links()} set status = {sent.decision.after}, reviewed_by = {editor.writer.account_id}
       where id = {id}
       """)
   })
 }
 
 fn check_may_approve(edit tx: Tx, editor: Editor, link: Link) {
-  if link.proposed_by == editor.account_id {
+  if link.proposed_by == editor.writer.account_id {
     fail error.forbidden("Another reviewer has to approve a link that you proposed.")
   }
 

@@ -8,7 +8,7 @@ import system
 import server/config
 import server/db { Db }
 import server/http
-import ./access { Role }
+import ./access { Login, Role }
 import ./accounts
 import ./bids
 import ./change_orders
@@ -21,7 +21,7 @@ import ./payments
 // Room for a document with every line at its longest, and for the largest contract's report.
 const document_limits = http.Options { max_body: 16 << 20, cpu: 5s }
 
-fn add_routes(edit router: http.Router<Text>) {
+fn add_routes(edit router: http.Router<Login>) {
   accounts.add_routes(edit router)
   router.with(document_limits, group => {
     contracts.add_routes(edit group)

@@ -8,14 +8,14 @@ import time { Date }
 import server/db { Tx }
 import server/http { Anyone, Created }
 import server/verbs { Verbs }
-import ./access { Figures, Volunteer }
+import ./access { Figures, Login, Volunteer }
 import ./amounts { PaidAmount, QuantityChange }
 import ./contracts { Added }
 import ./ledgers
 import ./lines
 import ./texts { Code }
 
-pub fn add_routes(edit router: http.Router<Text>) {
+pub fn add_routes(edit router: http.Router<Login>) {
   router.query("GET /contracts/:contract_id/payments", list_payments)
   router.change("POST /contracts/:contract_id/payments", add_payment)
   router.query("GET /contracts/:contract_id/payments/:id", show_payment)
@@ -62,7 +62,7 @@ fn add_payment(
   ledgers.change_figures(edit tx, editor, (edit same, figures) => {
     added = same.execute_one<Added>("""
       insert into {figures.payments()} (contract_id, number, date, is_final, entered_by)
-      values ({contract_id}, {sheet.number}, {sheet.date}, {sheet.is_final}, {editor.account_id})
+      values ({contract_id}, {sheet.number}, {sheet.date}, {sheet.is_final}, {editor.writer.account_id})
       on conflict (contract_id, number) do nothing returning id
       """)
       else fail error.conflict("That payment has already been entered.")
