@@ -22,8 +22,11 @@
 7. Readers change nothing, and a volunteer changes only what they entered.
 8. A contract that has a winner always has a report. A change that would take it out of range is
    refused.
+9. Once the admin is told that a token is revoked or replaced, nothing more is saved with it. Its
+   holder can't put that off by keeping busy.
 
 ## Other rules
+- One account's writes take turns, even on different contracts.
 - A line's cost is rounded to the cent, with a half going away from zero. Linked quantities are
   added exactly, and then rounded once to four places.
 - A price of 0 is a price. Only an item that's left out of a bid is unpriced.

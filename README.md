@@ -103,7 +103,8 @@ The proofs stop at the rows that go in and the record that comes out, and don't 
 Those about linked quantities and the range take it from Postgres that a contract's codes differ, and
 that a line has at most one approved link.
 
-**Checked by the compiler:** a route can only write a contract's documents or links once it holds the
+**Checked by the compiler:** a route can only write once it has found the caller's token again, and
+locked it against being revoked. It can only write a contract's documents or links once it holds the
 contract's lock, and only write its items, prices, payments or a link's status inside the function
 that ends with the range check. Deleting a whole bid or contract needs no check, and a contract's own
 row can be written by its author without the lock, which is how it's added.
@@ -119,7 +120,8 @@ didn't propose it is recorded as approving it, and that a line has at most one a
 - The SQL that reads a contract, whether it's final, and the JSON. A team makes thousands of random
   entries, corrections, deletions and reviews. After each, the status and the published report have
   to match a plain model of the documents.
-- Who may use each route, and races and retries, in runs of the whole server.
+- Who may use each route, and races and retries, in runs of the whole server. A script revokes a
+  volunteer who is writing nonstop.
 - That no request gets a 500, by a search of about 40,000 that gets every write to save, apart from the
   admin's.
 - The largest contract, of 3,000 lines and 50 bids, which a script enters. Its report takes about

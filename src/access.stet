@@ -62,9 +62,9 @@ pub fn sign_in(request: http.SignInRequest, admin_token: keys.Key) -> auth.SignI
 // be written without one.
 pub check Writer { pub account_id: Int, is_reviewer: Bool }
 
-// Fails with 401 if the token has ended since the request was signed in. Call this before taking any
-// other lock. It makes an account's writes take turns, since Postgres would let an endless run of
-// shared locks keep a revocation waiting.
+// Fails with 401 if the token has ended since the request was signed in. Call this before taking
+// any other lock. It makes an account's writes take turns, since Postgres would let an endless run
+// of shared locks keep a revocation waiting.
 pub fn lock_account(edit tx: Tx, caller: Volunteer) -> Writer {
   if caller.id.token_hash is some(hash) {
     _ = tx.one<Int>("select id from {Accounts.rows()} where token_hash = {hash} for update")
@@ -80,16 +80,18 @@ pub check Editor { pub contract_id: Int, pub writer: Writer }
 
 // Fails with 404 if there is no such contract.
 pub fn lock_contract(edit tx: Tx, caller: Volunteer, contract_id: Int) -> Editor {
+  writer = lock_account(edit tx, caller)
   _ = error.found(
     tx.one<Int>("select id from {Contracts.rows()} where id = {contract_id} for update")
   )
-  Editor { contract_id }
+  Editor { contract_id, writer }
 }
 
 // A document is corrected or deleted by whoever entered it, or by a reviewer. `entered_by` is none
 // if there's no such document.
 pub fn Editor.check_may_correct(self, entered_by: Int?) {
-  claim succeeds == (entered_by is some(author) and (author == @writer.account_id or @writer.is_reviewer))
+  claim succeeds
+    == (entered_by is some(author) and (author == @writer.account_id or @writer.is_reviewer))
 
   if error.found(entered_by) != @writer.account_id and not @writer.is_reviewer {
     fail error.forbidden("Only a reviewer can change what someone else entered.")
@@ -112,7 +114,10 @@ Accounts is tables.Shared { name = "account" }
 
 pub fn accounts_for(_: Admin) -> sql.Rows<Accounts> { Accounts.rows().read_only() }
 
-pub fn Writer.accounts(self, _: Admin) -> Writable<Accounts> { Accounts.rows() }
+pub fn accounts_to_change(edit tx: Tx, admin: Admin) -> Writable<Accounts> {
+  _ = lock_account(edit tx, http.caller_of_staff(admin))
+  Accounts.rows()
+}
 
 pub type Contracts {}
 

@@ -29,22 +29,23 @@ data NewAccount is Json { name: Name, role: Role }
 data Added is Json, Row { id: Int }
 
 fn add_account(admin: Admin, edit tx: Tx, new: NewAccount) -> Created<Added> {
+  accounts = access.accounts_to_change(edit tx, admin)
   Created(row.required(tx.execute_one<Added>("""
-    insert into {access.accounts_for(admin)} (name, role) values ({new.name}, {new.role})
+    insert into {accounts} (name, role) values ({new.name}, {new.role})
     returning *
     """)))
 }
 
 // The account's last token stops working. `must_change` fails with 404 if no row matches.
 fn replace_token(admin: Admin, edit tx: Tx, id: Int) -> http.Response {
+  accounts = access.accounts_to_change(edit tx, admin)
   token = auth.new_token()
-  tx.must_change(
-    "update {access.accounts_for(admin)} set token_hash = {token.hash} where id = {id}"
-  )
+  tx.must_change("update {accounts} set token_hash = {token.hash} where id = {id}")
   http.json_with_token(201, "token", token)
 }
 
 // The account stays, since documents and links say who entered them.
 fn revoke_token(admin: Admin, edit tx: Tx, id: Int) {
-  tx.must_change("update {access.accounts_for(admin)} set token_hash = null where id = {id}")
+  accounts = access.accounts_to_change(edit tx, admin)
+  tx.must_change("update {accounts} set token_hash = null where id = {id}")
 }

@@ -47,3 +47,16 @@ test "an approval that's still arriving when its reviewer's token is revoked isn
     expect anonymous().get("{job}/report").body == before
   })
 }
+
+test "of two admins who revoke each other at once, one is left" {
+  with_server(() => {
+    admins = [join("ada", :admin), join("abe", :admin)]  // Their accounts are 2 and 3.
+    scene.open_connections()
+    statuses = simulate(
+      only: [],
+      () => tasks.map_index(2, at => admins[at].delete("/accounts/{3 - at}/token").status()),
+    )
+    expect statuses.sorted() == [204, 401]
+    expect admins.count(each => each.get("/accounts").status() == 200) == 1
+  })
+}

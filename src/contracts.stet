@@ -51,9 +51,10 @@ fn show_contract(_: Anyone, edit tx: Tx, contract_id: Int) -> WholeContract {
 }
 
 fn add_contract(caller: Volunteer, edit tx: Tx, sheet: ContractSheet) -> Created<Added> {
+  writer = access.lock_account(edit tx, caller)
   added = tx.execute_one<Added>("""
-    insert into {access.own_contracts(caller)} (agency, number, title, entered_by)
-    values ({sheet.agency}, {sheet.number}, {sheet.title}, {access.account_id(caller)})
+    insert into {writer.own_contracts()} (agency, number, title, entered_by)
+    values ({sheet.agency}, {sheet.number}, {sheet.title}, {writer.account_id})
     on conflict do nothing returning id
     """)
     else fail error.conflict("That contract has already been entered.")
