@@ -60,3 +60,13 @@ test "of two admins who revoke each other at once, one is left" {
     expect admins.count(each => each.get("/accounts").status() == 200) == 1
   })
 }
+
+test "the admin isn't told that ADMIN_TOKEN was revoked or replaced, since it still works" {
+  with_server(() => {
+    for refused in [admin().delete("/accounts/1/token"), admin().post("/accounts/1/token", "")] {
+      expect refused.status() == 409 and refused.contains("ADMIN_TOKEN")
+    }
+
+    expect admin().get("/accounts").status() == 200
+  })
+}
