@@ -1,6 +1,6 @@
 import keys
 import tasks
-import server/scenarios { anonymous, wait }
+import server/scenarios { TestClient, anonymous, wait }
 import ./scene { admin, enter, join, with_server }
 
 with scenarios
@@ -68,5 +68,47 @@ test "the admin isn't told that ADMIN_TOKEN was revoked or replaced, since it st
     }
 
     expect admin().get("/accounts").status() == 200
+  })
+}
+
+// ## Any run of the admin's requests
+
+// Account 1 is ADMIN_TOKEN's, and the others only exist once they've been added.
+type AccountId = Int where 0 <= it <= 4
+type Step = add(access.Role) | issue(AccountId) | revoke(AccountId)
+type Steps = List<Step> where it.size <= 12
+
+data Holder { account: Int, client: TestClient, has_ended: Bool = false }
+
+test "a token works until the admin is told that it has ended, and no longer" (steps: Steps) {
+  with_server(() => {
+    var holders: List<Holder> = [Holder { account: 1, client: admin() }], accounts = 1
+    for step in steps {
+      match step {
+        :add(role) => {
+          body = json.object().put("name", "Someone").put("role", role).finish()
+          accounts += 1
+          expect admin().post("/accounts", body).int_at("id") == accounts
+        }
+        :issue(id) | :revoke(id) => {
+          path = "/accounts/{id}/token"
+          reply = if step is :issue(_) { admin().post(path, "") } else { admin().delete(path) }
+          expect (reply.status() == 404) == not (1 <= id <= accounts)
+          expect reply.status() is 201 | 204 | 404 or (id == 1 and reply.status() == 409)
+          for edit holder in holders {
+            if holder.account == id and reply.status() < 300 { holder.has_ended = true }
+          }
+
+          if reply.status() == 201 {
+            client = scene.with_token("holder", reply.text_at("token"))
+            holders.push(Holder { account: id, client })
+          }
+        }
+      }
+
+      for holder in holders {
+        expect holder.client.get("/links").status() == if holder.has_ended { 401 } else { 200 }
+      }
+    }
   })
 }
