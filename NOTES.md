@@ -26,6 +26,7 @@
    holder can't put that off by keeping busy.
 
 ## Other rules
+- Account 1 signs in with `ADMIN_TOKEN` alone. Its token can't be replaced or revoked by a request.
 - One account's writes take turns, even on different contracts.
 - A line's cost is rounded to the cent, with a half going away from zero. Linked quantities are
   added exactly, and then rounded once to four places.

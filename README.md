@@ -123,6 +123,6 @@ didn't propose it is recorded as approving it, and that a line has at most one a
 - Who may use each route, and races and retries, in runs of the whole server. A script revokes a
   volunteer who is writing nonstop.
 - That no request gets a 500, by a search of about 40,000 that gets every write to save, apart from the
-  admin's.
+  admin's. Random runs of those are checked against which tokens then work.
 - The largest contract, of 3,000 lines and 50 bids, which a script enters. Its report takes about
   1.3 s in the development build that the script runs.

@@ -29,8 +29,8 @@ pub type Volunteer = SignedIn<Login>
 pub type Reviewer = verbs.HasRole<Login, reviewer_rank>
 pub type Admin = Staff<Login>
 
-// The first migration adds this account.
-const admin_id = 1
+// ADMIN_TOKEN's account, which the first migration adds.
+pub const admin_id = 1
 
 data TokenOwner is Row { id: Int, role: Role }
 

@@ -1,4 +1,5 @@
 // Admins add accounts, and hand out their tokens.
+import error
 import json { Json }
 import sql { Row }
 import server/auth
@@ -36,16 +37,22 @@ fn add_account(admin: Admin, edit tx: Tx, new: NewAccount) -> Created<Added> {
     """)))
 }
 
-// The account's last token stops working. `must_change` fails with 404 if no row matches.
+// The account's last token stops working.
 fn replace_token(admin: Admin, edit tx: Tx, id: Int) -> http.Response {
-  accounts = access.accounts_to_change(edit tx, admin)
   token = auth.new_token()
-  tx.must_change("update {accounts} set token_hash = {token.hash} where id = {id}")
+  set_token(edit tx, admin, id, token.hash)
   http.json_with_token(201, "token", token)
 }
 
 // The account stays, since documents and links say who entered them.
-fn revoke_token(admin: Admin, edit tx: Tx, id: Int) {
+fn revoke_token(admin: Admin, edit tx: Tx, id: Int) { set_token(edit tx, admin, id, none) }
+
+// Fails with 404 if there is no such account.
+fn set_token(edit tx: Tx, admin: Admin, id: Int, hash: [u8; 32]?) {
+  if id == access.admin_id {
+    fail error.conflict("That account's token is ADMIN_TOKEN. Change the setting, and restart.")
+  }
+
   accounts = access.accounts_to_change(edit tx, admin)
-  tx.must_change("update {accounts} set token_hash = null where id = {id}")
+  tx.must_change("update {accounts} set token_hash = {hash} where id = {id}")
 }

@@ -192,5 +192,14 @@ pub Migrations is db.Schema {
             where account.id = new.reviewed_by and account.role in ('reviewer', 'admin'))
         """,
     ),
+    // So that changing ADMIN_TOKEN ends every way into its account.
+    db.step(
+      "admin_has_no_stored_token",
+      """
+        update account set token_hash = null where id = 1;
+        alter table account add constraint admin_has_no_stored_token
+          check (id <> 1 or token_hash is null)
+        """,
+    ),
   ]
 }

@@ -4,6 +4,7 @@ import keys
 import sql
 import server/scenarios
 import server/test_db
+import ./main
 import ./scene { enter, finished_job, join, with_server }
 
 with scenarios
@@ -68,5 +69,13 @@ test "Postgres itself refuses a second winner" {
     expect not is_saved("update bid set is_winner = true where bidder = 'Bolt'")
     expect is_saved("update bid set is_winner = false where bidder = 'Acme'")
     expect is_saved("update bid set is_winner = true where bidder = 'Bolt'")
+  })
+}
+
+test "a token that an older build stored for ADMIN_TOKEN's account ends, and can't come back" {
+  older = Migrations.steps[..14]
+  test_db.run(main.main, older, inserts: ["update account set token_hash = sha256('old')"], () => {
+    expect scene.with_token("holder", "old").get("/accounts").status() == 401
+    expect not is_saved("update account set token_hash = sha256('old')")
   })
 }
