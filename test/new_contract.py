@@ -5,6 +5,7 @@ Postgres expects such a contract to have one row in each table, so it may choose
 all of them again for each line. Every contract starts out like that. Unlike a time, the count is
 the same on any machine.
 """
+import json
 import os
 import shutil
 import subprocess
@@ -14,11 +15,13 @@ import time
 from service import call, enter, running
 
 ITEMS = [f"item {n}" for n in range(300)]
+ADDED = [f"added {n}" for n in range(300)]
 BIDS = PAYMENTS = 20
 TABLES = "contract line bid bid_price change_order line_change payment payment_line link".split()
 
-# No request may read more than three times as many rows as the contract has.
-MAX_READ = 3 * len(ITEMS) * (1 + BIDS + PAYMENTS)
+# No request may read more than three times as many rows as the contract has. Besides its prices and
+# payments, each item has a line, a change, an added line and a link.
+MAX_READ = 3 * len(ITEMS) * (4 + BIDS + PAYMENTS)
 
 
 def sql(statement):
@@ -38,12 +41,12 @@ def rows_read():
             + (select sum(idx_tup_read) from pg_stat_user_indexes)"""))
 
 
-def line(code):
-    return {"code": code, "description": "Work", "unit": "EA", "quantity": 1}
+def line(code, description):
+    return {"code": code, "description": description, "unit": "EA", "quantity": 1}
 
 
-def sheet(number):
-    items = [line(code) for code in ITEMS]
+def sheet(number, description="Work"):
+    items = [line(code, description) for code in ITEMS]
     return {"agency": "State", "number": f"{number}", "title": "Road", "items": items}
 
 
@@ -57,34 +60,77 @@ def payment(number):
     return {"number": number, "date": "2027-01-01", "lines": lines}
 
 
-def enter_job(number):
+def order(number, codes, description="Work"):
+    added = [{**line(code, description), "unit_price": 1} for code in codes]
+    changed = [{"code": code, "quantity_change": 1} for code in ITEMS]
+    return {"number": number, "date": "2027-01-01", "reason": "Rain", "added": added, "changed": changed}
+
+
+def proposal(number):
+    return {"line": ADDED[number], "item": ITEMS[number], "reason": "Renamed"}
+
+
+def enter_job(number, token):
+    """Returns the paths of the contract, its change order and its links."""
     job = enter("/contracts", sheet(number))
     for each in range(1, BIDS + 1):
         enter(f"{job}/bids", bid(each))
     for each in range(1, PAYMENTS + 1):
         enter(f"{job}/payments", payment(each))
-    return job
+    linked_order = enter(f"{job}/change-orders", order(1, ADDED))
+    links = [enter(f"{job}/links", proposal(each), token) for each in range(len(ADDED))]
+    return job, linked_order, links
 
 
-def is_cheap(method, path, body=None, expect=200):
+too_costly = []
+
+
+def measure(method, path, body=None, expect=200):
+    """Returns the path of whatever the request added."""
     before = rows_read()
     with running():
-        call(method, path, body, expect)
+        text = call(method, path, body, expect)
     read = rows_read() - before
-    print(f"{method} {path} read {read} rows, and may read {MAX_READ}")
-    return read <= MAX_READ
+    if read > MAX_READ:
+        too_costly.append(f"{method} {path} read {read} rows")
+    return f"{path}/{json.loads(text)['id']}" if expect == 201 else None
+
+
+def measure_document(path, body):
+    document = measure("POST", path, body, 201)
+    measure("GET", path)
+    measure("GET", document)
+    measure("PUT", document, body, 204)
+    measure("DELETE", document, expect=204)
 
 
 def main():
     with running():
         for table in TABLES:
             sql(f"alter table {table} set (autovacuum_enabled = false)")
-        for number in range(3):
-            enter_job(number)
+        account = enter("/accounts", {"name": "Ann", "role": "volunteer"})
+        token = json.loads(call("POST", f"{account}/token", expect=201))["token"]
+        enter_job(1, token)
         sql("analyze")
-        job = enter_job(3)
+        job, linked_order, links = enter_job(2, token)
 
-    assert is_cheap("GET", f"{job}/report")
+    measure("GET", f"{job}/report")
+    measure_document("/contracts", sheet(3))
+    measure_document(f"{job}/bids", bid(BIDS + 1))
+    measure_document(f"{job}/payments", payment(PAYMENTS + 1))
+    measure_document(f"{job}/change-orders", order(2, [f"more {code}" for code in ADDED]))
+    for decision in ["approve", "revoke"]:
+        measure("POST", f"{links[0]}/review", {"decision": decision}, 204)
+    again = measure("POST", f"{job}/links", proposal(0), 201)
+    measure("POST", f"{again}/review", {"decision": "reject"}, 204)
+
+    # Postgres looks for each line's links when it's described differently, or removed.
+    sql("update link set status = 'rejected', reviewed_by = 1 where status = 'pending'")
+    measure("PUT", job, sheet(2, "Other work"), 204)
+    measure("PUT", linked_order, order(1, ADDED, "Other work"), 204)
+    measure("DELETE", linked_order, expect=204)
+
+    assert not too_costly, "\n".join([f"Each may read {MAX_READ} rows, but:", *too_costly])
 
 
 if not shutil.which("psql"):
