@@ -124,5 +124,7 @@ didn't propose it is recorded as approving it, and that a line has at most one a
   volunteer who is writing nonstop.
 - That no request gets a 500, by a search of about 40,000 that gets every write to save, apart from the
   admin's. Random runs of those are checked against which tokens then work.
+- That Postgres reads at most three times a contract's rows for a request, even if the contract is
+  newer than its statistics. That script needs `psql`.
 - The largest contract, of 3,000 lines and 50 bids, which a script enters. Its report takes about
   1.3 s in the development build that the script runs.

@@ -62,38 +62,40 @@ fn at_line(take problem: error.Error, code: Str) -> error.Error {
   error.with_field(problem, "line {code}")
 }
 
-data LineTotals is Row {
+data LineRow is Row {
   code: Text,
   description: Text,
   unit: Text,
   quantity: LineQuantity,
   change_order_id: Int?,
-  built: Quantity,
-  paid: Money,
 }
 
+data Totals is Row { code: Text, built: Quantity, paid: Money }
+
+// This reads each table once, and matches the rows itself. Postgres expects a contract that's newer
+// than its statistics to have one row, so a join would read all the payments again for each line.
 fn load(edit tx: Tx, contract_id: Int) -> Ledger {
-  rows = tx.all<LineTotals>("""
-    select line.*, coalesce(totals.built, 0) as built, coalesce(totals.paid, 0) as paid
-    from {access.lines(contract_id)}
-    left join (
-      select code, sum(quantity) as built, sum(amount) as paid
-      from {access.payment_lines(contract_id)} group by code
-    ) totals using (code)
-    order by change_order_id, position
+  rows =
+    tx.all<LineRow>("select * from {access.lines(contract_id)} order by change_order_id, position")
+  paid_lines = tx.all<Totals>("""
+    select code, sum(quantity) as built, sum(amount) as paid
+    from {access.payment_lines(contract_id)} group by code
     """)
+  totals = Map.of(paid_lines, each => (each.code, each))
 
   Ledger {
-    items: rows.filter(each => each.change_order_id is none).map(each => each.line()),
-    added: rows.filter(each => each.change_order_id is not none).map(each => each.line()),
+    items: rows.filter(each => each.change_order_id is none).map(each => each.line(totals)),
+    added: rows.filter(each => each.change_order_id is not none).map(each => each.line(totals)),
     links: tx.all<Link>("select * from {access.links(contract_id)} order by id"),
     bids: load_bids(edit tx, contract_id),
     is_final: is_fully_entered(edit tx, contract_id),
   }
 }
 
-fn LineTotals.line(self) -> Line {
-  built = LineQuantity.of(@built) else fail at_line(
+// A line that has no payments has no totals.
+fn LineRow.line(self, totals: Map<Text, Totals>) -> Line {
+  own = totals.get(@code)
+  built = LineQuantity.of(own?.built else 0) else fail at_line(
     error.conflict("would have a total quantity below 0 or over a billion"),
     @code,
   )
@@ -103,24 +105,22 @@ fn LineTotals.line(self) -> Line {
     unit: @unit,
     estimated: @quantity,
     built,
-    paid: @paid,
+    paid: own?.paid else 0,
   }
 }
 
 data BidRow is Row { id: Int, bidder: Text, is_winner: Bool }
-data PriceRow is Row { code: Text, unit_price: UnitPrice }
+data PriceRow is Row { bid_id: Int, code: Text, unit_price: UnitPrice }
 
 fn load_bids(edit tx: Tx, contract_id: Int) -> List<Bid> {
-  bids = tx.all<BidRow>("select * from {access.bids(contract_id)} order by id")
-  bids.map(bid => {
-    prices =
-      tx.all<PriceRow>("select * from {access.bid_prices(contract_id)} where bid_id = {bid.id}")
-    Bid {
-      bidder: bid.bidder,
-      is_winner: bid.is_winner,
-      prices: Map.of(prices, price => (price.code, price.unit_price)),
-    }
-  })
+  rows = tx.all<BidRow>("select * from {access.bids(contract_id)} order by id")
+  var bids = rows.map(bid => Bid { bidder: bid.bidder, is_winner: bid.is_winner, prices: Map() })
+  for price in tx.all<PriceRow>("select * from {access.bid_prices(contract_id)}") {
+    at = rows.find_where(bid => bid.id == price.bid_id) else panic("a price belongs to a bid")
+    bids[at].prices[price.code] = price.unit_price
+  }
+
+  bids
 }
 
 // Payments may be entered in any order, so the final one can be here before an earlier one is.
