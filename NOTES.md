@@ -27,6 +27,8 @@
 
 ## Other rules
 - Account 1 signs in with `ADMIN_TOKEN` alone. Its token can't be replaced or revoked by a request.
+- Two requests for a contract's report are worked on at a time. Another waits up to 25 s, and then
+  gets 503.
 - One account's writes take turns, even on different contracts.
 - A line's cost is rounded to the cent, with a half going away from zero. Linked quantities are
   added exactly, and then rounded once to four places.

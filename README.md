@@ -126,5 +126,6 @@ didn't propose it is recorded as approving it, and that a line has at most one a
   admin's. Random runs of those are checked against which tokens then work.
 - That Postgres reads at most three times a contract's rows for a request, even if the contract is
   newer than its statistics. That script needs `psql`.
+- That a crowd for one contract's report doesn't hold up another's.
 - The largest contract, of 3,000 lines and 50 bids, which a script enters. Its report takes about
   1.3 s in the development build that the script runs.

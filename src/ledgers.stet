@@ -4,6 +4,7 @@ import sql { Row }
 import server/db { Tx }
 import server/http { Anyone }
 import server/row
+import server/slots
 import server/verbs { Verbs }
 import ./access { Editor, Figures, Login }
 import ./amounts { LineQuantity, Money, Quantity, UnitPrice }
@@ -16,8 +17,17 @@ pub fn add_routes(edit router: http.Router<Login>) {
   router.read("GET /contracts/:contract_id/report", show_report)
 }
 
-// A large report takes a while to work out, so that's done off the core and the connection.
+const max_reports_at_once = 2
+
+// Each contract has its own queue, so that a crowd for one doesn't take all the connections.
 fn show_report(_: Anyone, request: http.Request, contract_id: Int) -> Report {
+  queue = "report {contract_id}"
+  slots.run_when_free(queue, () => max_reports_at_once, 25s, () => work_out(request, contract_id))
+    else fail error.new(503, code: "busy")
+}
+
+// A large report takes a while to work out, so that's done off the core and the connection.
+fn work_out(request: http.Request, contract_id: Int) -> Report {
   ledger = db.snapshot(tx => {
     _ = contracts.find(edit tx, contract_id)
     load(edit tx, contract_id)
