@@ -96,8 +96,9 @@ and perhaps 0.6 and 0.4 for "furnish pipe" and "install pipe", which measure the
 - The verdict is true of the totals as built. It's withheld just if the job isn't final, or there's
   only one bid, or no item was priced by everyone.
 - Adding, removing or changing links that aren't approved leaves the whole report the same.
-- The range check accepts just the contracts whose quantities and costs are within NOTES.md's limits,
-  and the report refuses none of those that has a winner.
+- The range check accepts just the contracts whose linked quantities and bids' costs are within
+  NOTES.md's limits, and the report refuses none of those that has a winner. The function that changes
+  a report's figures only succeeds if that check has then passed.
 
 The proofs stop at the rows that go in and the record that comes out, and don't rule out a panic.
 Those about linked quantities and the range take it from Postgres that a contract's codes differ, and
@@ -117,9 +118,9 @@ didn't propose it is recorded as approving it, and that a line has at most one a
 **Only tested:**
 - The upsets and their deciding lines, and each line's `linked` and `overrun_parts`. A plain model
   checks every field of the report, with fractions, credits, rounding, ties and the largest amounts.
-- The SQL that reads a contract, whether it's final, and the JSON. A team makes thousands of random
-  entries, corrections, deletions and reviews. After each, the status and the published report have
-  to match a plain model of the documents.
+- Reading a contract's rows, whether it's final, that a line's own total quantity is from 0 to a
+  billion, and the JSON. A team makes thousands of random entries, corrections, deletions and reviews.
+  After each, the status and the published report have to match a plain model of the documents.
 - Who may use each route, and races and retries, in runs of the whole server. A script revokes a
   volunteer who is writing nonstop.
 - That no request gets a 500, by a search of about 40,000 that gets every write to save, apart from the

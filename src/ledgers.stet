@@ -52,6 +52,11 @@ pub fn change_figures<R: Owned>(
   editor: Editor,
   change: fn(edit Tx, Figures) -> R fails error.Error,
 ) -> R {
+  // Unless the whole change fails, the range check has passed since the figures were handed out.
+  claim after Editor.unchecked_figures(changer) returned _ {
+    fails or check_in_range(_, changer) returned _
+  }
+
   outcome = change(edit tx, editor.unchecked_figures())
   check_in_range(edit tx, editor)
   outcome
