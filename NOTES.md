@@ -1,6 +1,20 @@
 # Notes
 
 ## Open questions about the spec
+- **Should an unfinished job show a ranking?** Only the verdict waits for the final payment. The rest
+  is for the work paid so far, so a job with no payments has every bid at 0, `ranking_changed: true`,
+  an upset that names lines, and an overrun of minus the award. The alternative is to leave those out
+  until it's final, which gives up any early warning.
+- **Should reviews be kept for good?** A link records only its latest reviewer, so revoking it
+  forgets who approved it. A volunteer who removes their own line also removes its rejected and
+  revoked links, whoever proposed them. The alternative is a history that nobody can change.
+- **Should a pending link hold up a correction?** It stops its lines being removed, or changing their
+  description or unit, until a reviewer rejects it. Its proposer can't withdraw it. The alternative is
+  for the correction to cancel it.
+- **How far are volunteers trusted?** Their documents are public at once, and nothing limits how many
+  contracts they enter. One losing bid with most prices left blank takes those items out of everyone's
+  comparison. An author can also undo a reviewer's correction, and stays its `entered_by` throughout.
+  The alternative is to review documents as well as links.
 - **What is "published"?** There is no separate act of publishing. A contract's report is public
   once its winning bid is entered, and follows each later correction. Only links are reviewed.
 - **What is "the award"?** It is the winner's unit prices times the estimated quantities, each line
@@ -19,7 +33,8 @@
 5. Every bid is repriced at its own prices and the same quantities, and a cheaper bid always ranks
    ahead of a dearer one.
 6. Only a reviewer approves a link, and never one that they proposed.
-7. Readers change nothing, and a volunteer changes only what they entered.
+7. Readers change nothing, and a volunteer changes only what they entered, apart from the rejected
+   and revoked links of a line that they remove.
 8. A contract that has a winner always has a report. A change that would take it out of range is
    refused.
 9. Once the admin is told that a token is revoked or replaced, nothing more is saved with it. Its
@@ -41,14 +56,16 @@
   Until then its figures are for the work paid so far. No payment is numbered after the final one.
 - Prices and paid amounts may be negative, and so may a payment's quantity, but a line's total
   quantity can't go below 0. So a correction has to be entered after the payment that it corrects.
-- Codes are compared exactly. Agencies, contract numbers and bidders ignore case.
+- Codes are compared exactly. Agencies, contract numbers and bidders ignore case, by the database's
+  locale, and nothing else. So a doubled space, or an accent that's encoded differently, makes a new
+  name.
 - Only a change order adds a line, so a line that was renamed without one is entered as if it had one.
 - A link leads straight from an added line to a bid item, even if the line was renamed twice. It's
   never edited, and one that's rejected or revoked has to be proposed again.
 - A line can't be removed while a bid, a change order or a payment names it. While it has a pending
-  or approved link, it can't be removed, and its description and unit can't change. Removing a line
-  also removes its rejected and revoked links, whoever proposed them.
+  or approved link, it can't be removed, and its description and unit can't change.
 - A correction replaces a document, and the earlier version isn't kept.
 - A contract has at most 3,000 lines, 50 bids, 1,000 change orders, 300 payments and 3,000 pending
   links. A line's quantity is at most a billion, with 4 places. A unit price (5 places) or a paid
   amount is at most 10 billion, a factor (6 places) a million, and a line's cost in any bid a trillion.
+  A document's JSON is at most 16 MiB.

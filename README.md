@@ -75,7 +75,7 @@ and perhaps 0.6 and 0.4 for "furnish pipe" and "install pipe", which measure the
 | `award`, `paid`, `overrun` | The winner's bid, all the payments, and the difference |
 | `overrun_parts` | `quantity` is the change in quantities at the winner's bid prices, `price` is what was paid beyond those prices, and `new_work` is what was paid for work that the winner never priced |
 | `bids` | Each bid's total and rank on the compared lines, `as_bid` and `as_built`. `whole_bid` has its other items too |
-| `ranking_changed`, `upsets` | Each pair of bids whose order changed, with the fewest `lines` that would undo it, had they been built as estimated |
+| `ranking_changed`, `upsets` | Each pair of bids whose order changed, with the fewest `lines` that would undo it, had they been built as estimated. Until `is_final`, unpaid work counts as not built, so these say little |
 | `lines` | Each line's quantities, links and share of the overrun. Its `costs` are in the order of `bids`, and if one is `unknown` the line isn't compared |
 
 ## What's proved and what's tested
