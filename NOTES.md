@@ -5,24 +5,6 @@
   is for the work paid so far, so a job with no payments has every bid at 0, `ranking_changed: true`,
   an upset that names lines, and an overrun of minus the award. The alternative is to leave those out
   until it's final, which gives up any early warning.
-- **Should reviews be kept for good?** A link records only its latest reviewer, so revoking it
-  forgets who approved it. A volunteer who removes their own line also removes its rejected and
-  revoked links, whoever proposed them. The alternative is a history that nobody can change.
-- **Should a pending link hold up a correction?** It stops its lines being removed, or changing their
-  description or unit, until a reviewer rejects it. Its proposer can't withdraw it. The alternative is
-  for the correction to cancel it.
-- **How far are volunteers trusted?** Their documents are public at once, and nothing limits how many
-  contracts they enter. One losing bid with most prices left blank takes those items out of everyone's
-  comparison. An author can also undo a reviewer's correction, and stays its `entered_by` throughout.
-  The alternative is to review documents as well as links.
-- **What is "published"?** There is no separate act of publishing. A contract's report is public
-  once its winning bid is entered, and follows each later correction. Only links are reviewed.
-- **What is "the award"?** It is the winner's unit prices times the estimated quantities, each line
-  rounded to the cent. A different total printed on the award letter isn't recorded.
-- **What is "the final cost"?** It is the sum of the payments' lines, entered before retainage. A
-  change order only authorizes work, so it costs nothing until a payment has that work.
-- **Can lines be merged?** The spec names only renamed and divided lines. So an added line counts
-  toward at most one bid item, and one that replaces several stays new work.
 
 ## Rules that must always hold
 1. The quantity, price and new-work parts of an overrun add up, to the cent, to the final cost minus
@@ -39,8 +21,16 @@
    refused.
 9. Once the admin is told that a token is revoked or replaced, nothing more is saved with it. Its
    holder can't put that off by keeping busy.
+10. Once a link has been approved, who approved it never changes.
 
 ## Other rules
+- A contract's report is public once its winning bid is entered, and follows each later correction.
+- The award is the winner's unit prices times the estimated quantities, each line rounded to the
+  cent. A different total printed on the award letter isn't recorded.
+- The final cost is the sum of the payments' lines, entered before retainage. A change order only
+  authorizes work, so it costs nothing until a payment has that work.
+- Volunteers are trusted. Their documents aren't reviewed, and they have no quota. An author may
+  correct what a reviewer corrected, and stays its `entered_by` throughout.
 - Account 1 signs in with `ADMIN_TOKEN` alone. Its token can't be replaced or revoked by a request.
 - Two requests for a contract's report are worked on at a time. Another waits up to 25 s, and then
   gets 503.
@@ -62,8 +52,16 @@
 - Only a change order adds a line, so a line that was renamed without one is entered as if it had one.
 - A link leads straight from an added line to a bid item, even if the line was renamed twice. It's
   never edited, and one that's rejected or revoked has to be proposed again.
+- Lines aren't merged. An added line counts toward at most one bid item, so one that replaces several
+  stays new work.
+- A link that is or was approved shows that account as `approved_by`, and `reviewed_by` is its latest
+  reviewer. Any other link leaves `approved_by` out, as does one that was revoked before approvers
+  were recorded. Reports don't show it.
 - A line can't be removed while a bid, a change order or a payment names it. While it has a pending
-  or approved link, it can't be removed, and its description and unit can't change.
+  or approved link, it can't be removed, and its description and unit can't change. So a pending link
+  holds up such a correction until a reviewer decides it, and its proposer can't withdraw it.
+- Removing a line removes its rejected and revoked links, whoever proposed them. There is no fuller
+  history.
 - A correction replaces a document, and the earlier version isn't kept.
 - A contract has at most 3,000 lines, 50 bids, 1,000 change orders, 300 payments and 3,000 pending
   links. A line's quantity is at most a billion, with 4 places. A unit price (5 places) or a paid
