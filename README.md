@@ -60,7 +60,8 @@ DOCS is `bids`, `change-orders` or `payments`.
 | `POST /contracts/:id/links/:id/review` | reviewer | Decides to `approve`, `reject` or `revoke` |
 | `GET` or `POST /accounts`, `POST` or `DELETE /accounts/:id/token` | admin | Accounts and their tokens |
 
-Contracts, links and accounts are listed in pages. Pass a page's `next` as `?after=`.
+Contracts, links and accounts are listed in pages. Pass a page's `next` as `?after=`. A link has the
+accounts that it was `proposed_by`, `approved_by` and last `reviewed_by`.
 
 A payment has its own period's quantities and amounts, not the totals to date. For a divided item,
 link each of its parts. A link's `factor`, which is 1 if left out, is how many of the item's units
@@ -113,7 +114,8 @@ row can be written by its author without the lock, which is how it's added.
 **Checked at run time.** The service makes that range check on each such write. Postgres checks that a
 payment is entered once and none follows the final one, and that a contract has at most one winner. It
 also checks that a link starts as a proposal from an added line to a bid item, that a reviewer who
-didn't propose it is recorded as approving it, and that a line has at most one approved link.
+didn't propose it is recorded as approving it, that this record never changes, and that a line has at
+most one approved link.
 
 **Only tested:**
 - The upsets and their deciding lines, and each line's `linked` and `overrun_parts`. A plain model

@@ -201,5 +201,34 @@ pub Migrations is db.Schema {
           check (id <> 1 or token_hash is null)
         """,
     ),
+    // Filling the new column isn't a review, so that rule is dropped, and added again after it.
+    db_rules.drop("link_changes_only_by_review"),
+    // A link that was revoked before this step has no approver, since nobody knows who it was.
+    db.step(
+      "add_link_approved_by",
+      """
+        alter table link add column approved_by bigint references account;
+        update link set approved_by = reviewed_by where status = 'approved';
+        alter table link add constraint has_approver check (case status
+          when 'approved' then approved_by is not distinct from reviewed_by
+          when 'revoked' then true
+          else approved_by is null end)
+        """,
+    ),
+    db_rules.on_update(
+      "link_is_only_changed_by_review",
+      "link",
+      """
+        (old.status, new.status)
+            in (('pending', 'approved'), ('pending', 'rejected'), ('approved', 'revoked'))
+          and exists (select 1 from account
+            where account.id = new.reviewed_by and account.role in ('reviewer', 'admin'))
+        """,
+    ),
+    db_rules.on_update(
+      "link_keeps_its_approver",
+      "link",
+      "old.status = 'pending' or new.approved_by is not distinct from old.approved_by",
+    ),
   ]
 }

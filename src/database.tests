@@ -1,5 +1,6 @@
 // The routes refuse all of these before Postgres sees them, so only a plain statement can tell
 // whether its own rules still hold.
+import json
 import keys
 import sql
 import server/scenarios
@@ -21,6 +22,13 @@ fn is_saved(statement: sql.Statement) -> Bool {
   true
 }
 
+fn can_set_link(id: Int, status: Str, reviewed_by: Int?, approved_by: Int?) -> Bool {
+  is_saved("""
+    update link set status = {status}, reviewed_by = {reviewed_by}, approved_by = {approved_by}
+    where id = {id}
+    """)
+}
+
 test "Postgres itself only lets another reviewer approve a link, and one for each line" {
   with_server(() => {
     // Their accounts are 2, 3 and 4.
@@ -34,11 +42,11 @@ test "Postgres itself only lets another reviewer approve a link, and one for eac
       )
     }
 
-    expect not is_saved("update link set status = 'approved' where id = 1")
-    expect not is_saved("update link set status = 'approved', reviewed_by = 2 where id = 1")
-    expect not is_saved("update link set status = 'approved', reviewed_by = 3 where id = 1")
-    expect is_saved("update link set status = 'approved', reviewed_by = 4 where id = 1")
-    expect not is_saved("update link set status = 'approved', reviewed_by = 4 where id = 2")
+    expect not can_set_link(1, "approved", none, none)
+    expect not can_set_link(1, "approved", 2, 2)
+    expect not can_set_link(1, "approved", 3, 3)
+    expect can_set_link(1, "approved", 4, 4)
+    expect not can_set_link(2, "approved", 4, 4)
 
     expect not is_saved("update link set factor = 2 where id = 1")
     expect is_saved("update link set status = 'revoked' where id = 1")
@@ -46,10 +54,28 @@ test "Postgres itself only lets another reviewer approve a link, and one for eac
   })
 }
 
+test "Postgres itself records who approves a link, and never lets that change" {
+  with_server(() => {
+    // Their accounts are 2, 3 and 4.
+    (ann, _, _) = (join("ann"), join("rita", :reviewer), join("rob", :reviewer))
+    _ = enter(ann, "{finished_job(ann)}/links", `{"line":"ledge","item":"rock","reason":"Renamed"}`)
+
+    expect not can_set_link(1, "rejected", 3, 3)
+    expect not can_set_link(1, "approved", 3, none) and not can_set_link(1, "approved", 3, 4)
+    expect can_set_link(1, "approved", 3, 3)
+    expect not can_set_link(1, "approved", 4, 4)
+
+    expect not can_set_link(1, "revoked", 4, none) and not can_set_link(1, "revoked", 4, 4)
+    expect can_set_link(1, "revoked", 4, 3)
+    expect not can_set_link(1, "revoked", 4, none) and not can_set_link(1, "revoked", 4, 4)
+  })
+}
+
 fn can_add_link(line: Str, item: Str, status: Str, reviewed_by: Int?) -> Bool {
   is_saved("""
-    insert into link (contract_id, line, item, factor, reason, status, proposed_by, reviewed_by)
-    values (1, {line}, {item}, 1, 'Renamed', {status}, 2, {reviewed_by})
+    insert into link
+      (contract_id, line, item, factor, reason, status, proposed_by, reviewed_by, approved_by)
+    values (1, {line}, {item}, 1, 'Renamed', {status}, 2, {reviewed_by}, {reviewed_by})
     """)
 }
 
@@ -77,5 +103,46 @@ test "a token that an older build stored for ADMIN_TOKEN's account ends, and can
   test_db.run(main.main, older, inserts: ["update account set token_hash = sha256('old')"], () => {
     expect scene.with_token("holder", "old").get("/accounts").status() == 401
     expect not is_saved("update account set token_hash = sha256('old')")
+  })
+}
+
+// Links 1 to 4 are revoked, rejected, approved and pending.
+const older_links: List<Sql> = [
+  "insert into account (name, role) values ('ann', 'volunteer'), ('rita', 'reviewer')",
+  "insert into contract (agency, number, title, entered_by) values ('State', '1', 'Road', 2)",
+  """
+    insert into change_order (contract_id, number, date, reason, entered_by)
+    values (1, 1, '2027-01-01', 'Rain', 2)
+    """,
+  """
+    insert into line (contract_id, code, change_order_id, position, description, unit, quantity, unit_price)
+    values (1, 'rock', null, 0, 'Rock', 'CY', 1, null), (1, 'ledge', 1, 0, 'Ledge', 'CY', 1, 1)
+    """,
+  """
+    insert into link (contract_id, line, item, factor, reason, status, proposed_by)
+    select 1, 'ledge', 'rock', 1, 'Renamed', 'pending', 2 from generate_series(1, 4)
+    """,
+  "update link set status = 'approved', reviewed_by = 3 where id = 1",
+  "update link set status = 'revoked' where id = 1",
+  "update link set status = 'rejected', reviewed_by = 3 where id = 2",
+  "update link set status = 'approved', reviewed_by = 3 where id = 3",
+]
+
+fn listed_accounts(field: Str) -> List<Int?> {
+  listed = json.parse(scene.admin().get("/links").body)
+  listed.at("items").items().map(link => link.at(field).opt_int())
+}
+
+test "of the links that an older build stored, just the approved one gets an approver" {
+  test_db.run(main.main, Migrations.steps[..15], inserts: older_links, () => {
+    expect listed_accounts("approved_by") == [none, none, 3, none]
+    expect not can_set_link(1, "revoked", 3, 3)
+
+    for (id, decision) in [(3, `{"decision":"revoke"}`), (4, `{"decision":"approve"}`)] {
+      expect scene.admin().post("/contracts/1/links/{id}/review", decision).status() == 204
+    }
+
+    expect listed_accounts("approved_by") == [none, none, 3, 1]
+    expect listed_accounts("reviewed_by") == [3, 3, 1, 1]
   })
 }

@@ -34,6 +34,7 @@ data Link is Json, Row {
   status: LinkStatus,
   proposed_by: Int,
   reviewed_by: Int?,
+  approved_by: Int?,
 }
 
 data Filter is http.Query { contract_id: Int? = none, status: LinkStatus? = none }
@@ -85,9 +86,12 @@ fn review(reviewer: Reviewer, edit tx: Tx, contract_id: Int, id: Int, sent: Revi
   if link.status != sent.decision.before { fail error.conflict("That link is {link.status}.") }
   if sent.decision == :approve { check_may_approve(edit tx, editor, link) }
 
+  reviewed_by = editor.writer.account_id
+  approved_by = if sent.decision == :approve { some(reviewed_by) } else { link.approved_by }
   ledgers.change_figures(edit tx, editor, (edit same, figures) => {
     same.execute("""
-      update {figures.links()} set status = {sent.decision.after}, reviewed_by = {editor.writer.account_id}
+      update {figures.links()}
+      set status = {sent.decision.after}, reviewed_by = {reviewed_by}, approved_by = {approved_by}
       where id = {id}
       """)
   })

@@ -55,6 +55,47 @@ test "only a reviewer approves a link, and never their own" {
   })
 }
 
+// Returns each link's JSON, from its status on.
+fn reviews(client: TestClient) -> List<Text> {
+  listed = client.get("/links")
+  List.filled_by(listed.int_at("items.size"), at => {
+    link = listed.json_at("items.{at}")
+    copy link[(link.find_bytes(`"status"`) else panic("a link has a status"))..link.size - 1]
+  })
+}
+
+test "a link shows who approved it, even once it's revoked" {
+  with_server(() => {
+    // Their accounts are 2, 3 and 4.
+    (ann, rita, rob) = (join("ann"), join("rita", :reviewer), join("rob", :reviewer))
+    job = finished_job(ann)
+    link = enter(ann, "{job}/links", proposal())
+    expect reviews(ann) == [`"status":"pending","proposed_by":2`]
+
+    expect decide(rita, link, :approve) == 204
+    expect reviews(ann) == [`"status":"approved","proposed_by":2,"reviewed_by":3,"approved_by":3`]
+    expect not anonymous().get("{job}/report").contains("approved_by")
+
+    revoked: Str = `"status":"revoked","proposed_by":2,"reviewed_by":4,"approved_by":3`
+    expect decide(rob, link, :revoke) == 204 and reviews(ann) == [revoked]
+
+    expect decide(rob, enter(ann, "{job}/links", proposal()), :reject) == 204
+    expect reviews(ann) == [revoked, `"status":"rejected","proposed_by":2,"reviewed_by":4`]
+  })
+}
+
+test "when two reviewers approve a link at once, it shows the one who succeeded" {
+  with_server(() => {
+    (ann, reviewers) = (join("ann"), [join("rita", :reviewer), join("rob", :reviewer)])
+    link = enter(ann, "{finished_job(ann)}/links", proposal())
+    scene.open_connections()
+    statuses =
+      simulate(only: [], () => tasks.map_index(2, at => decide(reviewers[at], link, :approve)))
+    expect statuses.sorted() == [204, 409]
+    expect ann.get("/links").int_at("items.0.approved_by") == if statuses[0] == 204 { 3 } else { 4 }
+  })
+}
+
 test "a link leads from an added line to a bid item, and keeps it in range" {
   with_server(() => {
     (ann, rita) = (join("ann"), join("rita", :reviewer))
