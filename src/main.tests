@@ -16,6 +16,9 @@ fn set_up_team(name: Str) -> Customer {
   sheet = scene.elm_street.replace("Springfield", name)
   job = enter(author, "/contracts", sheet)
   expect author.put(job, sheet).status() == 204
+
+  // The job is finished, so that the search reaches a report's ranking and overrun.
+  only_payment = scene.first_payment.replace(`"lines"`, `"is_final": true, "lines"`)
   for (kind, body) in [
     ("bids", scene.acme_bid),
     ("change-orders", scene.ledge_order),
@@ -23,7 +26,7 @@ fn set_up_team(name: Str) -> Customer {
       "change-orders",
       `{"number":2,"date":"2027-05-01","reason":"Fuel","changed":[{"code":"pipe","unit_price":9}]}`,
     ),
-    ("payments", scene.first_payment),
+    ("payments", only_payment),
   ] {
     expect author.put(enter(author, "{job}/{kind}", body), body).status() == 204
   }

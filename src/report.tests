@@ -98,22 +98,24 @@ fn some_ledger(edit rng: Rng) -> Ledger {
 
   rng.shuffle(edit links)
   rng.shuffle(edit bids)
-  Ledger { items, added, links, bids, is_final: rng.below(8) > 0 }
+  Ledger { items, added, links, bids, is_final: true }
 }
 
 test "a report matches the model, and only fails if it's out of range" (seed: sim.Seed) {
   var rng = random.new(seed), verdicts = Set<Verdict>(), refused = 0
   for _ in 0..400 {
-    ledger = some_ledger(edit rng)
-    if model.is_in_range(ledger) {
-      expect ledger.check_costs() succeeds
-      report = of(ledger)
-      model.expect_report(report, ledger)
-      verdicts.add(report.verdict)
-    } else {
-      expect ledger.check_costs() fails work.TooLarge { .. }
-      expect of(ledger) fails work.TooLarge { .. }
-      refused += 1
+    finished = some_ledger(edit rng)
+    for ledger in [finished, Ledger { ..finished, is_final: false }] {
+      if model.is_in_range(ledger) {
+        expect ledger.check_costs() succeeds
+        report = of(ledger)
+        model.expect_report(report, ledger)
+        verdicts.add(report.verdict)
+      } else {
+        expect ledger.check_costs() fails work.TooLarge { .. }
+        expect of(ledger) fails work.TooLarge { .. }
+        refused += 1
+      }
     }
   }
 

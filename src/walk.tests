@@ -8,7 +8,7 @@ import ./records {
   BidSheet, ContractSheet, Entered, OrderSheet, Paid, PaymentSheet, Priced, Proposal, Records,
   SheetLine,
 }
-import ./report { Report }
+import ./report { Ledger, Report }
 import ./samples { some_amount, some_factor, some_price, some_quantity }
 import ./scene { enter, join }
 import ./work { Link, LinkStatus }
@@ -272,14 +272,39 @@ fn give_id(edit next: Records, id: Int) {
 
 fn Walk.expect_report(edit self) {
   (reply, ledger) = (anonymous().get("{@job}/report"), @now.ledger())
-  if ledger.bids.any(bid => bid.is_winner) {
-    shown = json.decode_strict<Report>(reply.body)
-    model.expect_report(shown, ledger)
-    if shown.is_final { @seen.add("final report") }
-    if shown.ranking_changed { @seen.add("upset") }
-  } else {
+  if not ledger.bids.any(bid => bid.is_winner) {
     expect reply.status() == 409 and reply.text_at("code") == "no_winner"
+    return
   }
+
+  var shown = json.decode_strict<Report>(reply.body)
+  model.expect_report(shown, ledger)
+  @seen.add(if shown.is_final { "final report" } else { "unfinished report" })
+  if not shown.is_final {
+    shown = @report_if_finished()
+    model.expect_report(shown, Ledger { ..ledger, is_final: true })
+  }
+
+  if shown.ranking_changed { @seen.add("upset") }
+}
+
+// Most steps leave the job unfinished. So that those reach a ranking and an overrun too, this
+// finishes it with empty payments, reads its report, and removes them again.
+fn Walk.report_if_finished(self) -> Report {
+  (client, entered) = (@team[0].client, @now.payments.map(payment => payment.content))
+  numbers = entered.map(payment => payment.number)
+  last = entered.first_where(payment => payment.is_final)?.number else (1 + (numbers.max() else 0))
+
+  var added = List<Text>()
+  for number in 1..=last {
+    if numbers.has(number) { continue }
+    empty = PaymentSheet { number, is_final: number == last, lines: [] }
+    added.push(enter(client, "{@job}/payments", json.encode(empty)))
+  }
+
+  reply = anonymous().get("{@job}/report")
+  for payment in added { expect client.delete(payment).status() == 204 }
+  json.decode_strict<Report>(reply.body)
 }
 
 // Walks that were mostly refused would pass without showing much.
@@ -288,7 +313,7 @@ fn expect_variety(walks: [Walk]) {
   wanted: List<Text> = documents.flat_map(kind => ["post {kind}", "put {kind}", "delete {kind}"])
     + [
       "put contract", "post links", "review approve", "review reject", "review revoke",
-      "final report", "upset",
+      "final report", "unfinished report", "upset",
     ]
   expect wanted.filter(each => not walks.any(walk => walk.seen.has(each))) == []
 }
