@@ -1,7 +1,9 @@
+import json
 import keys
 import sim
 import tasks
-import server/scenarios { anonymous, kill, start }
+import server/scenarios { Reply, TestClient, anonymous, kill, start }
+import ./records { Paid, PaymentSheet }
 import ./scene {
   awarded_job, bolt_bid, elm_street, enter, finished_job, first_payment, join, with_server,
 }
@@ -139,5 +141,109 @@ test "a link and a price that are only too large together can't both be saved" {
 
     expect statuses.sorted() == [204, 409]
     expect anonymous().get("{job}/report").status() == 200
+  })
+}
+
+// ## Results wait until the job is finished
+
+const pipe_and_rock: Str = """
+  \{"agency": "Springfield", "number": "27-02", "title": "Ash Street", "items": [
+    \{"code": "pipe", "description": "Pipe", "unit": "FT", "quantity": 1000},
+    \{"code": "rock", "description": "Rock", "unit": "CY", "quantity": 10}]}
+  """
+
+const winning_bid: Str = """
+  \{"bidder": "Acme", "is_winner": true, "prices": [\{"code": "pipe", "unit_price": 40},
+    \{"code": "rock", "unit_price": 500}]}
+  """
+
+fn job_with(client: TestClient, bids: [Str]) -> Text {
+  job = enter(client, "/contracts", pipe_and_rock)
+  for bid in bids { _ = enter(client, "{job}/bids", bid) }
+  job
+}
+
+// Each of `lines` is a code, a quantity and an amount.
+fn payment(number: Int, lines: [(Str, Int, Int)], is_final: Bool = false) -> Text {
+  paid = lines.map(((code, quantity, amount)) => Paid {
+    code,
+    quantity: Quantity(quantity),
+    amount: Money(amount),
+  })
+
+  json.encode(PaymentSheet { number, is_final, lines: paid })
+}
+
+fn expect_no_results(shown: Reply) {
+  expect shown.text_at("verdict") == "too_early" and shown.json_at("is_final") == "false"
+  results = ["ranking_changed", "upsets", "rank_as_built", "overrun", "overrun_parts"]
+  expect results.filter(field => shown.body.contains(json.quote(field))) == []
+}
+
+fn of_both_bids(shown: Reply, field: Str) -> (Text, Text) {
+  (shown.json_at("bids.0.{field}"), shown.json_at("bids.1.{field}"))
+}
+
+test "a job that's built as estimated is never reported as an upset" {
+  with_server(() => {
+    ann = join("ann")
+    job = job_with(ann, [winning_bid, bolt_bid])
+    unpaid = anonymous().get("{job}/report")
+    expect_no_results(unpaid)
+    expect unpaid.json_at("award") == "45000.00" and unpaid.json_at("paid") == "0.00"
+    expect of_both_bids(unpaid, "rank_as_bid") == ("1", "2")
+
+    _ = enter(ann, "{job}/payments", payment(1, [("rock", 10, 5000), ("pipe", 100, 4000)]))
+    begun = anonymous().get("{job}/report")
+    expect_no_results(begun)
+    expect begun.json_at("paid") == "9000.00"
+    expect of_both_bids(begun, "as_built") == ("9000.00", "5800.00")
+
+    _ = enter(ann, "{job}/payments", payment(2, [("pipe", 900, 36_000)], is_final: true))
+    finished = anonymous().get("{job}/report")
+    expect finished.text_at("verdict") == "winner_is_lowest"
+    expect finished.json_at("ranking_changed") == "false" and finished.json_at("upsets") == "[]"
+    expect finished.json_at("overrun") == "0.00"
+    expect finished.json_at("overrun_parts") == `{"quantity":0.00,"price":0.00,"new_work":0.00}`
+    expect of_both_bids(finished, "rank_as_built") == ("1", "2")
+  })
+}
+
+test "the results come with the last missing payment, and go again if it's removed" {
+  with_server(() => {
+    ann = join("ann")
+    job = job_with(ann, [winning_bid, bolt_bid])
+    _ = enter(ann, "{job}/payments", payment(2, [("rock", 90, 45_000)], is_final: true))
+    expect_no_results(anonymous().get("{job}/report"))
+
+    first = enter(ann, "{job}/payments", payment(1, [("pipe", 1000, 40_000), ("rock", 10, 5000)]))
+    shown = anonymous().get("{job}/report")
+    expect shown.text_at("verdict") == "another_is_lower"
+    expect of_both_bids(shown, "as_built") == ("90000.00", "58000.00")
+    expect of_both_bids(shown, "rank_as_built") == ("2", "1")
+    expect shown.int_at("upsets.size") == 1
+    expect shown.json_at("upsets.0.lines") == `[{"code":"rock","swing":37800.00}]`
+    expect shown.json_at("overrun") == "45000.00"
+    expect shown.json_at("overrun_parts") == `{"quantity":45000.00,"price":0.00,"new_work":0.00}`
+
+    expect ann.delete(first).status() == 204
+    expect_no_results(anonymous().get("{job}/report"))
+  })
+}
+
+test "a finished job has all of its results, even with nothing to compare" {
+  with_server(() => {
+    ann = join("ann")
+    job = job_with(ann, [winning_bid])
+    whole_job = payment(1, [("pipe", 1000, 41_000), ("rock", 10, 5000)], is_final: true)
+    _ = enter(ann, "{job}/payments", whole_job)
+
+    shown = anonymous().get("{job}/report")
+    expect shown.text_at("verdict") == "nothing_to_compare"
+    expect shown.json_at("ranking_changed") == "false" and shown.json_at("upsets") == "[]"
+    expect shown.int_at("bids.0.rank_as_built") == 1 and shown.json_at("overrun") == "1000.00"
+    for parts in ["overrun_parts", "lines.0.overrun_parts"] {
+      expect shown.json_at(parts) == `{"quantity":0.00,"price":1000.00,"new_work":0.00}`
+    }
   })
 }
