@@ -59,7 +59,19 @@ fn bidder_cost(bid: Bid, line: Line) -> BidderCost {
   })
 }
 
-fn item_line(item: Line, ledger: Ledger, winner: Int) -> ReportLine {
+fn overrun_of(shown: ReportLine, winner: Int) -> Overrun {
+  paid = shown.line.value.paid
+  match shown.costs[winner] {
+    :unknown => Overrun { quantity: 0, price: 0, new_work: paid }
+    :priced(bid) => Overrun {
+      quantity: bid.as_built - bid.as_bid,
+      price: paid - bid.as_built,
+      new_work: 0,
+    }
+  }
+}
+
+fn item_line(item: Line, ledger: Ledger) -> ReportLine {
   linked = linked_to(item, ledger)
   line = Line {
     ..item,
@@ -73,20 +85,13 @@ fn item_line(item: Line, ledger: Ledger, winner: Int) -> ReportLine {
     is_bid_item: true,
     is_compared: not costs.has(:unknown),
     linked,
-    overrun_parts: match costs[winner] {
-      :unknown => Overrun { quantity: 0, price: 0, new_work: line.paid }
-      :priced(bid) => Overrun {
-        quantity: bid.as_built - bid.as_bid,
-        price: line.paid - bid.as_built,
-        new_work: 0,
-      }
-    },
+    overrun_parts: none,
     costs,
   }
 }
 
-fn report_lines(ledger: Ledger, winner: Int) -> List<ReportLine> {
-  var lines = ledger.items.map(item => item_line(item, ledger, winner))
+fn report_lines(ledger: Ledger) -> List<ReportLine> {
+  var lines = ledger.items.map(item => item_line(item, ledger))
   for line in ledger.added {
     if ledger.links.any(link => link.line == line.code and link.status == :approved) { continue }
     lines.push(ReportLine {
@@ -94,7 +99,7 @@ fn report_lines(ledger: Ledger, winner: Int) -> List<ReportLine> {
       is_bid_item: false,
       is_compared: false,
       linked: [],
-      overrun_parts: Overrun { quantity: 0, price: 0, new_work: line.paid },
+      overrun_parts: none,
       costs: ledger.bids.map(_ => BidderCost.unknown),
     })
   }
@@ -130,7 +135,7 @@ fn standings(lines: [ReportLine], bids: [Bid]) -> List<Standing> {
     as_bid: as_bid[at],
     as_built: as_built[at],
     rank_as_bid: place(as_bid, at),
-    rank_as_built: place(as_built, at),
+    rank_as_built: none,
   })
 }
 
@@ -146,30 +151,49 @@ fn verdict(bids: [Standing], winner: Int, has_compared: Bool, is_final: Bool) ->
 // Checks every field of the report. The ledger has to be in range, and have one winner.
 pub fn expect_report(report: Report, ledger: Ledger) {
   winner = ledger.bids.find_where(bid => bid.is_winner) else panic("the ledger has a winner")
-  lines = report_lines(ledger, winner)
+  lines = report_lines(ledger)
   compared = lines.filter(shown => shown.is_compared)
   bids = standings(lines, ledger.bids)
   award = bids[winner].whole_bid
   paid = (ledger.items + ledger.added).sum(line => line.paid)
 
-  expect report == Report {
+  // An unfinished job has only these facts.
+  var expected = Report {
     is_final: ledger.is_final,
     verdict: verdict(bids, winner, not compared.is_empty(), ledger.is_final),
-    ranking_changed: not report.upsets.is_empty(),
+    ranking_changed: none,
     award,
     paid,
-    overrun: paid - award,
-    overrun_parts: Overrun {
-      quantity: lines.sum(shown => shown.overrun_parts.quantity),
-      price: lines.sum(shown => shown.overrun_parts.price),
-      new_work: lines.sum(shown => shown.overrun_parts.new_work),
-    },
+    overrun: none,
+    overrun_parts: none,
     bids,
-    upsets: report.upsets,
+    upsets: none,
     lines,
   }
 
-  expect_upsets(report.upsets, compared, ledger.bids)
+  if ledger.is_final {
+    upsets = report.upsets else panic("a finished job has a list of upsets")
+    expect_upsets(upsets, compared, ledger.bids)
+    add_results(edit expected, winner, upsets)
+  }
+
+  expect report == expected
+}
+
+fn add_results(edit report: Report, winner: Int, upsets: List<Upset>) {
+  as_built = report.bids.map(bid => bid.as_built)
+  for at, edit bid in report.bids { bid.rank_as_built = place(as_built, at) }
+  report.ranking_changed = not upsets.is_empty()
+  report.upsets = upsets
+
+  parts = report.lines.map(shown => overrun_of(shown, winner))
+  for at, edit shown in report.lines { shown.overrun_parts = parts[at] }
+  report.overrun = report.paid - report.award
+  report.overrun_parts = Overrun {
+    quantity: parts.sum(part => part.quantity),
+    price: parts.sum(part => part.price),
+    new_work: parts.sum(part => part.new_work),
+  }
 }
 
 // ## Upsets

@@ -13,7 +13,7 @@ pub data Standing {
   as_bid: Money,
   as_built: Money,
   rank_as_bid: Int,
-  rank_as_built: Int,
+  rank_as_built: Int?,
 }
 
 pub Standing is Json
@@ -52,7 +52,9 @@ pub spec fn is_fair(standings: [Standing]) -> Bool {
   every a in standings {
     every b in standings {
       (a.rank_as_bid < b.rank_as_bid) == (a.as_bid < b.as_bid)
-        and (a.rank_as_built < b.rank_as_built) == (a.as_built < b.as_built)
+        and if a.rank_as_built is some(a_rank) and b.rank_as_built is some(b_rank) {
+          (a_rank < b_rank) == (a.as_built < b.as_built)
+        }
     }
   }
 }
@@ -61,7 +63,9 @@ pub spec fn is_fair(standings: [Standing]) -> Bool {
 pub spec fn is_numbered(standings: [Standing]) -> Bool {
   every each in standings {
     each.rank_as_bid == 1 + standings.count(other => other.as_bid < each.as_bid)
-      and each.rank_as_built == 1 + standings.count(other => other.as_built < each.as_built)
+      and if each.rank_as_built is some(rank) {
+        rank == 1 + standings.count(other => other.as_built < each.as_built)
+      }
   }
 }
 
@@ -106,7 +110,7 @@ pub fn rank(lines: [Line], bids: [Bid]) -> List<Standing> {
     all_as_bid.has(each.as_bid)
       and each.rank_as_bid == 1 + cheaper(all_as_bid, each.as_bid)
       and all_as_built.has(each.as_built)
-      and each.rank_as_built == 1 + cheaper(all_as_built, each.as_built)
+      and if each.rank_as_built is some(rank) { rank == 1 + cheaper(all_as_built, each.as_built) }
   }
 
   prove standings.map(each => each.as_bid) == all_as_bid
@@ -125,6 +129,7 @@ pub spec fn has_reordered_pair(standings: [Standing]) -> Bool {
 
 pub fn has_changed(standings: [Standing]) -> Bool {
   proved require is_fair(standings) and is_numbered(standings)
+  proved require every each in standings { each.rank_as_built is not none }
 
   claim result == has_reordered_pair(standings)
 

@@ -1,6 +1,6 @@
 import ./samples { bid, line }
 
-fn ranks(standings: [Standing]) -> List<(Int, Int)> {
+fn ranks(standings: [Standing]) -> List<(Int, Int?)> {
   standings.map(each => (each.rank_as_bid, each.rank_as_built))
 }
 

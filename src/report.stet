@@ -79,7 +79,7 @@ pub data ReportLine {
   is_bid_item: Bool,
   is_compared: Bool,
   linked: List<LinkedLine>,
-  overrun_parts: Overrun,
+  overrun_parts: Overrun?,
   costs: List<BidderCost>,
 }
 
@@ -101,17 +101,27 @@ spec fn ReportLine.shows_costs_of(self, bids: [Bid]) -> Bool {
 pub data Report {
   is_final: Bool,
   verdict: Verdict,
-  ranking_changed: Bool,
+  ranking_changed: Bool?,
   award: Money,
   paid: Money,
-  overrun: Money,
-  overrun_parts: Overrun,
+  overrun: Money?,
+  overrun_parts: Overrun?,
   bids: List<Standing>,
-  upsets: List<Upset>,
+  upsets: List<Upset>?,
   lines: List<ReportLine>,
 }
 
 pub Report is Json
+
+// It has all of its results, or none of them.
+spec fn Report.has_results_just_if(self, is_final: Bool) -> Bool {
+  (@ranking_changed is not none) == is_final
+    and (@upsets is not none) == is_final
+    and (@overrun is not none) == is_final
+    and (@overrun_parts is not none) == is_final
+    and (every bid in @bids { (bid.rank_as_built is not none) == is_final })
+    and every shown in @lines { (shown.overrun_parts is not none) == is_final }
+}
 
 spec fn Report.lists(self, ledger: Ledger) -> Bool {
   (items, new_work) = (ledger.items, work.unlinked(ledger.added, ledger.links))
@@ -131,11 +141,16 @@ pub fn of(ledger: Ledger) -> Report {
     if ledger.bids.any(bid => bid.is_winner) { succeeds } else { fails NoWinner }
   }
 
+  // There's a ranking as built, its upsets and an overrun if the job is finished, and never
+  // otherwise.
+  claim if succeeds { result.has_results_just_if(ledger.is_final) }
+
   // The parts of the overrun add up to the final cost minus the award.
-  claim if succeeds {
-    parts = result.overrun_parts
-    parts.quantity + parts.price + parts.new_work == result.overrun
-      and result.overrun == result.paid - result.award
+  claim if succeeds and ledger.is_final {
+    result.overrun is some(total)
+      and result.overrun_parts is some(parts)
+      and parts.quantity + parts.price + parts.new_work == total
+      and total == result.paid - result.award
   }
 
   // The final cost is all that was paid, and the award is the winner's bid, whatever the links are.
@@ -160,9 +175,12 @@ pub fn of(ledger: Ledger) -> Report {
   }
 
   // Each part of the overrun has its own cause.
-  claim if succeeds and ledger.bids.first_where(bid => bid.is_winner) is some(winner) {
+  claim if succeeds
+      and ledger.is_final
+      and ledger.bids.first_where(bid => bid.is_winner) is some(winner) {
     items = result.lines[..ledger.items.size].map(shown => shown.line.value)
-    result.overrun_parts.has_causes(items, work.unlinked(ledger.added, ledger.links), winner)
+    result.overrun_parts is some(parts)
+      and parts.has_causes(items, work.unlinked(ledger.added, ledger.links), winner)
   }
 
   // Work that a bidder never priced is shown as unknown, and isn't compared.
@@ -191,8 +209,9 @@ pub fn of(ledger: Ledger) -> Report {
       and (result.verdict == :nothing_to_compare) == (ledger.is_final and not can_compare)
   }
 
-  claim if succeeds {
-    result.ranking_changed == ranking.has_reordered_pair(result.bids)
+  claim if succeeds and ledger.is_final {
+    result.ranking_changed is some(has_changed)
+      and has_changed == ranking.has_reordered_pair(result.bids)
   }
 
   proof work.others_are_ignored(ledger.added, ledger.links)
@@ -256,6 +275,9 @@ fn of_reviewed(ledger: Ledger) -> Report {
 // Part of a job says little about the whole of it, so there's no verdict until it's paid in full.
 fn verdict(standings: [Standing], compared_lines: Size, is_final: Bool) -> Verdict {
   proved require ranking.is_numbered(standings)
+  proved require if is_final {
+    every each in standings { each.rank_as_built is not none }
+  }
 
   claim result.is_true_of(standings)
 

@@ -285,7 +285,7 @@ fn Walk.expect_report(edit self) {
     model.expect_report(shown, Ledger { ..ledger, is_final: true })
   }
 
-  if shown.ranking_changed { @seen.add("upset") }
+  if shown.ranking_changed == true { @seen.add("upset") }
 }
 
 // Most steps leave the job unfinished. So that those reach a ranking and an overrun too, this
