@@ -1,10 +1,7 @@
 # Notes
 
 ## Open questions about the spec
-- **Should an unfinished job show a ranking?** Only the verdict waits for the final payment. The rest
-  is for the work paid so far, so a job with no payments has every bid at 0, `ranking_changed: true`,
-  an upset that names lines, and an overrun of minus the award. The alternative is to leave those out
-  until it's final, which gives up any early warning.
+None.
 
 ## Rules that must always hold
 1. The quantity, price and new-work parts of an overrun add up, to the cent, to the final cost minus
@@ -22,6 +19,8 @@
 9. Once the admin is told that a token is revoked or replaced, nothing more is saved with it. Its
    holder can't put that off by keeping busy.
 10. Once a link has been approved, who approved it never changes.
+11. A report gives a ranking as built, its upsets and an overrun if the job is finished, and never
+    otherwise.
 
 ## Other rules
 - A contract's report is public once its winning bid is entered, and follows each later correction.
@@ -44,6 +43,8 @@
   lines, and counts them all.
 - A report is final once the final payment and all those numbered before it, from 1, are entered.
   Until then its figures are for the work paid so far. No payment is numbered after the final one.
+  A correction can make a job unfinished again, and its results then go.
+- The same changes are refused as out of range, whether or not the job is finished.
 - Prices and paid amounts may be negative, and so may a payment's quantity, but a line's total
   quantity can't go below 0. So a correction has to be entered after the payment that it corrects.
 - Codes are compared exactly. Agencies, contract numbers and bidders ignore case, by the database's

@@ -76,14 +76,20 @@ and perhaps 0.6 and 0.4 for "furnish pipe" and "install pipe", which measure the
 | `award`, `paid`, `overrun` | The winner's bid, all the payments, and the difference |
 | `overrun_parts` | `quantity` is the change in quantities at the winner's bid prices, `price` is what was paid beyond those prices, and `new_work` is what was paid for work that the winner never priced |
 | `bids` | Each bid's total and rank on the compared lines, `as_bid` and `as_built`. `whole_bid` has its other items too |
-| `ranking_changed`, `upsets` | Each pair of bids whose order changed, with the fewest `lines` that would undo it, had they been built as estimated. Until `is_final`, unpaid work counts as not built, so these say little |
+| `ranking_changed`, `upsets` | Each pair of bids whose order changed, with the fewest `lines` that would undo it, had they been built as estimated. |
 | `lines` | Each line's quantities, links and share of the overrun. Its `costs` are in the order of `bids`, and if one is `unknown` the line isn't compared |
+
+Until `is_final` is true, a report leaves out its results: `ranking_changed`, `upsets`, `overrun`,
+`overrun_parts`, each bid's `rank_as_built` and each line's `overrun_parts`. The rest is the facts so
+far, so `built` and `as_built` count only the work that has been paid for.
 
 ## What's proved and what's tested
 
 **Proved** of every report, given the lines, bids and links that were read from the database:
-- The three parts add up exactly to what was paid minus the award. The quantity part is how much the
-  winner's bid grew, and the new-work part is what was paid for work that it had no price for.
+- It has all of its results if the job is finished, and none of them otherwise. Finding out whether
+  the job is finished is only tested.
+- An overrun's three parts add up exactly to what was paid minus the award. The quantity part is how
+  much the winner's bid grew, and the new-work part is what was paid for work that it had no price for.
 - Whatever the links are, `paid` is the sum of what was paid on every line, and `award` is the
   winner's bid.
 - An item's built quantity is its own plus its approved links' at their factors, rounded once. Its
@@ -92,8 +98,8 @@ and perhaps 0.6 and 0.4 for "furnish pipe" and "install pipe", which measure the
   other cost is at their own price, to the nearest cent.
 - Every bid's compared totals use its own prices, the quantities that are shown, and just the items
   that all bidders priced.
-- A bid's rank is one more than the number of cheaper bids, and `ranking_changed` is true just if two
-  bids swapped places, or made or broke a tie.
+- A bid's rank is one more than the number of cheaper bids, and a finished job's `ranking_changed` is
+  true just if two bids swapped places, or made or broke a tie.
 - The verdict is true of the totals as built. It's withheld just if the job isn't final, or there's
   only one bid, or no item was priced by everyone.
 - Adding, removing or changing links that aren't approved leaves the whole report the same.
@@ -118,8 +124,9 @@ didn't propose it is recorded as approving it, that this record never changes, a
 most one approved link.
 
 **Only tested:**
-- The upsets and their deciding lines, and each line's `linked` and `overrun_parts`. A plain model
-  checks every field of the report, with fractions, credits, rounding, ties and the largest amounts.
+- Which upsets there are and their deciding lines, and what's in each line's `linked` and
+  `overrun_parts`. A plain model checks every field of the report, finished and unfinished, with
+  fractions, credits, rounding, ties and the largest amounts.
 - Reading a contract's rows, whether it's final, that a line's own total quantity is from 0 to a
   billion, and the JSON. A team makes thousands of random entries, corrections, deletions and reviews.
   After each, the status and the published report have to match a plain model of the documents.

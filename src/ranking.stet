@@ -5,7 +5,8 @@ import ./amounts { Money }
 import ./pricing { Bid, Total }
 import ./work { Item, Line }
 
-// `whole_bid` is the total that was submitted, with the lines that aren't compared.
+// `whole_bid` is the total that was submitted, with the lines that aren't compared. There's no
+// `rank_as_built` until the job is finished.
 pub data Standing {
   bidder: Text,
   is_winner: Bool,
@@ -70,7 +71,7 @@ pub spec fn is_numbered(standings: [Standing]) -> Bool {
 }
 
 // Returns a standing for each bid, in the same order.
-pub fn rank(lines: [Line], bids: [Bid]) -> List<Standing> {
+pub fn rank(lines: [Line], bids: [Bid], is_final: Bool) -> List<Standing> {
   claim succeeds == pricing.can_cost_all(bids, lines)
   claim if succeeds {
     result.size == bids.size
@@ -79,6 +80,9 @@ pub fn rank(lines: [Line], bids: [Bid]) -> List<Standing> {
 
   claim if succeeds { is_fair(result) }
   claim if succeeds { is_numbered(result) }
+  claim if succeeds {
+    every each in result { (each.rank_as_built is not none) == is_final }
+  }
 
   compared = compared_lines(lines, bids)
   var totals = List<Total>()
@@ -102,7 +106,7 @@ pub fn rank(lines: [Line], bids: [Bid]) -> List<Standing> {
       as_bid: all_as_bid[at],
       as_built: all_as_built[at],
       rank_as_bid: place(all_as_bid[at], all_as_bid),
-      rank_as_built: place(all_as_built[at], all_as_built),
+      rank_as_built: if is_final { place(all_as_built[at], all_as_built) } else { none },
     })
   }
 
@@ -114,6 +118,7 @@ pub fn rank(lines: [Line], bids: [Bid]) -> List<Standing> {
   }
 
   prove standings.map(each => each.as_bid) == all_as_bid
+  prove standings.map(each => each.as_built) == all_as_built
   proof cheaper_keeps_order(all_as_bid)
   proof cheaper_keeps_order(all_as_built)
   standings

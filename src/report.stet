@@ -97,7 +97,8 @@ spec fn ReportLine.shows_costs_of(self, bids: [Bid]) -> Bool {
     }
 }
 
-// `paid` is the final cost if `is_final`. Until then, every figure is for the work paid so far.
+// `paid` is the final cost if `is_final`. Until then, every figure is for the work paid so far. The
+// optional fields, here and in the bids and lines, are results, which only a finished job has.
 pub data Report {
   is_final: Bool,
   verdict: Verdict,
@@ -254,21 +255,21 @@ fn of_reviewed(ledger: Ledger) -> Report {
 
   compared = ranking.compared_lines(lines, bids)
 
-  standings = ranking.rank(lines, bids)
+  standings = ranking.rank(lines, bids, is_final)
   award = winner.total(lines).as_bid
   paid = done.items.sum(item => item.total.paid) + done.new_work.sum(line => line.paid)
 
   Report {
     is_final,
     verdict: verdict(standings, compared.size, is_final),
-    ranking_changed: ranking.has_changed(standings),
+    ranking_changed: if is_final { ranking.has_changed(standings) } else { none },
     award,
     paid,
-    overrun: paid - award,
-    overrun_parts: overrun.split(done, winner),
+    overrun: if is_final { paid - award } else { none },
+    overrun_parts: if is_final { overrun.split(done, winner) } else { none },
     bids: standings,
-    upsets: upsets.find(compared, bids),
-    lines: show_lines(done, bids, winner),
+    upsets: if is_final { upsets.find(compared, bids) } else { none },
+    lines: show_lines(done, bids, winner, is_final),
   }
 }
 
@@ -304,7 +305,7 @@ fn verdict(standings: [Standing], compared_lines: Size, is_final: Bool) -> Verdi
   if lowest.size == 1 { :winner_is_lowest } else { :tied }
 }
 
-fn show_lines(done: Work, bids: [Bid], winner: Bid) -> List<ReportLine> {
+fn show_lines(done: Work, bids: [Bid], winner: Bid, is_final: Bool) -> List<ReportLine> {
   claim if pricing.can_cost_all(bids, done.items.map(item => item.total))
       and every item in done.items { winner.can_cost(item.total) } {
     succeeds
@@ -322,14 +323,16 @@ fn show_lines(done: Work, bids: [Bid], winner: Bid) -> List<ReportLine> {
   }
 
   claim if succeeds {
-    every shown in result { shown.shows_costs_of(bids) }
+    every shown in result {
+      shown.shows_costs_of(bids) and (shown.overrun_parts is not none) == is_final
+    }
   }
 
-  done.items.map(item => show_item(item, bids, winner))
-    + done.new_work.map(line => show_new_work(line, bids))
+  done.items.map(item => show_item(item, bids, winner, is_final))
+    + done.new_work.map(line => show_new_work(line, bids, is_final))
 }
 
-fn show_item(item: Item, bids: [Bid], winner: Bid) -> ReportLine {
+fn show_item(item: Item, bids: [Bid], winner: Bid, is_final: Bool) -> ReportLine {
   claim if winner.can_cost(item.total) and every bid in bids { bid.can_cost(item.total) } {
     succeeds
   }
@@ -354,12 +357,12 @@ fn show_item(item: Item, bids: [Bid], winner: Bid) -> ReportLine {
     is_bid_item: true,
     is_compared: ranking.is_compared(item.total, bids),
     linked: item.linked,
-    overrun_parts: overrun.of_item(item.total, winner),
+    overrun_parts: if is_final { overrun.of_item(item.total, winner) } else { none },
     costs,
   }
 }
 
-fn show_new_work(line: Line, bids: [Bid]) -> ReportLine {
+fn show_new_work(line: Line, bids: [Bid], is_final: Bool) -> ReportLine {
   claim result.shows_costs_of(bids)
 
   ReportLine {
@@ -367,7 +370,7 @@ fn show_new_work(line: Line, bids: [Bid]) -> ReportLine {
     is_bid_item: false,
     is_compared: false,
     linked: [],
-    overrun_parts: overrun.of_new_work(line),
+    overrun_parts: if is_final { overrun.of_new_work(line) } else { none },
     costs: List.filled(bids.size, BidderCost.unknown),
   }
 }
