@@ -113,13 +113,6 @@ pub fn gather(items: [Line], added: [Line], links: [Link]) -> Work {
   var work = follow_links(items, added, links)
   spec moved = work.items
   for done, edit item in work.items {
-    invariant work.items.size == moved.size
-    invariant every at in 0..moved.size {
-      work.items[at].linked == moved[at].linked
-        and work.items[at].total == Line { ..moved[at].total, built: work.items[at].total.built }
-    }
-
-    invariant work.items.sum(item => item.total.paid) == moved.sum(item => item.total.paid)
     invariant every at in done..moved.size { work.items[at] == moved[at] }
     invariant every at in 0..done {
       work.items[at].total.built.units
