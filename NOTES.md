@@ -21,6 +21,11 @@ None.
 10. Once a link has been approved, who approved it never changes.
 11. A report gives a ranking as built, its upsets and an overrun if the job is finished, and never
     otherwise.
+12. A forecast's `expected` is exactly the report that paying for the remaining work would give. Its
+    final cost is what's been paid plus `remaining_cost`, to the cent, and a finished job's `expected`
+    is its report.
+13. A link that isn't approved changes nothing in a forecast.
+14. A forecast saves nothing, and no reader sees a forecast's guesses without signing in.
 
 ## Other rules
 - A contract's report is public once its winning bid is entered, and follows each later correction.
@@ -31,8 +36,8 @@ None.
 - Volunteers are trusted. Their documents aren't reviewed, and they have no quota. An author may
   correct what a reviewer corrected, and stays its `entered_by` throughout.
 - Account 1 signs in with `ADMIN_TOKEN` alone. Its token can't be replaced or revoked by a request.
-- Two requests for a contract's report are worked on at a time. Another waits up to 25 s, and then
-  gets 503.
+- Two requests for a contract's report or forecast are worked on at a time. Another waits up to 25 s,
+  and then gets 503.
 - One account's writes take turns, even on different contracts.
 - A line's cost is rounded to the cent, with a half going away from zero. Linked quantities are
   added exactly, and then rounded once to four places.
@@ -64,6 +69,18 @@ None.
 - Removing a line removes its rejected and revoked links, whoever proposed them. There is no fuller
   history.
 - A correction replaces a document, and the earlier version isn't kept.
+- A forecast needs a winner. It adds up all of a line's changes in quantity before it takes a negative
+  total as 0, and never reprices work that's been paid for.
+- A line's remaining work is at the price in the highest-numbered change order that prices it, or else
+  the winner's. The order that added a line prices it too, so a new price in a lower-numbered order
+  doesn't count, and one in the same order does.
+- A forecast is refused with 409, naming a line, if its payment would be out of range by its amounts,
+  its quantities or any bid's cost. That payment needs no number, so a job that has all 300, or is
+  missing one before its final payment, still has a forecast. No document or link is refused on
+  account of a forecast.
+- A tipping point is in the forecast's own `lines`. Rivals' growths are compared after they're rounded
+  up, and the first in `bids` gets a tie. It's left out if it would take the item, with its links, over
+  a billion, but not for what the item would then cost.
 - A contract has at most 3,000 lines, 50 bids, 1,000 change orders, 300 payments and 3,000 pending
   links. A line's quantity is at most a billion, with 4 places. A unit price (5 places) or a paid
   amount is at most 10 billion, a factor (6 places) a million, and a line's cost in any bid a trillion.
