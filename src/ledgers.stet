@@ -20,10 +20,13 @@ pub fn add_routes(edit router: http.Router<Login>) {
 const max_reports_at_once = 2
 
 // Each contract has its own queue, so that a crowd for one doesn't take all the connections.
-fn show_report(_: Anyone, request: http.Request, contract_id: Int) -> Report {
-  queue = "report {contract_id}"
-  slots.run_when_free(queue, () => max_reports_at_once, 25s, () => work_out(request, contract_id))
+pub fn in_turn<R: Owned>(contract_id: Int, task: fn() -> R fails error.Error) -> R {
+  slots.run_when_free("report {contract_id}", () => max_reports_at_once, 25s, task)
     else fail error.new(503, code: "busy")
+}
+
+fn show_report(_: Anyone, request: http.Request, contract_id: Int) -> Report {
+  in_turn(contract_id, () => work_out(request, contract_id))
 }
 
 // A large report takes a while to work out, so that's done off the core and the connection.
@@ -39,7 +42,7 @@ fn work_out(request: http.Request, contract_id: Int) -> Report {
 fn report_on(ledger: Ledger) -> Report {
   report.of(ledger) catch problem {
     match problem {
-      NoWinner(_) => fail error.conflict("The winning bid hasn't been entered.", code: "no_winner")
+      NoWinner(_) => fail no_winner()
       TooLarge(_) => panic("change_figures refuses a change that makes a line too large")
     }
   }
@@ -68,9 +71,15 @@ fn check_in_range(edit tx: Tx, editor: Editor) {
   }
 
   ledger = load(edit tx, editor.contract_id)
-  ledger.check_costs() catch problem {
-    fail at_line(error.conflict("would have too large a quantity or cost"), problem.code)
-  }
+  ledger.check_costs() catch problem { fail too_large(problem.code) }
+}
+
+pub fn no_winner() -> error.Error {
+  error.conflict("The winning bid hasn't been entered.", code: "no_winner")
+}
+
+pub fn too_large(code: Str) -> error.Error {
+  at_line(error.conflict("would have too large a quantity or cost"), code)
 }
 
 fn at_line(take problem: error.Error, code: Str) -> error.Error {
@@ -89,7 +98,7 @@ data Totals is Row { code: Text, built: Quantity, paid: Money }
 
 // This reads each table once, and matches the rows itself. Postgres expects a contract that's newer
 // than its statistics to have one row, so a join would read all the payments again for each line.
-fn load(edit tx: Tx, contract_id: Int) -> Ledger {
+pub fn load(edit tx: Tx, contract_id: Int) -> Ledger {
   rows =
     tx.all<LineRow>("select * from {access.lines(contract_id)} order by change_order_id, position")
   paid_lines = tx.all<Totals>("""

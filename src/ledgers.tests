@@ -2,10 +2,10 @@ import json
 import keys
 import sim
 import tasks
-import server/scenarios { Reply, TestClient, anonymous, kill, start }
-import ./records { Paid, PaymentSheet }
+import server/scenarios { Reply, anonymous, kill, start }
 import ./scene {
-  awarded_job, bolt_bid, elm_street, enter, finished_job, first_payment, join, with_server,
+  awarded_job, bolt_bid, elm_street, enter, finished_job, first_payment, job_with, join, payment,
+  winning_bid, with_server,
 }
 
 import ./walk
@@ -145,34 +145,6 @@ test "a link and a price that are only too large together can't both be saved" {
 }
 
 // ## Results wait until the job is finished
-
-const pipe_and_rock: Str = """
-  \{"agency": "Springfield", "number": "27-02", "title": "Ash Street", "items": [
-    \{"code": "pipe", "description": "Pipe", "unit": "FT", "quantity": 1000},
-    \{"code": "rock", "description": "Rock", "unit": "CY", "quantity": 10}]}
-  """
-
-const winning_bid: Str = """
-  \{"bidder": "Acme", "is_winner": true, "prices": [\{"code": "pipe", "unit_price": 40},
-    \{"code": "rock", "unit_price": 500}]}
-  """
-
-fn job_with(client: TestClient, bids: [Str]) -> Text {
-  job = enter(client, "/contracts", pipe_and_rock)
-  for bid in bids { _ = enter(client, "{job}/bids", bid) }
-  job
-}
-
-// Each of `lines` is a code, a quantity and an amount.
-fn payment(number: Int, lines: [(Str, Int, Int)], is_final: Bool = false) -> Text {
-  paid = lines.map(((code, quantity, amount)) => Paid {
-    code,
-    quantity: Quantity(quantity),
-    amount: Money(amount),
-  })
-
-  json.encode(PaymentSheet { number, is_final, lines: paid })
-}
 
 fn expect_no_results(shown: Reply) {
   expect shown.text_at("verdict") == "too_early" and shown.json_at("is_final") == "false"

@@ -15,6 +15,7 @@ import ./bids
 import ./change_orders
 import ./contracts
 import ./database
+import ./forecasts
 import ./ledgers
 import ./links
 import ./payments
@@ -30,6 +31,7 @@ fn add_routes(edit router: http.Router<Login>) {
     change_orders.add_routes(edit group)
     payments.add_routes(edit group)
     ledgers.add_routes(edit group)
+    forecasts.add_routes(edit group)
     links.add_routes(edit group)
   })
 

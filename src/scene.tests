@@ -6,8 +6,10 @@ import server/db { Schema }
 import server/scenarios { TestClient, anonymous, as_user }
 import server/test_db
 import ./access { Role }
+import ./amounts { Money, Quantity }
 import ./database
 import ./main
+import ./records { Paid, PaymentSheet }
 
 const admin_token: Str = "the admin's token for tests"
 
@@ -94,4 +96,34 @@ pub fn finished_job(client: TestClient) -> Text {
   _ = enter(client, "{job}/change-orders", ledge_order)
   for payment in [first_payment, final_payment] { _ = enter(client, "{job}/payments", payment) }
   job
+}
+
+// ## Ash Street, which has only the pipe and the rock
+
+const pipe_and_rock: Str = """
+  \{"agency": "Springfield", "number": "27-02", "title": "Ash Street", "items": [
+    \{"code": "pipe", "description": "Pipe", "unit": "FT", "quantity": 1000},
+    \{"code": "rock", "description": "Rock", "unit": "CY", "quantity": 10}]}
+  """
+
+pub const winning_bid: Str = """
+  \{"bidder": "Acme", "is_winner": true, "prices": [\{"code": "pipe", "unit_price": 40},
+    \{"code": "rock", "unit_price": 500}]}
+  """
+
+pub fn job_with(client: TestClient, bids: [Str]) -> Text {
+  job = enter(client, "/contracts", pipe_and_rock)
+  for bid in bids { _ = enter(client, "{job}/bids", bid) }
+  job
+}
+
+// Each of `lines` is a code, a quantity and an amount.
+pub fn payment(number: Int, lines: [(Str, Int, Int)], is_final: Bool = false) -> Text {
+  paid = lines.map(((code, quantity, amount)) => Paid {
+    code,
+    quantity: Quantity(quantity),
+    amount: Money(amount),
+  })
+
+  json.encode(PaymentSheet { number, is_final, lines: paid })
 }

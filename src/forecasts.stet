@@ -1,0 +1,66 @@
+// Reads what a contract's change orders come to, and gives its forecast to the team.
+import sql { Row }
+import server/db { Tx }
+import server/http
+import server/verbs { Verbs }
+import ./access { Login, Volunteer }
+import ./contracts
+import ./forecast { Forecast }
+import ./ledgers
+import ./remaining { Changes }
+import ./report { Ledger, NoWinner }
+import ./work { TooLarge }
+
+pub fn add_routes(edit router: http.Router<Login>) {
+  router.read("GET /contracts/:contract_id/forecast", show_forecast)
+}
+
+fn show_forecast(_: Volunteer, request: http.Request, contract_id: Int) -> Forecast {
+  ledgers.in_turn(contract_id, () => work_out(request, contract_id))
+}
+
+// Like a report, it's worked out off the core and the connection.
+fn work_out(request: http.Request, contract_id: Int) -> Forecast {
+  (ledger, changes) = db.snapshot(tx => {
+    _ = contracts.find(edit tx, contract_id)
+    (ledgers.load(edit tx, contract_id), load_changes(edit tx, contract_id))
+  })
+
+  request.compute(() => forecast_for(ledger, changes))
+}
+
+fn forecast_for(ledger: Ledger, changes: Map<Text, Changes>) -> Forecast {
+  forecast.of(ledger, changes) catch problem {
+    match problem {
+      NoWinner(_) => fail ledgers.no_winner()
+      TooLarge(line) => fail ledgers.too_large(line.code)
+    }
+  }
+}
+
+data OrderRow is Row { id: Int, number: Int }
+data ChangesRow is Row { code: Text, changes: Changes }
+
+// A contract can have millions of changes, so Postgres adds them up, in one pass. Like
+// `ledgers.load`, this has no join. `width_bucket` finds an order among the sorted ids instead.
+//
+// Arrays compare from the left, so the greatest has the highest-numbered order's price. If that
+// order both adds and reprices the line, `step` puts the new price last.
+fn load_changes(edit tx: Tx, contract_id: Int) -> Map<Text, Changes> {
+  orders = tx.all<OrderRow>("select * from {access.change_orders(contract_id)} order by id")
+  (ids, numbers) = (orders.map(order => order.id), orders.map(order => order.number))
+  rows = tx.all<ChangesRow>("""
+    select code, sum(quantity_change) as quantity_change,
+      (max(array[({numbers}::bigint[])[width_bucket(change_order_id, {ids}::bigint[])], step, unit_price])
+        filter (where unit_price is not null))[3] as unit_price
+    from (
+      select code, change_order_id, 1.0 as step, 0 as quantity_change, unit_price
+      from {access.lines(contract_id)} where change_order_id is not null
+      union all
+      select code, change_order_id, 2.0, quantity_change, unit_price
+      from {access.line_changes(contract_id)}) as ordered
+    group by code
+    """)
+
+  Map.of(rows, row => (row.code, row.changes))
+}

@@ -1,0 +1,162 @@
+import json
+import keys
+import server/scenarios { Reply, TestClient, anonymous }
+import ./forecast { Forecast }
+import ./scene { admin, bolt_bid, enter, job_with, join, payment, winning_bid, with_server }
+
+with scenarios
+with Keys, keys.KeyChecks = scene.test_keys()
+
+// Ann enters a contract for 1,000 of pipe and 10 of rock. Unless `bids` says otherwise, Acme won at
+// 40 and 500, and Bolt bid 50 and 80.
+data Job { ann: TestClient, path: Text }
+
+fn new_job(bids: [Str] = [winning_bid, bolt_bid]) -> Job {
+  ann = join("ann")
+  Job { ann, path: job_with(ann, bids) }
+}
+
+fn Job.enter(self, kind: Str, body: Str) -> Text { enter(@ann, "{@path}/{kind}", body) }
+
+fn Job.order(self, number: Int, changed: Str = "", added: Str = "") -> Text {
+  @enter("change-orders", order(number, changed, added))
+}
+
+fn order(number: Int, changed: Str, added: Str = "") -> Text {
+  """
+    \{"number": {number}, "date": "2027-04-01", "reason": "Site conditions",
+      "added": [{added}], "changed": [{changed}]}
+    """
+}
+
+const ledge: Str =
+  `{"code":"ledge","description":"Ledge","unit":"CY","quantity":100,"unit_price":550}`
+
+fn Job.ask(self) -> Reply { @ann.get("{@path}/forecast") }
+fn Job.forecast(self) -> Forecast { json.decode_strict<Forecast>(@ask().body) }
+fn Job.report(self) -> Reply { anonymous().get("{@path}/report") }
+
+const cole_bid: Str = """
+  \{"bidder": "Cole", "prices": [\{"code": "pipe", "unit_price": 46},
+    \{"code": "rock", "unit_price": 290}]}
+  """
+
+test "a forecast is only for those who are signed in" {
+  with_server(() => {
+    job = new_job()
+    path = "{job.path}/forecast"
+    for caller in [job.ann, join("rita", :reviewer), admin()] {
+      expect caller.get(path).status() == 200
+    }
+
+    expect anonymous().get(path).status() == 401
+    expect admin().delete("/accounts/2/token").status() == 204
+    expect job.ask().status() == 401
+  })
+}
+
+test "a forecast needs a contract that has a winner" {
+  with_server(() => {
+    job = new_job([bolt_bid])
+    expect job.ask().status() == 409 and job.ask().text_at("code") == "no_winner"
+    expect job.ann.get("/contracts/99/forecast").status() == 404
+  })
+}
+
+test "a job that hasn't begun is forecast as it was bid" {
+  with_server(() => {
+    job = new_job([winning_bid, bolt_bid, cole_bid])
+    shown = job.forecast()
+    expect not shown.is_final and shown.paid == 0 and shown.remaining_cost == 45_000
+    expect job.ask().json_at("lines.0")
+      == """
+        \{"code":"pipe","authorized":1000.0000,"built":0.0000,"remaining":1000.0000,
+        "unit_price":40.00000,"remaining_cost":40000.00,"warnings":[]}
+        """.replace("\n", "")
+  })
+}
+
+test "a forecast warns of work that was paid beyond what's authorized" {
+  with_server(() => {
+    job = new_job()
+    _ = job.enter("payments", payment(1, [("pipe", 100, 4000), ("rock", 30, 15_000)]))
+    shown = job.forecast()
+    (pipe, rock) = (shown.lines[0], shown.lines[1])
+    expect rock.authorized == 10 and rock.built == 30 and rock.remaining == 0
+    expect job.ask().json_at("lines.1.warnings") == `["over_authorized"]`
+    expect pipe.remaining == 900 and pipe.remaining_cost == 36_000
+    expect shown.paid == 19_000
+  })
+}
+
+test "a forecast takes the highest-numbered order's price, whichever was entered last" {
+  with_server(() => {
+    job = new_job()
+    _ = job.order(2, `{"code":"rock","quantity_change":40,"unit_price":450}`)
+    _ = job.order(1, `{"code":"rock","quantity_change":50,"unit_price":480}`)
+    _ = job.enter("payments", payment(1, [("rock", 10, 5000)]))
+    shown = job.forecast()
+    rock = shown.lines[1]
+    expect rock.authorized == 100 and rock.remaining == 90
+    expect rock.unit_price == 450 and rock.remaining_cost == 40_500
+  })
+}
+
+test "a forecast counts the order that added a line among those that price it" {
+  with_server(() => {
+    job = new_job()
+    adding = job.order(5, added: ledge)
+    earlier = job.order(4, `{"code":"ledge","unit_price":700}`)
+    expect job.forecast().lines[2].unit_price == 550
+
+    repriced = order(5, `{"code":"ledge","unit_price":500}`, added: ledge)
+    expect job.ann.put(adding, repriced).status() == 204
+    _ = job.order(11, `{"code":"ledge","quantity_change":1}`)
+    expect job.forecast().lines[2].unit_price == 500
+
+    expect job.ann.put(earlier, order(10, `{"code":"ledge","unit_price":700}`)).status() == 204
+    expect job.forecast().lines[2].remaining_cost == 70_700
+  })
+}
+
+test "a forecast gives no cost to work that has no price" {
+  with_server(() => {
+    only_pipe = `{"bidder":"Acme","is_winner":true,"prices":[{"code":"pipe","unit_price":40}]}`
+    job = new_job([only_pipe, bolt_bid])
+    expect job.ask().json_at("lines.1")
+      == """
+        \{"code":"rock","authorized":10.0000,"built":0.0000,"remaining":10.0000,
+        "remaining_cost":0.00,"warnings":["no_price"]}
+        """.replace("\n", "")
+
+    _ = job.order(1, `{"code":"rock","unit_price":100}`)
+    shown = job.forecast()
+    expect shown.lines[1].warnings == []
+  })
+}
+
+test "a forecast adds up all the changes before it takes a negative total as 0" {
+  with_server(() => {
+    job = new_job()
+    _ = job.order(1, `{"code":"rock","quantity_change":-25}`)
+    rock = job.forecast().lines[1]
+    expect rock.authorized == 0 and rock.warnings == [:below_zero]
+
+    _ = job.order(2, `{"code":"rock","quantity_change":20}`)
+    shown = job.forecast()
+    expect shown.lines[1].authorized == 5 and shown.lines[1].warnings == []
+  })
+}
+
+test "a forecast that's out of range is refused, and the order behind it isn't" {
+  with_server(() => {
+    job = new_job()
+    before = job.report().body
+    huge = job.order(1, `{"code":"pipe","quantity_change":1000000000}`)
+    expect job.ask().status() == 409 and job.ask().text_at("field") == "line pipe"
+    expect job.report().body == before
+
+    expect job.ann.delete(huge).status() == 204
+    expect job.forecast().remaining_cost == 45_000
+  })
+}
