@@ -1,7 +1,10 @@
 import json
 import keys
+import tasks
 import server/scenarios { Reply, TestClient, anonymous }
+import ./amounts { Money }
 import ./forecast { Forecast }
+import ./overrun { Overrun }
 import ./scene { admin, bolt_bid, enter, job_with, join, payment, winning_bid, with_server }
 
 with scenarios
@@ -36,6 +39,24 @@ fn Job.ask(self) -> Reply { @ann.get("{@path}/forecast") }
 fn Job.forecast(self) -> Forecast { json.decode_strict<Forecast>(@ask().body) }
 fn Job.report(self) -> Reply { anonymous().get("{@path}/report") }
 
+fn Job.propose(self, factor: Int = 1) -> Text {
+  @enter(
+    "links",
+    "\{\"line\":\"ledge\",\"item\":\"rock\",\"factor\":{factor},\"reason\":\"Renamed\"}",
+  )
+}
+
+fn review(link: Str, decision: Str) {
+  body = json.object().put("decision", decision).finish()
+  expect admin().post("{link}/review", body).status() == 204
+}
+
+fn parts(quantity: Money = 0, price: Money = 0, new_work: Money = 0) -> Overrun {
+  Overrun { quantity, price, new_work }
+}
+
+fn as_built(shown: Forecast) -> List<Money> { shown.expected.bids.map(bid => bid.as_built) }
+
 const cole_bid: Str = """
   \{"bidder": "Cole", "prices": [\{"code": "pipe", "unit_price": 46},
     \{"code": "rock", "unit_price": 290}]}
@@ -68,6 +89,7 @@ test "a job that hasn't begun is forecast as it was bid" {
     job = new_job([winning_bid, bolt_bid, cole_bid])
     shown = job.forecast()
     expect not shown.is_final and shown.paid == 0 and shown.remaining_cost == 45_000
+    expect shown.expected.verdict == :winner_is_lowest and shown.expected.overrun == 0
     expect job.ask().json_at("lines.0")
       == """
         \{"code":"pipe","authorized":1000.0000,"built":0.0000,"remaining":1000.0000,
@@ -85,7 +107,11 @@ test "a forecast warns of work that was paid beyond what's authorized" {
     expect rock.authorized == 10 and rock.built == 30 and rock.remaining == 0
     expect job.ask().json_at("lines.1.warnings") == `["over_authorized"]`
     expect pipe.remaining == 900 and pipe.remaining_cost == 36_000
-    expect shown.paid == 19_000
+    expect shown.paid == 19_000 and shown.expected.paid == 55_000
+    expect shown.expected.overrun == 10_000
+    expect shown.expected.overrun_parts == parts(quantity: 10_000)
+    expect shown.expected.verdict == :another_is_lower and as_built(shown) == [55_000, 52_400]
+    scene.expect_no_results(job.report())
   })
 }
 
@@ -99,6 +125,9 @@ test "a forecast takes the highest-numbered order's price, whichever was entered
     rock = shown.lines[1]
     expect rock.authorized == 100 and rock.remaining == 90
     expect rock.unit_price == 450 and rock.remaining_cost == 40_500
+    expect shown.expected.paid == 85_500 and shown.expected.overrun == 40_500
+    expect shown.expected.overrun_parts == parts(quantity: 45_000, price: -4500)
+    expect as_built(shown) == [90_000, 58_000]
   })
 }
 
@@ -119,6 +148,33 @@ test "a forecast counts the order that added a line among those that price it" {
   })
 }
 
+test "a forecast follows a link once it's approved, and is the report once the job is finished" {
+  with_server(() => {
+    job = new_job()
+    _ = job.order(1, `{"code":"rock","quantity_change":-10}`, added: ledge)
+    unlinked = job.forecast()
+    link = job.propose()
+    expect job.forecast() == unlinked
+    expect unlinked.expected.overrun == 50_000 and unlinked.expected.verdict == :winner_is_lowest
+    expect unlinked.expected.overrun_parts == parts(quantity: -5000, new_work: 55_000)
+
+    review(link, "approve")
+    linked = job.forecast()
+    expect linked.expected.overrun_parts == parts(quantity: 45_000, price: 5000)
+    expect linked.expected.verdict == :another_is_lower
+    expect linked.lines[2].code == "ledge" and linked.lines[2].remaining == 100
+    expect linked.lines[2].remaining_cost == 55_000
+
+    whole_job = payment(1, [("pipe", 900, 36_000), ("ledge", 110, 60_500)], is_final: true)
+    _ = job.enter("payments", whole_job)
+    finished = job.forecast()
+    expect finished.is_final and finished.lines.all(line => line.remaining == 0)
+    expect finished.lines[2].warnings == [:over_authorized]
+    expect job.ask().json_at("expected") == job.report().body
+    expect finished.expected.overrun == 51_500
+  })
+}
+
 test "a forecast gives no cost to work that has no price" {
   with_server(() => {
     only_pipe = `{"bidder":"Acme","is_winner":true,"prices":[{"code":"pipe","unit_price":40}]}`
@@ -128,10 +184,13 @@ test "a forecast gives no cost to work that has no price" {
         \{"code":"rock","authorized":10.0000,"built":0.0000,"remaining":10.0000,
         "remaining_cost":0.00,"warnings":["no_price"]}
         """.replace("\n", "")
+    expect job.forecast().expected.paid == 40_000
 
     _ = job.order(1, `{"code":"rock","unit_price":100}`)
     shown = job.forecast()
     expect shown.lines[1].warnings == []
+    expect shown.expected.overrun == 1000 and shown.expected.overrun_parts == parts(new_work: 1000)
+    expect shown.expected.lines[1].costs[0] == :unknown
   })
 }
 
@@ -145,6 +204,7 @@ test "a forecast adds up all the changes before it takes a negative total as 0" 
     _ = job.order(2, `{"code":"rock","quantity_change":20}`)
     shown = job.forecast()
     expect shown.lines[1].authorized == 5 and shown.lines[1].warnings == []
+    expect shown.expected.overrun == -2500
   })
 }
 
@@ -158,5 +218,42 @@ test "a forecast that's out of range is refused, and the order behind it isn't" 
 
     expect job.ann.delete(huge).status() == 204
     expect job.forecast().remaining_cost == 45_000
+  })
+}
+
+test "a forecast is refused if a link or a rival's price takes it out of range" {
+  with_server(() => {
+    job = new_job()
+    _ = job.order(1, added: ledge.replace("100", "1000"))
+    link = job.propose(factor: 1_000_000)
+    expect job.ask().status() == 200
+    review(link, "approve")
+    expect job.ask().status() == 409 and job.ask().text_at("field") == "line rock"
+    review(link, "revoke")
+
+    _ = job.enter("bids", cole_bid.replace("290", "10000000000"))
+    _ = job.order(2, `{"code":"rock","quantity_change":90}`)
+    expect job.ask().status() == 200
+    _ = job.order(3, `{"code":"rock","quantity_change":0.0001}`)
+    expect job.ask().status() == 409 and job.ask().text_at("field") == "line rock"
+  })
+}
+
+test "a forecast that's read during a correction has all of it or none" {
+  with_server(() => {
+    job = new_job()
+    entered = job.order(1, `{"code":"rock","quantity_change":5}`)
+    before = job.ask().body
+
+    // The lines and the changes to them are read by different statements.
+    corrected = order(2, `{"code":"rock","quantity_change":-10}`, added: ledge)
+    scene.open_connections()
+    replies = simulate(only: [], () => tasks.map_index(4, at => {
+      if at == 0 { job.ann.put(entered, corrected) } else { job.ask() }
+    }))
+
+    after = job.ask().body
+    expect replies[0].status() == 204 and after != before
+    expect replies[1..].all(reply => reply.body == before or reply.body == after)
   })
 }

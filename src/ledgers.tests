@@ -1,11 +1,10 @@
-import json
 import keys
 import sim
 import tasks
 import server/scenarios { Reply, anonymous, kill, start }
 import ./scene {
-  awarded_job, bolt_bid, elm_street, enter, finished_job, first_payment, job_with, join, payment,
-  winning_bid, with_server,
+  awarded_job, bolt_bid, elm_street, enter, expect_no_results, finished_job, first_payment,
+  job_with, join, payment, winning_bid, with_server,
 }
 
 import ./walk
@@ -145,12 +144,6 @@ test "a link and a price that are only too large together can't both be saved" {
 }
 
 // ## Results wait until the job is finished
-
-fn expect_no_results(shown: Reply) {
-  expect shown.text_at("verdict") == "too_early" and shown.json_at("is_final") == "false"
-  results = ["ranking_changed", "upsets", "rank_as_built", "overrun", "overrun_parts"]
-  expect results.filter(field => shown.body.contains(json.quote(field))) == []
-}
 
 fn of_both_bids(shown: Reply, field: Str) -> (Text, Text) {
   (shown.json_at("bids.0.{field}"), shown.json_at("bids.1.{field}"))

@@ -3,7 +3,7 @@ import json
 import keys { FakeKeys }
 import tasks
 import server/db { Schema }
-import server/scenarios { TestClient, anonymous, as_user }
+import server/scenarios { Reply, TestClient, anonymous, as_user }
 import server/test_db
 import ./access { Role }
 import ./amounts { Money, Quantity }
@@ -126,4 +126,10 @@ pub fn payment(number: Int, lines: [(Str, Int, Int)], is_final: Bool = false) ->
   })
 
   json.encode(PaymentSheet { number, is_final, lines: paid })
+}
+
+pub fn expect_no_results(shown: Reply) {
+  expect shown.text_at("verdict") == "too_early" and shown.json_at("is_final") == "false"
+  results = ["ranking_changed", "upsets", "rank_as_built", "overrun", "overrun_parts"]
+  expect results.filter(field => shown.body.contains(json.quote(field))) == []
 }
