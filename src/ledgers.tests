@@ -97,7 +97,7 @@ test "corrections can't take a quantity below zero, even if they're entered at o
 
 type FewSeeds = sim.Seed where it < 8
 
-test "the report follows the documents through corrections, deletions and reviews" (
+test "the report and the forecast follow the documents through corrections, deletions and reviews" (
   seed: FewSeeds,
 ) {
   set_time_limit(5m)

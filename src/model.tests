@@ -15,7 +15,7 @@ fn divide(n: i128, by: i128) -> i128 {
   if n % by * 2 >= by { n / by + 1 } else { n / by }
 }
 
-fn cents(price: UnitPrice, quantity_units: i128) -> i128 {
+pub fn cents(price: UnitPrice, quantity_units: i128) -> i128 {
   divide(quantity_units * price.units, 10_000_000)
 }
 

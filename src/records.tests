@@ -30,12 +30,14 @@ pub data Priced { code: Text, unit_price: UnitPrice }
 pub data BidSheet { bidder: Text, is_winner: Bool, prices: List<Priced> }
 pub BidSheet is Json
 
+pub data Changed { code: Text, quantity_change: QuantityChange, unit_price: UnitPrice? }
+
 pub data OrderSheet {
   number: Int,
   date: Text = "2027-04-01",
   reason: Text = "Rain",
   added: List<SheetLine>,
-  changed: List<Priced>,
+  changed: List<Changed>,
 }
 
 pub OrderSheet is Json
@@ -63,7 +65,7 @@ pub data Records {
 pub fn Records.added(self) -> List<SheetLine> { @orders.flat_map(order => order.content.added) }
 pub fn Records.lines(self) -> List<SheetLine> { @items + @added() }
 
-fn Records.paid_for(self, code: Str) -> List<Paid> {
+pub fn Records.paid_for(self, code: Str) -> List<Paid> {
   @payments.flat_map(payment => payment.content.lines).filter(paid => paid.code == code)
 }
 
@@ -115,10 +117,10 @@ fn Records.find(self, code: Str) -> SheetLine? {
 }
 
 fn Records.has_every_named_line(self) -> Bool {
-  priced =
-    @bids.flat_map(bid => bid.content.prices) + @orders.flat_map(order => order.content.changed)
-  paid = @payments.flat_map(payment => payment.content.lines)
-  (priced.map(each => each.code) + paid.map(each => each.code)).all(code => @find(code) is not none)
+  priced = @bids.flat_map(bid => bid.content.prices).map(each => each.code)
+  changed = @orders.flat_map(order => order.content.changed).map(each => each.code)
+  paid = @payments.flat_map(payment => payment.content.lines).map(each => each.code)
+  (priced + changed + paid).all(code => @find(code) is not none)
 }
 
 fn Records.keeps_linked_lines_of(self, before: Records) -> Bool {

@@ -1,12 +1,15 @@
-// Has a team enter, correct, delete and review random documents. After each request, its status and
-// the published report have to be the ones that the plain models give.
+// Has a team enter, correct, delete and review random documents. After each request, its status,
+// the published report and the forecast have to be the ones that the plain models give.
 import json { Json }
 import random { Rng }
 import server/scenarios { TestClient, anonymous }
+import ./amounts { LineQuantity }
+import ./forecast { Forecast }
+import ./forecast_model
 import ./model
 import ./records {
-  BidSheet, ContractSheet, Entered, OrderSheet, Paid, PaymentSheet, Priced, Proposal, Records,
-  SheetLine,
+  BidSheet, Changed, ContractSheet, Entered, OrderSheet, Paid, PaymentSheet, Priced, Proposal,
+  Records, SheetLine,
 }
 import ./report { Ledger, Report }
 import ./samples { some_amount, some_factor, some_price, some_quantity }
@@ -63,10 +66,20 @@ fn some_order(edit rng: Rng, now: Records) -> OrderSheet {
     else => [never_paid]
   }
 
-  OrderSheet {
-    number,
-    added: some_lines(edit rng, codes, is_added: true),
-    changed: some_prices(edit rng, now.items),
+  // Another order's line may go when this one replaces it, unless a payment names it.
+  added = some_lines(edit rng, codes, is_added: true)
+  lasting = now.items + added + now.added().filter(line => not now.paid_for(line.code).is_empty())
+  changed = Set.of(lasting.map(line => line.code)).keys().filter(_ => rng.below(2) == 0)
+  OrderSheet { number, added, changed: changed.map(code => some_change(edit rng, code)) }
+}
+
+// Some are a billion, so that every run has forecasts that are out of range.
+fn some_change(edit rng: Rng, code: Str) -> Changed {
+  quantity: LineQuantity = if rng.below(20) == 0 { 1_000_000_000 } else { some_quantity(edit rng) }
+  Changed {
+    code,
+    quantity_change: if rng.below(3) > 0 { quantity } else { -quantity },
+    unit_price: if rng.below(3) == 0 { some_price(edit rng) } else { none },
   }
 }
 
@@ -88,7 +101,7 @@ fn some_payment(edit rng: Rng, now: Records) -> PaymentSheet {
 
 data Person { client: TestClient, is_reviewer: Bool }
 
-// `seen` has each kind of request that succeeded, and of report that was read.
+// `seen` has each kind of request that succeeded, and of report or forecast that was read.
 data Walk {
   rng: Rng,
   team: List<Person>,
@@ -119,7 +132,11 @@ pub fn run(seed: Int, contracts: Int, steps: Int) {
   }
 
   // No contract was changed by the work on a later one.
-  for edit walk in walks { walk.expect_report() }
+  for edit walk in walks {
+    walk.expect_report()
+    walk.expect_forecast()
+  }
+
   expect_variety(walks)
 }
 
@@ -142,6 +159,7 @@ fn Walk.step(edit self) {
 
   @send(by, request, next)
   @expect_report()
+  @expect_forecast()
 }
 
 table Verb | success: Int {
@@ -281,16 +299,38 @@ fn Walk.expect_report(edit self) {
   model.expect_report(shown, ledger)
   @seen.add(if shown.is_final { "final report" } else { "unfinished report" })
   if not shown.is_final {
-    shown = @report_if_finished()
+    shown = @report_if_finished([])
     model.expect_report(shown, Ledger { ..ledger, is_final: true })
   }
 
   if shown.ranking_changed == true { @seen.add("upset") }
 }
 
+fn Walk.expect_forecast(edit self) {
+  reply = @team[0].client.get("{@job}/forecast")
+  if not @now.bids.any(bid => bid.content.is_winner) {
+    expect reply.status() == 409 and reply.text_at("code") == "no_winner"
+    return
+  }
+
+  at_fault = forecast_model.lines_at_fault(@now)
+  if not at_fault.is_empty() {
+    expect reply.status() == 409 and at_fault.any(code => reply.text_at("field") == "line {code}")
+    @seen.add("refused forecast")
+    return
+  }
+
+  shown = json.decode_strict<Forecast>(reply.body)
+  forecast_model.expect_forecast(shown, @now)
+  expect shown.expected == @report_if_finished(forecast_model.last_payment(@now))
+  @seen.add(if shown.is_final { "final forecast" } else { "unfinished forecast" })
+  @seen.extend(shown.lines.flat_map(line => line.warnings).map(warning => "{warning.name}"))
+}
+
 // Most steps leave the job unfinished. So that those reach a ranking and an overrun too, this
-// finishes it with empty payments, reads its report, and removes them again.
-fn Walk.report_if_finished(self) -> Report {
+// enters the missing payments, reads its report, and removes them again. The first of them has
+// `lines`, and the rest are empty.
+fn Walk.report_if_finished(self, lines: [Paid]) -> Report {
   (client, entered) = (@team[0].client, @now.payments.map(payment => payment.content))
   numbers = entered.map(payment => payment.number)
   last = entered.first_where(payment => payment.is_final)?.number else (1 + (numbers.max() else 0))
@@ -298,8 +338,9 @@ fn Walk.report_if_finished(self) -> Report {
   var added = List<Text>()
   for number in 1..=last {
     if numbers.has(number) { continue }
-    empty = PaymentSheet { number, is_final: number == last, lines: [] }
-    added.push(enter(client, "{@job}/payments", json.encode(empty)))
+    paid: List<Paid> = if added.is_empty() { lines } else { [] }
+    sheet = PaymentSheet { number, is_final: number == last, lines: paid }
+    added.push(enter(client, "{@job}/payments", json.encode(sheet)))
   }
 
   reply = anonymous().get("{@job}/report")
@@ -312,8 +353,19 @@ fn expect_variety(walks: [Walk]) {
   documents = ["bids", "change-orders", "payments"]
   wanted: List<Text> = documents.flat_map(kind => ["post {kind}", "put {kind}", "delete {kind}"])
     + [
-      "put contract", "post links", "review approve", "review reject", "review revoke",
-      "final report", "unfinished report", "upset",
+      "put contract",
+      "post links",
+      "review approve",
+      "review reject",
+      "review revoke",
+      "final report",
+      "unfinished report",
+      "upset",
+      "final forecast",
+      "unfinished forecast",
+      "refused forecast",
+      "below_zero",
+      "over_authorized",
     ]
   expect wanted.filter(each => not walks.any(walk => walk.seen.has(each))) == []
 }
