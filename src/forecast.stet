@@ -3,6 +3,7 @@ import json { Json }
 import ./amounts { Money }
 import ./remaining { Changes, ForecastLine }
 import ./report { Ledger, NoWinner, Report }
+import ./tipping
 import ./work { Line }
 
 // `is_final` and `paid` are as the report has them now. `expected` is the report that the contract
@@ -21,14 +22,23 @@ pub Forecast is Json
 pub fn of(ledger: Ledger, changes: Map<Text, Changes>) -> Forecast {
   winner = ledger.bids.first_where(bid => bid.is_winner) else fail NoWinner {}
   so_far = ledger.items + ledger.added
-  lines = so_far.map(line => remaining.of(line, changes.get(line.code), winner, ledger.is_final))
+  var lines =
+    so_far.map(line => remaining.of(line, changes.get(line.code), winner, ledger.is_final))
+  expected = report.of(finish(ledger, lines))
+
+  // Both lists of lines begin with the bid sheet's items.
+  if not ledger.is_final and expected.verdict == :winner_is_lowest {
+    for at in 0..ledger.items.size {
+      lines[at].tipping_point = tipping.point(expected.lines[at], expected.bids)
+    }
+  }
 
   Forecast {
     is_final: ledger.is_final,
     paid: so_far.sum(line => line.paid),
     remaining_cost: lines.sum(line => line.remaining_cost),
-    expected: report.of(finish(ledger, lines)),
     lines,
+    expected,
   }
 }
 

@@ -5,7 +5,8 @@ import ./forecast { Forecast }
 import ./model
 import ./records { Entered, Paid, PaymentSheet, Records }
 import ./remaining { ForecastLine, Warning }
-import ./report { Ledger }
+import ./report { Ledger, Report }
+import ./tipping { TippingPoint }
 import ./work { Line }
 
 // What's left of a line. Unlike the program's, it may be out of range.
@@ -86,6 +87,27 @@ pub fn lines_at_fault(now: Records) -> List<Text> {
     .map(item => item.code)
 }
 
+pub fn tipping_point(code: Str, expected: Report, ledger: Ledger) -> TippingPoint? {
+  if ledger.is_final or expected.verdict != :winner_is_lowest { return none }
+  item =
+    try expected.lines.first_where(shown => shown.line.value.code == code and shown.is_compared)
+  winner = try ledger.bids.find_where(bid => bid.is_winner)
+  prices = ledger.bids.filter_map(bid => bid.prices.get(code))
+
+  // Each is a growth in ten-thousandths, and a place in `bids`.
+  var rivals = List<(i128, Int)>()
+  for at, price in prices {
+    if price >= prices[winner] { continue }
+    gap = i128((expected.bids[at].as_built - expected.bids[winner].as_built).units) * 10_000_000
+    saving = (prices[winner] - price).units
+    rivals.push((gap / saving + Int(gap % saving != 0), at))
+  }
+
+  (units, at) = try rivals.min()
+  if item.line.value.built.units + units > 10.pow(13) { return none }
+  TippingPoint { bidder: ledger.bids[at].bidder, growth: Quantity.units(Int(units)) }
+}
+
 // Checks every field of the forecast. The contract has to have a winner, and no line at fault.
 pub fn expect_forecast(shown: Forecast, now: Records) {
   model.expect_report(shown.expected, finished(now))
@@ -97,6 +119,7 @@ pub fn expect_forecast(shown: Forecast, now: Records) {
     unit_price: left.unit_price,
     remaining_cost: left.paid().amount,
     warnings: left.warnings,
+    tipping_point: tipping_point(left.line.code, shown.expected, now.ledger()),
   })
 
   expect shown == Forecast {

@@ -2,10 +2,11 @@ import json
 import keys
 import tasks
 import server/scenarios { Reply, TestClient, anonymous }
-import ./amounts { Money }
+import ./amounts { LineQuantity, Money }
 import ./forecast { Forecast }
 import ./overrun { Overrun }
 import ./scene { admin, bolt_bid, enter, job_with, join, payment, winning_bid, with_server }
+import ./tipping { TippingPoint }
 
 with scenarios
 with Keys, keys.KeyChecks = scene.test_keys()
@@ -57,6 +58,8 @@ fn parts(quantity: Money = 0, price: Money = 0, new_work: Money = 0) -> Overrun 
 
 fn as_built(shown: Forecast) -> List<Money> { shown.expected.bids.map(bid => bid.as_built) }
 
+fn bolt_after(growth: LineQuantity) -> TippingPoint { TippingPoint { bidder: "Bolt", growth } }
+
 const cole_bid: Str = """
   \{"bidder": "Cole", "prices": [\{"code": "pipe", "unit_price": 46},
     \{"code": "rock", "unit_price": 290}]}
@@ -90,6 +93,9 @@ test "a job that hasn't begun is forecast as it was bid" {
     shown = job.forecast()
     expect not shown.is_final and shown.paid == 0 and shown.remaining_cost == 45_000
     expect shown.expected.verdict == :winner_is_lowest and shown.expected.overrun == 0
+
+    // Cole is second, but would need 18.5715. Pipe has no tipping point.
+    expect job.ask().json_at("lines.1.tipping_point") == `{"bidder":"Bolt","growth":13.8096}`
     expect job.ask().json_at("lines.0")
       == """
         \{"code":"pipe","authorized":1000.0000,"built":0.0000,"remaining":1000.0000,
@@ -111,6 +117,7 @@ test "a forecast warns of work that was paid beyond what's authorized" {
     expect shown.expected.overrun == 10_000
     expect shown.expected.overrun_parts == parts(quantity: 10_000)
     expect shown.expected.verdict == :another_is_lower and as_built(shown) == [55_000, 52_400]
+    expect shown.lines.all(line => line.tipping_point is none)
     scene.expect_no_results(job.report())
   })
 }
@@ -157,11 +164,12 @@ test "a forecast follows a link once it's approved, and is the report once the j
     expect job.forecast() == unlinked
     expect unlinked.expected.overrun == 50_000 and unlinked.expected.verdict == :winner_is_lowest
     expect unlinked.expected.overrun_parts == parts(quantity: -5000, new_work: 55_000)
+    expect unlinked.lines[1].tipping_point == bolt_after(23.8096)
 
     review(link, "approve")
     linked = job.forecast()
     expect linked.expected.overrun_parts == parts(quantity: 45_000, price: 5000)
-    expect linked.expected.verdict == :another_is_lower
+    expect linked.expected.verdict == :another_is_lower and linked.lines[1].tipping_point is none
     expect linked.lines[2].code == "ledge" and linked.lines[2].remaining == 100
     expect linked.lines[2].remaining_cost == 55_000
 
@@ -205,6 +213,37 @@ test "a forecast adds up all the changes before it takes a negative total as 0" 
     shown = job.forecast()
     expect shown.lines[1].authorized == 5 and shown.lines[1].warnings == []
     expect shown.expected.overrun == -2500
+    expect shown.lines[1].tipping_point == bolt_after(18.8096)
+  })
+}
+
+test "a forecast has no tipping points for a tie, or once the job is finished" {
+  with_server(() => {
+    job = new_job([winning_bid, bolt_bid.replace("50", "44.2")])
+    expect job.forecast().expected.verdict == :tied
+    expect job.forecast().lines[1].tipping_point is none
+
+    // Payment 1 is missing, so the job isn't finished yet.
+    _ = job.order(1, `{"code":"rock","quantity_change":-1}`)
+    _ = job.enter("payments", payment(2, [("pipe", 1000, 40_000)], is_final: true))
+    expect job.forecast().lines[1].tipping_point == bolt_after(1)
+
+    _ = job.enter("payments", payment(1, []))
+    expect job.forecast().expected.verdict == :winner_is_lowest
+    expect job.forecast().lines[1].tipping_point is none
+  })
+}
+
+test "a forecast's tipping point counts what's linked to the item toward its billion" {
+  with_server(() => {
+    job = new_job([winning_bid, bolt_bid.replace("80", "499.99999")])
+    _ = job.order(1, `{"code":"rock","quantity_change":-10}`, added: ledge)
+    expect job.forecast().lines[1].tipping_point == bolt_after(1_000_000_000)
+
+    // The linked 100 close the gap by a tenth of a cent, which is rounded away.
+    review(job.propose(), "approve")
+    expect job.forecast().expected.verdict == :winner_is_lowest
+    expect job.forecast().lines[1].tipping_point is none
   })
 }
 

@@ -3,6 +3,7 @@
 import sql { Row }
 import ./amounts { LineQuantity, PaidAmount, Quantity, UnitPrice }
 import ./pricing { Bid }
+import ./tipping { TippingPoint }
 import ./work { Line, TooLarge }
 
 // What all the change orders come to for one line. `unit_price` is from the highest-numbered one
@@ -12,6 +13,7 @@ pub Changes is Row
 
 pub type Warning = below_zero | over_authorized | no_price
 
+// A `tipping_point` depends on the whole job, so `forecast.of` adds it.
 pub data ForecastLine {
   code: Text,
   authorized: Quantity,
@@ -20,6 +22,7 @@ pub data ForecastLine {
   unit_price: UnitPrice?,
   remaining_cost: PaidAmount,
   warnings: List<Warning>,
+  tipping_point: TippingPoint?,
 }
 
 // `changes` is none if no order names the line. Fails with TooLarge if the line couldn't be paid
@@ -45,6 +48,7 @@ pub fn of(line: Line, changes: Changes?, winner: Bid, is_final: Bool) -> Forecas
     unit_price,
     remaining_cost: amount_for(remaining, unit_price) else fail TooLarge { code: line.code },
     warnings,
+    tipping_point: none,
   }
 }
 

@@ -1,8 +1,8 @@
-import random { Rng }
+import random
 import sim
 import ./amounts { Factor, Price, Quantity, Ratio }
 import ./model
-import ./samples { bid, line, some_amount, some_factor, some_price, some_quantity }
+import ./samples { bid, line, some_ledger }
 import ./work { LinkStatus }
 
 fn verdict_for(bids: List<Bid>, is_final: Bool = true) -> Verdict {
@@ -70,36 +70,6 @@ test "a report in whole numbers matches the model" (job: SmallJob) {
 }
 
 // ## Fractions, credits and extremes, with any number of bids and any of them as the winner
-
-fn some_line(edit rng: Rng, code: Str) -> Line {
-  line(code, some_quantity(edit rng), some_quantity(edit rng), some_amount(edit rng))
-}
-
-fn some_ledger(edit rng: Rng) -> Ledger {
-  items = List.filled_by(1 + rng.below(4), at => some_line(edit rng, "{at}"))
-  added = List.filled_by(rng.below(5), at => some_line(edit rng, "new {at}"))
-
-  var links = List<Link>()
-  for each in added {
-    for status in LinkStatus.all {
-      if rng.below(2) == 0 { continue }
-      item = items[rng.below(items.size)].code
-      links.push(Link { line: each.code, item, factor: some_factor(edit rng), status })
-    }
-  }
-
-  var bids = List.filled_by(1 + rng.below(5), at => {
-    priced = items.filter(_ => rng.below(10) > 0)
-    bid(
-      if at == 0 { "Winner" } else { "Firm {at}" },
-      priced.map(item => (item.code, some_price(edit rng))),
-    )
-  })
-
-  rng.shuffle(edit links)
-  rng.shuffle(edit bids)
-  Ledger { items, added, links, bids, is_final: true }
-}
 
 test "a report matches the model, and only fails if it's out of range" (seed: sim.Seed) {
   var rng = random.new(seed), verdicts = Set<Verdict>(), refused = 0

@@ -2,7 +2,8 @@
 import random { Rng }
 import ./amounts { Factor, LineQuantity, Money, PaidAmount, Price, Quantity, Ratio, UnitPrice }
 import ./pricing { Bid }
-import ./work { Line }
+import ./report { Ledger }
+import ./work { Line, Link, LinkStatus }
 
 pub fn line(code: Str, estimated: LineQuantity, built: LineQuantity, paid: Money = 0) -> Line {
   Line { code, description: "Work on {code}", unit: "EA", estimated, built, paid }
@@ -44,4 +45,36 @@ pub fn some_factor(edit rng: Rng) -> Factor {
 pub fn some_amount(edit rng: Rng) -> PaidAmount {
   arbitrary = Money.units(rng.below(200_000) - 50_000)
   draw<PaidAmount>(edit rng, [0, 0.01, -0.01, 7, -2.5], arbitrary, -10_000_000_000)
+}
+
+// ## Random contracts
+
+fn some_line(edit rng: Rng, code: Str) -> Line {
+  line(code, some_quantity(edit rng), some_quantity(edit rng), some_amount(edit rng))
+}
+
+pub fn some_ledger(edit rng: Rng) -> Ledger {
+  items = List.filled_by(1 + rng.below(4), at => some_line(edit rng, "{at}"))
+  added = List.filled_by(rng.below(5), at => some_line(edit rng, "new {at}"))
+
+  var links = List<Link>()
+  for each in added {
+    for status in LinkStatus.all {
+      if rng.below(2) == 0 { continue }
+      item = items[rng.below(items.size)].code
+      links.push(Link { line: each.code, item, factor: some_factor(edit rng), status })
+    }
+  }
+
+  var bids = List.filled_by(1 + rng.below(5), at => {
+    priced = items.filter(_ => rng.below(10) > 0)
+    bid(
+      if at == 0 { "Winner" } else { "Firm {at}" },
+      priced.map(item => (item.code, some_price(edit rng))),
+    )
+  })
+
+  rng.shuffle(edit links)
+  rng.shuffle(edit bids)
+  Ledger { items, added, links, bids, is_final: true }
 }
