@@ -1,5 +1,6 @@
 // Reads everything that a contract's report depends on, and publishes the report.
 import error
+import runtime
 import sql { Row }
 import server/db { Tx }
 import server/http { Anyone }
@@ -21,6 +22,7 @@ const max_reports_at_once = 2
 
 // Each contract has its own queue, so that a crowd for one doesn't take all the connections.
 pub fn in_turn<R: Owned>(contract_id: Int, task: fn() -> R fails error.Error) -> R {
+  runtime.set_tenant(0)  // Otherwise a caller who is signed in would go ahead of the readers.
   slots.run_when_free("report {contract_id}", () => max_reports_at_once, 25s, task)
     else fail error.new(503, code: "busy")
 }

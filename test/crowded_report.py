@@ -1,9 +1,11 @@
 #!/usr/bin/env python3
 """Reads a small contract's report while a crowd of strangers waits for a large one's.
+The large one's forecast has to wait behind that crowd.
 
 It counts how many of the crowd are served first, which a slow machine doesn't change.
 """
-from concurrent.futures import FIRST_COMPLETED, ThreadPoolExecutor, wait
+from concurrent.futures import ThreadPoolExecutor, as_completed
+from itertools import islice
 
 from service import call, enter, running
 
@@ -25,10 +27,16 @@ with running():
     expected = call("GET", f"{large}/report")
     with ThreadPoolExecutor(CROWD) as pool:
         crowd = [pool.submit(call, "GET", f"{large}/report") for _ in range(CROWD)]
-        wait(crowd, return_when=FIRST_COMPLETED)
+
+        # The server takes a while to let in such a burst, and not in order. Until it has, part of
+        # the crowd isn't in the contract's queue yet, and a newcomer waits to be let in too.
+        list(islice(as_completed(crowd), CROWD // 3))
         before = sum(reader.done() for reader in crowd)
         call("GET", f"{small}/report")
         served_first = sum(reader.done() for reader in crowd) - before
+        call("GET", f"{large}/forecast")
+        still_waiting = sum(not reader.done() for reader in crowd)
 
     assert all(reader.result() == expected for reader in crowd)
     assert served_first <= CROWD // 6, f"{served_first} of {CROWD} were served first"
+    assert still_waiting <= CROWD // 6, f"the forecast went ahead of {still_waiting} of {CROWD}"

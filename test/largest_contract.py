@@ -2,7 +2,8 @@
 """Enters a contract with the most lines and bids allowed, and checks its report in whole numbers.
 
 The bids end up in reverse order, so the report also has the most upsets that it can. PAYMENTS says
-how many payments to enter. The limit is 300, which takes minutes.
+how many payments to enter, and ORDERS how many change orders. The limits are 300 and 1,000, which
+take minutes. It also checks the forecast before any work, and again before the final payment.
 """
 import json
 import os
@@ -14,6 +15,7 @@ from service import call, enter, running
 
 LINES, BIDS = 3000, 50
 PAYMENTS = int(os.environ.get("PAYMENTS", 3))
+ORDERS = int(os.environ.get("ORDERS", 3))
 CODES = [f"{n:040}" for n in range(LINES)]
 
 
@@ -38,17 +40,50 @@ def payment(number):
     return {"number": number, "date": "2027-01-01", "is_final": number == PAYMENTS, "lines": lines}
 
 
+def order(number):
+    """Each reprices all the lines that grow, and the last authorizes all that will be paid."""
+    change = {"quantity_change": PAYMENTS - 1, "unit_price": 101} if number == ORDERS else {"unit_price": 200}
+    changed = [{"code": c, **change} for c in CODES[1:]] + [{"code": CODES[0], "quantity_change": -1}]
+    return {"number": number, "date": "2027-01-01", "reason": "Growth", "changed": changed}
+
+
+def read(job, kind):
+    start = time.monotonic()
+    text = call("GET", f"{job}/{kind}")
+    print(f"{len(text) >> 20} MiB {kind} in {time.monotonic() - start:.1f} s")
+    return text
+
+
+def parse(text):
+    return json.loads(text, parse_float=Decimal)
+
+
 def enter_contract():
     call("POST", "/contracts", sheet(CODES + ["one too many"]), 409)
     job = enter("/contracts", sheet(CODES))
     for bidder in range(BIDS):
         call("POST", f"{job}/bids", bid(bidder), 201)
     call("POST", f"{job}/bids", bid(BIDS), 409)
-    for number in range(1, PAYMENTS + 1):
+    return job
+
+
+def enter_work(job):
+    """Returns the forecast from just before the final payment."""
+    for number in range(ORDERS, 0, -1):
+        call("POST", f"{job}/change-orders", order(number), 201)
+    for number in range(1, PAYMENTS):
         call("POST", f"{job}/payments", payment(number), 201)
+    forecast = parse(read(job, "forecast"))
+    call("POST", f"{job}/payments", payment(PAYMENTS), 201)
     call("POST", f"{job}/payments", payment(301), 400)
     call("PUT", job, sheet(CODES), 204)
-    return job
+    return forecast
+
+
+def check_tipping_points(forecast):
+    """Every rival is as many dollars behind as it saves on one more of any line but the first."""
+    points = [line.get("tipping_point") for line in forecast["lines"]]
+    assert points == [None] + [{"bidder": "Firm 1", "growth": 1}] * (LINES - 1)
 
 
 def check(report):
@@ -70,11 +105,13 @@ def check(report):
 def main():
     start = time.monotonic()
     job = enter_contract()
-    entered = time.monotonic()
-    text = call("GET", f"{job}/report")
-    print(f"entered in {entered - start:.1f} s")
-    print(f"{len(text) >> 20} MiB report in {time.monotonic() - entered:.1f} s")
-    check(json.loads(text, parse_float=Decimal))
+    check_tipping_points(parse(read(job, "forecast")))
+    forecast = enter_work(job)
+    print(f"entered in {time.monotonic() - start:.1f} s")
+    text = read(job, "report")
+    report = parse(text)
+    check(report)
+    assert forecast["expected"] == report and forecast["remaining_cost"] == 101 * (LINES - 1)
 
     with ThreadPoolExecutor(8) as readers:
         assert all(readers.map(lambda _: call("GET", f"{job}/report") == text, range(8)))

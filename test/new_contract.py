@@ -16,7 +16,7 @@ from service import call, enter, running
 
 ITEMS = [f"item {n}" for n in range(300)]
 ADDED = [f"added {n}" for n in range(300)]
-BIDS = PAYMENTS = 20
+BIDS = PAYMENTS = ORDERS = 20
 TABLES = "contract line bid bid_price change_order line_change payment payment_line link".split()
 
 # No request may read more than three times as many rows as the contract has. Besides its prices and
@@ -129,6 +129,12 @@ def main():
     measure("PUT", job, sheet(2, "Other work"), 204)
     measure("PUT", linked_order, order(1, ADDED, "Other work"), 204)
     measure("DELETE", linked_order, expect=204)
+
+    # A join would read all of these orders again for each change.
+    with running():
+        for number in range(1, ORDERS + 1):
+            enter(f"{job}/change-orders", order(number, [ADDED[number]]))
+    measure("GET", f"{job}/forecast")
 
     assert not too_costly, "\n".join([f"Each may read {MAX_READ} rows, but:", *too_costly])
 

@@ -11,12 +11,13 @@ ADMIN_TOKEN = "the-admin-token-for-this-script"
 
 
 def send(method, path, body=None, token=ADMIN_TOKEN):
-    """Returns the reply's status and body. A GET is sent without a token."""
+    """Returns the reply's status and body. A GET is sent without a token, unless it's for a forecast."""
+    is_public = method == "GET" and not path.endswith("/forecast")
     request = urllib.request.Request(
         os.environ["URL"] + path,
         method=method,
         data=None if body is None else json.dumps(body, ensure_ascii=False).encode(),
-        headers={} if method == "GET" else {
+        headers={} if is_public else {
             "Authorization": f"Bearer {token}",
             "Content-Type": "application/json",
         },
