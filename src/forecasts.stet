@@ -12,6 +12,9 @@ import ./report { Ledger, NoWinner }
 import ./work { TooLarge }
 
 pub fn add_routes(edit router: http.Router<Login>) {
+  // A forecast is a guess, so it's never public.
+  claim before http.Router.adds(_, route, _) { route.entry is :credential and not route.writes }
+
   router.read("GET /contracts/:contract_id/forecast", show_forecast)
 }
 

@@ -25,9 +25,55 @@ pub data ForecastLine {
   tipping_point: TippingPoint?,
 }
 
+// ## The rules, in whole numbers of each amount's last place
+
+spec fn total_units(line: Line, changes: Changes?) -> Int {
+  line.estimated.units + if changes is some(ordered) { ordered.quantity_change.units } else { 0 }
+}
+
+spec fn remaining_units(line: Line, changes: Changes?, is_final: Bool) -> Int {
+  if is_final { 0 } else { max(total_units(line, changes) - line.built.units, 0) }
+}
+
+spec fn price_for(line: Line, changes: Changes?, winner: Bid) -> UnitPrice? {
+  if changes is some(ordered) and ordered.unit_price is some(price) { return price }
+  winner.prices.get(line.code)
+}
+
+// The line's total would be at most a billion, and the amount would round to at most 10 billion.
+pub spec fn can_be_paid(line: Line, changes: Changes?, winner: Bid, is_final: Bool) -> Bool {
+  opaque
+  units = remaining_units(line, changes, is_final)
+  line.built.units + units <= work.max_built_units
+    and if price_for(line, changes, winner) is some(price) {
+      (price.units * units).abs() < 10_000_000_000 * 1_000_000_000 + 5_000_000
+    }
+}
+
+pub spec fn ForecastLine.is_left_of(
+  self,
+  line: Line,
+  changes: Changes?,
+  winner: Bid,
+  is_final: Bool,
+) -> Bool {
+  @code == line.code
+    and @authorized.units == max(total_units(line, changes), 0)
+    and @built == line.built
+    and @remaining.units == remaining_units(line, changes, is_final)
+    and @unit_price == price_for(line, changes, winner)
+    and @remaining_cost.units
+      == if @unit_price is some(price) { amounts.cents_for(price, @remaining) } else { 0 }
+}
+
+// ## Working it out
+
 // `changes` is none if no order names the line. Fails with TooLarge if the line couldn't be paid
 // that quantity or that amount.
 pub fn of(line: Line, changes: Changes?, winner: Bid, is_final: Bool) -> ForecastLine {
+  claim succeeds == can_be_paid(line, changes, winner, is_final)
+  claim if succeeds { result.is_left_of(line, changes, winner, is_final) }
+
   total = line.estimated + (changes?.quantity_change else 0)
   authorized = max(total, 0)
   in_the_end = LineQuantity.of(if is_final { line.built } else { max(authorized, line.built) })

@@ -227,7 +227,7 @@ pub proof fn only_approved_links_matter(ledger: Ledger, links: List<Link>) {
   claim outcome(Ledger { ..ledger, links }) == outcome(ledger)
 }
 
-fn outcome(ledger: Ledger) -> Report? {
+pub fn outcome(ledger: Ledger) -> Report? {
   of(ledger) catch _ { return none }
 }
 
