@@ -44,24 +44,28 @@ fn forecast_for(ledger: Ledger, changes: Map<Text, Changes>) -> Forecast {
 data OrderRow is Row { id: Int, number: Int }
 data ChangesRow is Row { code: Text, changes: Changes }
 
-// A contract can have millions of changes, so Postgres adds them up, in one pass. Like
-// `ledgers.load`, this has no join. `width_bucket` finds an order among the sorted ids instead.
+// A contract can have millions of changes, so Postgres adds them up, in one pass. It only uses
+// several cores for that if they're grouped before the union. Like `ledgers.load`, this has no
+// join. `width_bucket` finds an order among the sorted ids instead.
 //
-// Arrays compare from the left, so the greatest has the highest-numbered order's price. If that
-// order both adds and reprices the line, `step` puts the new price last.
+// Each `priced` has an order's number, 1 if it adds the line or 2 if it reprices it, and its price.
+// Arrays compare from the left, so the greatest has the price that counts.
 fn load_changes(edit tx: Tx, contract_id: Int) -> Map<Text, Changes> {
   orders = tx.all<OrderRow>("select * from {access.change_orders(contract_id)} order by id")
   (ids, numbers) = (orders.map(order => order.id), orders.map(order => order.number))
+  number: sql.Fragment<OrderRow> =
+    "({numbers}::bigint[])[width_bucket(change_order_id, {ids}::bigint[])]"
   rows = tx.all<ChangesRow>("""
-    select code, sum(quantity_change) as quantity_change,
-      (max(array[({numbers}::bigint[])[width_bucket(change_order_id, {ids}::bigint[])], step, unit_price])
-        filter (where unit_price is not null))[3] as unit_price
+    select code, sum(quantity_change) as quantity_change, (max(priced))[3] as unit_price
     from (
-      select code, change_order_id, 1.0 as step, 0 as quantity_change, unit_price
-      from {access.lines(contract_id)} where change_order_id is not null
+      select code, sum(quantity_change) as quantity_change,
+        max(array[number, 2, unit_price]) filter (where unit_price is not null) as priced
+      from (select *, {number} as number from {access.line_changes(contract_id)}) as changed
+      group by code
       union all
-      select code, change_order_id, 2.0, quantity_change, unit_price
-      from {access.line_changes(contract_id)}) as ordered
+      select code, 0, array[number, 1, unit_price]
+      from (select *, {number} as number from {access.lines(contract_id)}) as added
+      where change_order_id is not null) as ordered
     group by code
     """)
 
