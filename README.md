@@ -2,7 +2,8 @@
 
 An HTTP service on Postgres that follows public contracts from bid to final payment. It reprices
 every bid at the quantities that were actually built, says whether the ranking changed and which
-lines changed it, and splits the overrun into quantity, price and new work.
+lines changed it, and splits the overrun into quantity, price and new work. While a job is running,
+it forecasts that for the team.
 
 ## Running it
 
@@ -52,6 +53,7 @@ DOCS is `bids`, `change-orders` or `payments`.
 |-|-|-|
 | `GET /contracts?agency=`, `/contracts/:id` | anyone | The contracts, or one with its items |
 | `GET /contracts/:id/report` | anyone | The report |
+| `GET /contracts/:id/forecast` | volunteer | The forecast |
 | `GET /contracts/:id/DOCS`, `…/DOCS/:id` | anyone | The documents, or one in full |
 | `POST /contracts`, `/contracts/:id/DOCS` | volunteer | Enters a document |
 | `PUT` or `DELETE` on `/contracts/:id`, `…/DOCS/:id` | its author, or a reviewer | Replaces or removes it |
@@ -83,6 +85,48 @@ Until `is_final` is true, a report leaves out its results: `ranking_changed`, `u
 `overrun_parts`, each bid's `rank_as_built` and each line's `overrun_parts`. The rest is the facts so
 far, so `built` and `as_built` count only the work that has been paid for.
 
+## Reading a forecast
+
+In the example, ask for one just after the change order, before any payment or link:
+
+    curl -s 127.0.0.1:8080/contracts/1/forecast -H "Authorization: Bearer $ann"
+
+This leaves out the pipe, and most of `expected`:
+
+    {"is_final": false, "paid": 0.00, "remaining_cost": 95000.00,
+     "lines": [
+       {"code": "rock", "authorized": 0.0000, "built": 0.0000, "remaining": 0.0000,
+        "unit_price": 500.00000, "remaining_cost": 0.00, "warnings": [],
+        "tipping_point": {"bidder": "Bolt", "growth": 23.8096}},
+       {"code": "ledge", "authorized": 100.0000, "built": 0.0000, "remaining": 100.0000,
+        "unit_price": 550.00000, "remaining_cost": 55000.00, "warnings": []}],
+     "expected": {"verdict": "winner_is_lowest", "paid": 95000.00, "overrun": 50000.00}}
+
+Acme is still lowest, but 24 more CY of rock would change that. Once the ledge is linked to the rock,
+the expected verdict is `another_is_lower`, with nothing yet paid.
+
+| Field | Meaning |
+|-|-|
+| `is_final`, `paid` | As in the report |
+| `remaining_cost` | The total of the lines' |
+| `expected` | The whole report, if the job were finished now by one more payment, of each line's `remaining` and `remaining_cost` |
+| `lines` | Every bid item, and then every added line. Each stands alone, linked or not |
+
+| A line's | Meaning |
+|-|-|
+| `authorized` | Its original quantity plus all the change orders' changes, or 0 if that's negative |
+| `built`, `remaining` | What's been paid under its own code, and what's left of `authorized`. Nothing remains of a finished job |
+| `unit_price` | The price in the highest-numbered change order that has one, or else the winner's. It's left out if there's none |
+| `remaining_cost` | `remaining` at that price, or 0 with no price |
+| `warnings` | `below_zero` if the authorized total was negative, `over_authorized` if more was built, and `no_price` if work remains that has no price |
+| `tipping_point` | The rival that would catch up first if this item alone grew, and by what `growth`. It's only there while the job is unfinished and the winner is expected to be lowest, on a compared item that a rival bid lower |
+
+**A forecast assumes that all authorized work gets built.** So work that's authorized under one code
+and paid under another counts twice until the job is finished.
+
+If that last payment would be out of range, the forecast is refused with 409, and `field` names a
+line at fault.
+
 ## What's proved and what's tested
 
 **Proved** of every report, given the lines, bids and links that were read from the database:
@@ -107,6 +151,18 @@ far, so `built` and `as_built` count only the work that has been paid for.
   NOTES.md's limits, and the report refuses none of those that has a winner. The function that changes
   a report's figures only succeeds if that check has then passed.
 
+**Proved** of every forecast, given the same, and each line's total change and latest ordered price:
+- Each line's `authorized`, `built`, `remaining`, `unit_price` and `remaining_cost` are as above.
+- `expected` is the report that the contract has once each line's remaining work is paid for. Its
+  final cost is `paid` plus `remaining_cost`. A finished job that has a report has a forecast, and
+  `expected` is that report.
+- Adding, removing or changing links that aren't approved leaves the whole forecast the same.
+- At bid prices, before costs are rounded, a tipping point's rival catches up at that growth, and
+  nobody does at any less. Where the job is unfinished and the winner is expected to be lowest, a
+  compared item lacks one only if nobody would catch up before it passed a billion. No other line
+  has one.
+- The forecast's route needs a token, and is one that the compiler doesn't let save anything.
+
 The proofs stop at the rows that go in and the record that comes out, and don't rule out a panic.
 Those about linked quantities and the range take it from Postgres that a contract's codes differ, and
 that a line has at most one approved link.
@@ -130,12 +186,19 @@ most one approved link.
 - Reading a contract's rows, whether it's final, that a line's own total quantity is from 0 to a
   billion, and the JSON. A team makes thousands of random entries, corrections, deletions and reviews.
   After each, the status and the published report have to match a plain model of the documents.
+- A forecast's warnings, which of two tied rivals it names, when an unfinished job's is refused, and
+  the statement that adds up the change orders and finds their latest prices. After each of those
+  random changes, the forecast has to match a plain model too. The team then really pays for the
+  remaining work, and the report has to be the expected one.
 - Who may use each route, and races and retries, in runs of the whole server. A script revokes a
   volunteer who is writing nonstop.
 - That no request gets a 500, by a search of about 40,000 that gets every write to save, apart from the
   admin's. Random runs of those are checked against which tokens then work.
 - That Postgres reads at most three times a contract's rows for a request, even if the contract is
   newer than its statistics. That script needs `psql`.
-- That a crowd for one contract's report doesn't hold up another's.
+- That a crowd for one contract's report doesn't hold up another's, and that its own forecast waits
+  behind them.
 - The largest contract, of 3,000 lines and 50 bids, which a script enters. Its report takes about
-  1.3 s in the development build that the script runs.
+  1.3 s in the development build that the script runs. After `stet build`, its report and its forecast
+  each take about 0.4 s. A forecast also reads every change, so it takes 0.7 s if 100 orders each
+  reprice every line, and 1.3 s if all 1,000 do, or longer until Postgres has statistics for them.
