@@ -1,7 +1,13 @@
 # Notes
 
 ## Open questions about the spec
-None.
+1. Should a proposer be able to correct the factor of a link that's already approved? The ticket only
+   closes rejected and revoked links. But a new factor would change a published report unreviewed,
+   against rule 3, and a second approval would replace the first approver, against rule 10. So it's
+   refused with 409, and the link has to be revoked and proposed again.
+2. Should an approval name the factor that its reviewer read? It applies to the link as it then is, so
+   a correction that's made between the reading and the approval is approved unseen. The ticket keeps
+   the review's route as it was, so nothing stops that.
 
 ## Rules that must always hold
 1. The quantity, price and new-work parts of an overrun add up, to the cent, to the final cost minus
@@ -26,6 +32,9 @@ None.
     is its report.
 13. A link that isn't approved changes nothing in a forecast.
 14. A forecast saves nothing, and no reader sees a forecast's guesses without signing in.
+15. Nobody but its proposer corrects a link.
+16. A link's line, item and proposer never change.
+17. A correction that's refused changes nothing.
 
 ## Other rules
 - A contract's report is public once its winning bid is entered, and follows each later correction.
@@ -56,8 +65,11 @@ None.
   locale, and nothing else. So a doubled space, or an accent that's encoded differently, makes a new
   name.
 - Only a change order adds a line, so a line that was renamed without one is entered as if it had one.
-- A link leads straight from an added line to a bid item, even if the line was renamed twice. It's
-  never edited, and one that's rejected or revoked has to be proposed again.
+- A link leads straight from an added line to a bid item, even if the line was renamed twice. One
+  that's rejected or revoked is closed, and has to be proposed again.
+- A link's proposer may correct its factor and reason while it's pending. Once it's approved, a
+  correction has to send the same factor, and only replaces the reason, which no report shows. Anyone
+  else gets 403, even for a closed link.
 - Lines aren't merged. An added line counts toward at most one bid item, so one that replaces several
   stays new work.
 - A link that is or was approved shows that account as `approved_by`, and `reviewed_by` is its latest
@@ -68,7 +80,7 @@ None.
   holds up such a correction until a reviewer decides it, and its proposer can't withdraw it.
 - Removing a line removes its rejected and revoked links, whoever proposed them. There is no fuller
   history.
-- A correction replaces a document, and the earlier version isn't kept.
+- A correction replaces a document, or a link's factor and reason, and the earlier version isn't kept.
 - A forecast needs a winner. It adds up all of a line's changes in quantity before it takes a negative
   total as 0, and never reprices work that's been paid for.
 - A line's remaining work is at the price in the highest-numbered change order that prices it, or else
