@@ -230,5 +230,31 @@ pub Migrations is db.Schema {
       "link",
       "old.status = 'pending' or new.approved_by is not distinct from old.approved_by",
     ),
+    db_rules.on_update(
+      "link_keeps_its_lines_and_proposer",
+      "link",
+      """
+        (new.contract_id, new.line, new.item, new.proposed_by)
+          = (old.contract_id, old.line, old.item, old.proposed_by)
+        """,
+    ),
+    // Otherwise a report could use a factor that no reviewer has approved.
+    db_rules.on_update(
+      "reviewed_link_keeps_its_factor",
+      "link",
+      "new.status = 'pending' or new.factor = old.factor",
+    ),
+    db_rules.drop("link_is_only_changed_by_review"),
+    db_rules.on_update(
+      "link_is_corrected_or_reviewed",
+      "link",
+      """
+        (new.status = old.status and old.status in ('pending', 'approved'))
+          or ((old.status, new.status)
+              in (('pending', 'approved'), ('pending', 'rejected'), ('approved', 'revoked'))
+            and exists (select 1 from account
+              where account.id = new.reviewed_by and account.role in ('reviewer', 'admin')))
+        """,
+    ),
   ]
 }

@@ -71,6 +71,45 @@ test "Postgres itself records who approves a link, and never lets that change" {
   })
 }
 
+test "Postgres itself keeps a link's factor once it's reviewed, and its reason once it's closed" {
+  with_server(() => {
+    (ann, _) = (join("ann"), join("rita", :reviewer))  // Their accounts are 2 and 3.
+    job = finished_job(ann)
+    for _ in 0..2 {
+      _ = enter(ann, "{job}/links", `{"line":"ledge","item":"rock","reason":"Same"}`)
+    }
+
+    expect is_saved("update link set factor = 2, reason = 'Pending'")
+    expect not is_saved(
+      "update link set factor = 3, status = 'approved', reviewed_by = 3, approved_by = 3 where id = 1"
+    )
+
+    expect can_set_link(1, "approved", 3, 3)
+    expect not is_saved("update link set factor = 3 where id = 1")
+    expect not can_set_link(1, "pending", none, none) and not can_set_link(1, "approved", 1, 3)
+    expect is_saved("update link set reason = 'Approved' where id = 1")
+
+    expect can_set_link(1, "revoked", 3, 3) and can_set_link(2, "rejected", 3, none)
+    for id in [1, 2] {
+      expect not is_saved("update link set factor = 3 where id = {id}")
+      expect not is_saved("update link set reason = 'Closed' where id = {id}")
+    }
+  })
+}
+
+test "Postgres itself never lets a link's line, item or proposer change" {
+  with_server(() => {
+    (ann, _) = (join("ann"), join("bo"))  // Their accounts are 2 and 3.
+    _ = enter(ann, "{finished_job(ann)}/links", `{"line":"ledge","item":"rock","reason":"Renamed"}`)
+
+    expect not is_saved("update link set line = 'fence'")
+    expect not is_saved("update link set item = 'pipe'")
+    expect not is_saved("update link set proposed_by = 3")
+    expect not is_saved("update link set item = 'pipe', status = 'rejected', reviewed_by = 1")
+    expect is_saved("update link set line = 'ledge', item = 'rock', proposed_by = 2")
+  })
+}
+
 fn can_add_link(line: Str, item: Str, status: Str, reviewed_by: Int?) -> Bool {
   is_saved("""
     insert into link
