@@ -10,6 +10,7 @@ import server/db { Tx }
 import server/http { SignedIn, Staff }
 import server/tables
 import server/verbs
+import ./work { LinkStatus }
 
 // ## Callers
 
@@ -239,7 +240,7 @@ pub type Links {}
 
 Links is tables.Shared {
   name = "link"
-  fixed = ["line", "item", "factor", "proposed_by"]
+  fixed = ["line", "item", "proposed_by"]
 }
 
 pub fn links(contract_id: Int) -> sql.Rows<Links> {
@@ -248,6 +249,14 @@ pub fn links(contract_id: Int) -> sql.Rows<Links> {
 
 pub fn Editor.pending_links(self) -> Writable<Links> {
   Links.rows().restrict_to("contract_id = {@contract_id} and status = 'pending'")
+}
+
+// A write to these can't change a link's status, and Postgres keeps an approved link's factor. So
+// it can't change a report.
+pub fn Editor.own_links(self, status: LinkStatus) -> Writable<Links> {
+  Links.rows().restrict_to(
+    "contract_id = {@contract_id} and proposed_by = {@writer.account_id} and status = {status}"
+  )
 }
 
 pub fn Figures.links(self) -> Writable<Links> {

@@ -21,6 +21,7 @@ const max_pending = lines.max_per_contract
 pub fn add_routes(edit router: http.Router<Login>) {
   router.read("GET /links", list_links)
   router.change("POST /contracts/:contract_id/links", propose)
+  router.change("PUT /contracts/:contract_id/links/:id", correct)
   router.change("POST /contracts/:contract_id/links/:id/review", review)
 }
 
@@ -70,6 +71,33 @@ fn propose(caller: Volunteer, edit tx: Tx, contract_id: Int, new: Proposal) -> C
       {editor.writer.account_id})
     returning id
     """)))
+}
+
+data Correction is Json { factor: Factor, reason: Description }
+
+fn correct(caller: Volunteer, edit tx: Tx, contract_id: Int, id: Int, sent: Correction) {
+  editor = access.lock_contract(edit tx, caller, contract_id)
+  link = error.found(tx.find<Link>(access.links(contract_id), id))
+  check_may_correct(editor, link, sent.factor)
+  tx.execute("""
+    update {editor.own_links(link.status)} set factor = {sent.factor}, reason = {sent.reason}
+    where id = {id}
+    """)
+}
+
+fn check_may_correct(editor: Editor, link: Link, factor: Factor) {
+  if link.proposed_by != editor.writer.account_id {
+    fail error.forbidden("Only the account that proposed a link can correct it.")
+  }
+
+  if link.status is :rejected | :revoked { fail error.conflict("That link is {link.status}.") }
+
+  // A new factor would change the published report, and no reviewer has approved it.
+  if link.status == :approved and factor != link.factor {
+    fail error.conflict(
+      "An approved link's factor can't change. Have it revoked, and propose it again."
+    )
+  }
 }
 
 table Decision | before: LinkStatus | after: LinkStatus {

@@ -1,12 +1,16 @@
 import keys
 import tasks
 import server/scenarios { TestClient, anonymous }
+import ./amounts { Money, Quantity, Ratio }
+import ./forecast { Forecast }
+import ./overrun { Overrun }
+import ./report { Report }
 import ./scene { awarded_job, elm_street, enter, finished_job, join, ledge_order, with_server }
 
 with scenarios
 with Keys, keys.KeyChecks = scene.test_keys()
 
-fn proposal(line: Str = "ledge", item: Str = "rock", factor: amounts.Ratio = 1) -> Text {
+fn proposal(line: Str = "ledge", item: Str = "rock", factor: Ratio = 1) -> Text {
   json.object()
     .put("line", line)
     .put("item", item)
@@ -157,5 +161,176 @@ test "when two links that are only too large together are approved at once, one 
       simulate(only: [], () => tasks.map_index(2, at => decide(reviewers[at], links[at], :approve)))
     expect statuses.sorted() == [204, 409]
     expect anonymous().get("{job}/report").status() == 200
+  })
+}
+
+// ## Corrections
+
+const tons_of_ledge: Str = """
+  \{"number": 1, "date": "2027-04-01", "reason": "Site conditions", "added": [
+    \{"code": "ledge", "description": "Ledge", "unit": "TON", "quantity": 200, "unit_price": 275}],
+    "changed": [\{"code": "rock", "quantity_change": -10}]}
+  """
+
+// On Ash Street, Ann has proposed a link from tons of ledge to yards of rock, and left out its
+// factor. Her account is 2, and Rita's is 3.
+data Slip { ann: TestClient, rita: TestClient, job: Text, link: Text }
+
+fn new_slip(is_paid: Bool = true) -> Slip {
+  (ann, rita) = (join("ann"), join("rita", :reviewer))
+  job = scene.job_with(ann, [scene.winning_bid, scene.bolt_bid])
+  _ = enter(ann, "{job}/change-orders", tons_of_ledge)
+  if is_paid {
+    paid = scene.payment(1, [("pipe", 1000, 40_000), ("ledge", 200, 55_000)], is_final: true)
+    _ = enter(ann, "{job}/payments", paid)
+  }
+
+  link = enter(ann, "{job}/links", `{"line":"ledge","item":"rock","reason":"Renamed"}`)
+  Slip { ann, rita, job, link }
+}
+
+fn correction(factor: Ratio, reason: Str = "Two tons to the yard") -> Text {
+  json.object().put("factor", factor).put("reason", reason).finish()
+}
+
+fn Slip.correct(self, body: Str) -> Int { @ann.put(@link, body).status() }
+
+fn Slip.only_link(self) -> Link {
+  listed = @ann.get("/links")
+  expect listed.int_at("items.size") == 1
+  json.decode_strict<Link>(listed.json_at("items.0"))
+}
+
+fn Slip.report(self) -> Report {
+  json.decode_strict<Report>(anonymous().get("{@job}/report").body)
+}
+
+fn Slip.forecast(self) -> Forecast {
+  json.decode_strict<Forecast>(@ann.get("{@job}/forecast").body)
+}
+
+fn expect_built(shown: Report, rock: Quantity, acme: Money, bolt: Money) {
+  expect shown.lines[1].line.value.built == rock
+  expect shown.bids.map(bid => bid.as_built) == [acme, bolt]
+}
+
+test "a correction replaces a link's factor and reason, and counts once it's approved" {
+  with_server(() => {
+    slip = new_slip()
+    (proposed, unlinked) = (slip.only_link(), slip.report())
+    expect slip.correct(correction(0.5)) == 204 and slip.report() == unlinked
+    expect slip.only_link() == Link { ..proposed, factor: 0.5, reason: "Two tons to the yard" }
+    expect slip.only_link() is Link { line: "ledge", item: "rock", proposed_by: 2, .. }
+
+    expect decide(slip.rita, slip.link, :approve) == 204
+    shown = slip.report()
+    expect_built(shown, rock: 100, acme: 90_000, bolt: 58_000)
+    expect shown.overrun == 50_000
+    expect shown.overrun_parts == Overrun { quantity: 45_000, price: 5_000, new_work: 0 }
+  })
+}
+
+test "the last correction is the one that counts" {
+  with_server(() => {
+    slip = new_slip()
+    expect slip.correct(correction(0.5)) == 204 and slip.correct(correction(0.1)) == 204
+    expect slip.only_link().factor == 0.1 and decide(slip.rita, slip.link, :approve) == 204
+
+    shown = slip.report()
+    expect_built(shown, rock: 20, acme: 50_000, bolt: 51_600)
+    expect shown.verdict == :winner_is_lowest and shown.overrun == 50_000
+    expect shown.overrun_parts == Overrun { quantity: 5_000, price: 45_000, new_work: 0 }
+  })
+}
+
+test "a forecast uses a correction once it's approved" {
+  with_server(() => {
+    slip = new_slip(is_paid: false)
+    unlinked = slip.forecast()
+    expect slip.correct(correction(0.4)) == 204 and slip.forecast() == unlinked
+    expect decide(slip.rita, slip.link, :approve) == 204
+    expect_built(slip.forecast().expected, rock: 80, acme: 80_000, bolt: 56_400)
+  })
+}
+
+test "only a link's proposer makes a correction, and under its own contract" {
+  with_server(() => {
+    slip = new_slip()
+    for other in [join("bo"), slip.rita, scene.admin()] {
+      expect other.put(slip.link, correction(0.5)).status() == 403
+    }
+
+    expect anonymous().put(slip.link, correction(0.5)).status() == 401
+    for path in ["{awarded_job(slip.ann)}/links/1", "/contracts/9/links/1", "{slip.job}/links/9"] {
+      expect slip.ann.put(path, correction(0.5)).status() == 404
+    }
+
+    expect slip.only_link().factor == 1 and slip.only_link().reason == "Renamed"
+  })
+}
+
+test "a correction has just a factor and a reason, within a proposal's limits" {
+  with_server(() => {
+    slip = new_slip()
+    proposed = slip.only_link()
+    for wrong in [
+      `{"reason":"Tons"}`,
+      `{"factor":null,"reason":"Tons"}`,
+      `{"factor":0.5}`,
+      `{"factor":0.5,"reason":"Tons","item":"rock"}`,
+      `{"factor":0.5,"reason":"Tons","line":"ledge"}`,
+      `{"factor":0,"reason":"Tons"}`,
+      `{"factor":0.1234567,"reason":"Tons"}`,
+      `{"factor":1000001,"reason":"Tons"}`,
+      correction(0.5, ""),
+      correction(0.5, "🚧".repeat(501)),
+    ] {
+      expect slip.correct(wrong) == 400 and slip.only_link() == proposed
+    }
+
+    expect slip.correct(correction(1_000_000, "🚧".repeat(500))) == 204
+    expect slip.only_link().factor == 1_000_000
+  })
+}
+
+test "a rejected or revoked link takes no correction" {
+  with_server(() => {
+    slip = new_slip()
+    decisions: List<Decision> = if each(true, false) { [:reject] } else { [:approve, :revoke] }
+    for decision in decisions { expect decide(slip.rita, slip.link, decision) == 204 }
+
+    closed = slip.only_link()
+    expect slip.correct(correction(0.5)) == 409 and slip.correct(correction(1)) == 409
+    expect slip.rita.put(slip.link, correction(0.5)).status() == 403
+    expect slip.only_link() == closed and closed.factor == 1
+  })
+}
+
+test "a correction can change an approved link's reason, but never the published report" {
+  with_server(() => {
+    slip = new_slip()
+    expect decide(slip.rita, slip.link, :approve) == 204
+    (approved, published) = (slip.only_link(), slip.report())
+
+    expect slip.correct(correction(0.1)) == 409
+    expect slip.only_link() == approved and slip.report() == published
+
+    expect slip.correct(`{"factor":1.0,"reason":"Reworded"}`) == 204
+    expect slip.only_link() == Link { ..approved, reason: "Reworded" }
+      and slip.report() == published
+  })
+}
+
+test "a correction that races a review is saved before it, or refused" {
+  with_server(() => {
+    (slip, decision) = (new_slip(), each(Decision.approve, Decision.reject))
+    scene.open_connections()
+    statuses = simulate(only: [], () => tasks.map_index(2, at => {
+      if at == 0 { decide(slip.rita, slip.link, decision) } else { slip.correct(correction(0.5)) }
+    }))
+
+    link = slip.only_link()
+    expect statuses[0] == 204 and link.status == decision.after
+    expect (statuses[1] == 204 and link.factor == 0.5) or (statuses[1] == 409 and link.factor == 1)
   })
 }

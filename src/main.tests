@@ -51,7 +51,8 @@ fn set_up_team(name: Str) -> Customer {
     }
   }
 
-  _ = enter(author, "{job}/links", fence)
+  pending = enter(author, "{job}/links", fence)
+  expect author.put(pending, `{"factor":2,"reason":"Two signs to a fence"}`).status() == 204
   expect author.get("{job}/report").status() == 200
 
   author_id = author.get(job).int_at("entered_by")
@@ -60,7 +61,9 @@ fn set_up_team(name: Str) -> Customer {
     staff: [scene.admin()],
     staff_only: ["/accounts/*"],
     never_changes: [
-      ([author, other], "select * from link where status <> 'pending'"),
+      ([author], "select * from link where status in ('rejected', 'revoked')"),
+      ([author], "select to_jsonb(link) - 'reason' from link where status <> 'pending'"),
+      ([other], "select * from link where (status <> 'pending' or proposed_by = {author_id})"),
       ([other], "select * from contract where entered_by = {author_id}"),
       ([other], "select * from bid join bid_price on bid_id = id where entered_by = {author_id}"),
       (
