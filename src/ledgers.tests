@@ -101,7 +101,7 @@ test "the report and the forecast follow the documents through corrections, dele
   seed: FewSeeds,
 ) {
   set_time_limit(5m)
-  with_server(() => walk.run(seed, contracts: 6, steps: 100))
+  with_server(() => walk.run(seed, contracts: 6, steps: 115))
 }
 
 test "a report that's read during a correction has all of it or none" {

@@ -1,9 +1,9 @@
 // Has a team enter, correct, delete and review random documents. After each request, its status,
-// the published report and the forecast have to be the ones that the plain models give.
+// the links, the published report and the forecast have to be the ones that the plain models give.
 import json { Json }
 import random { Rng }
 import server/scenarios { TestClient, anonymous }
-import ./amounts { LineQuantity }
+import ./amounts { Factor, LineQuantity }
 import ./forecast { Forecast }
 import ./forecast_model
 import ./model
@@ -133,6 +133,7 @@ pub fn run(seed: Int, contracts: Int, steps: Int) {
 
   // No contract was changed by the work on a later one.
   for edit walk in walks {
+    walk.expect_links()
     walk.expect_report()
     walk.expect_forecast()
   }
@@ -143,7 +144,7 @@ pub fn run(seed: Int, contracts: Int, steps: Int) {
 fn Walk.step(edit self) {
   by = @rng.below(@team.size)
   var next = copy @now
-  request = match @rng.below(14) {
+  request = match @rng.below(16) {
     0 => {
       sheet = some_contract(edit @rng, @number)
       next.items = sheet.items
@@ -154,10 +155,12 @@ fn Walk.step(edit self) {
     4..=6 => @change(by, "change-orders", edit next.orders, some_order(edit @rng, @now))
     7..=9 => @change(by, "payments", edit next.payments, some_payment(edit @rng, @now))
     10 => @propose(by, edit next) else return
+    11..=12 => @correct_link(by, edit next) else return
     else => @review(by, edit next) else return
   }
 
   @send(by, request, next)
+  @expect_links()
   @expect_report()
   @expect_forecast()
 }
@@ -216,6 +219,24 @@ fn Walk.propose(edit self, by: Int, edit next: Records) -> Request? {
     verb: :post,
     path: "/links",
     body: json.encode(Proposal { line, item, factor }),
+  }
+}
+
+// Its proposer may correct a link that isn't closed, but only a reviewer changes what a link does
+// to a report.
+fn Walk.correct_link(edit self, by: Int, edit next: Records) -> Request? {
+  may_be_anothers = not is_likely(edit @rng)
+  id = (try @rng.choice(next.links.filter(link => may_be_anothers or link.by == by))).id
+  edit link = try next.links.first_where(link => link.id == id)
+  before = link.content
+  if @rng.below(3) > 0 { link.content.factor = some_factor(edit @rng) }
+  Request {
+    kind: "{before.status} link",
+    verb: :put,
+    path: "/links/{id}",
+    body: json.object().put("factor", link.content.factor).put("reason", "Corrected").finish(),
+    is_allowed: link.by == by,
+    is_timely: before.status == :pending or (before.status == :approved and link.content == before),
   }
 }
 
@@ -288,6 +309,26 @@ fn give_id(edit next: Records, id: Int) {
   }
 }
 
+data Listed {
+  id: Int,
+  line: Text,
+  item: Text,
+  factor: Factor,
+  status: LinkStatus,
+  proposed_by: Int,
+}
+
+Listed is Json
+
+// The team's accounts begin at 2.
+fn Walk.expect_links(self) {
+  reply = @team[0].client.get("/links?contract_id={@job.trim_prefix("/contracts/")}")
+  expect json.decode<List<Listed>>(reply.json_at("items")) == @now.links.map(link => {
+    Link { line, item, factor, status } = link.content
+    Listed { id: link.id, line, item, factor, status, proposed_by: link.by + 2 }
+  })
+}
+
 fn Walk.expect_report(edit self) {
   (reply, ledger) = (anonymous().get("{@job}/report"), @now.ledger())
   if not ledger.bids.any(bid => bid.is_winner) {
@@ -355,6 +396,7 @@ fn expect_variety(walks: [Walk]) {
     + [
       "put contract",
       "post links",
+      "put pending link",
       "review approve",
       "review reject",
       "review revoke",
