@@ -1,10 +1,11 @@
 #!/usr/bin/env python3
 """Reads a small contract's report while a crowd of strangers waits for a large one's.
-The large one's forecast has to wait behind that crowd.
+One reader arrives with the crowd, and another once it's queued. The large one's forecast has to wait
+behind that crowd.
 
 It counts how many of the crowd are served first, which a slow machine doesn't change.
 """
-from concurrent.futures import ThreadPoolExecutor, as_completed
+from concurrent.futures import FIRST_COMPLETED, ThreadPoolExecutor, as_completed, wait
 from itertools import islice
 
 from service import call, enter, running
@@ -25,6 +26,17 @@ def enter_job(lines, bids):
 with running():
     large, small = enter_job(lines=1000, bids=10), enter_job(lines=1, bids=1)
     expected = call("GET", f"{large}/report")
+
+    # This reader comes while the server is still letting the crowd in, so it may wait for some.
+    with ThreadPoolExecutor(CROWD) as pool:
+        crowd = [pool.submit(call, "GET", f"{large}/report") for _ in range(CROWD)]
+        wait(crowd, return_when=FIRST_COMPLETED)
+        call("GET", f"{small}/report")
+        served_first = sum(reader.done() for reader in crowd)
+
+    assert all(reader.result() == expected for reader in crowd)
+    assert served_first < CROWD // 2, f"{served_first} of {CROWD} were served before an early reader"
+
     with ThreadPoolExecutor(CROWD) as pool:
         crowd = [pool.submit(call, "GET", f"{large}/report") for _ in range(CROWD)]
 
