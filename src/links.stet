@@ -76,6 +76,8 @@ fn propose(caller: Volunteer, edit tx: Tx, contract_id: Int, new: Proposal) -> C
 data Correction is Json { factor: Factor, reason: Description }
 
 fn correct(caller: Volunteer, edit tx: Tx, contract_id: Int, id: Int, sent: Correction) {
+  claim before Tx.execute(_, _) { check_may_correct(_, _, sent.factor) returned _ }
+
   editor = access.lock_contract(edit tx, caller, contract_id)
   link = error.found(tx.find<Link>(access.links(contract_id), id))
   check_may_correct(editor, link, sent.factor)
@@ -86,6 +88,13 @@ fn correct(caller: Volunteer, edit tx: Tx, contract_id: Int, id: Int, sent: Corr
 }
 
 fn check_may_correct(editor: Editor, link: Link, factor: Factor) {
+  claim succeeds
+    == (link.proposed_by == editor.writer.account_id
+      and (link.status == :pending or (link.status == :approved and factor == link.factor)))
+
+  // Once a link has been reviewed, no correction gives it another factor.
+  claim if succeeds and factor != link.factor { link.status == :pending }
+
   if link.proposed_by != editor.writer.account_id {
     fail error.forbidden("Only the account that proposed a link can correct it.")
   }
