@@ -122,6 +122,7 @@ def main():
     for decision in ["approve", "revoke"]:
         measure("POST", f"{links[0]}/review", {"decision": decision}, 204)
     again = measure("POST", f"{job}/links", proposal(0), 201)
+    measure("PUT", again, {"factor": 2, "reason": "Other units"}, 204)
     measure("POST", f"{again}/review", {"decision": "reject"}, 204)
 
     # Postgres looks for each line's links when it's described differently, or removed.
