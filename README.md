@@ -58,6 +58,7 @@ DOCS is `bids`, `change-orders` or `payments`.
 | `POST /contracts`, `/contracts/:id/DOCS` | volunteer | Enters a document |
 | `PUT` or `DELETE` on `/contracts/:id`, `…/DOCS/:id` | its author, or a reviewer | Replaces or removes it |
 | `POST /contracts/:id/links` | volunteer | Proposes a link |
+| `PUT /contracts/:id/links/:id` | its proposer alone | Corrects its `factor` and `reason` |
 | `GET /links?status=&contract_id=` | volunteer | Links that are `pending`, `approved`, `rejected` or `revoked` |
 | `POST /contracts/:id/links/:id/review` | reviewer | Decides to `approve`, `reject` or `revoke` |
 | `GET` or `POST /accounts`, `POST` or `DELETE /accounts/:id/token` | admin | Accounts and their tokens |
@@ -69,6 +70,17 @@ A payment has its own period's quantities and amounts, not the totals to date. F
 link each of its parts. A link's `factor`, which is 1 if left out, is how many of the item's units
 one unit of the line stands for. So it's 1 for "north pipe" and "south pipe", 3 from yards to feet,
 and perhaps 0.6 and 0.4 for "furnish pipe" and "install pipe", which measure the same feet twice.
+
+To correct a link, send both its `factor` and its `reason`, and nothing else. Its line and item stay.
+In the example, Ann could send this just before the review:
+
+    curl -s -X PUT 127.0.0.1:8080/contracts/1/links/1 -H "Authorization: Bearer $ann" \
+      --json '{"factor": 0.5, "reason": "Two tons to the yard"}'
+
+**Correct a factor before the link is approved.** After that, a new factor is refused with 409, since it
+would change a published report with no review. A reviewer has to revoke the link, and it's proposed
+again. An approved link's reason can still be corrected, and a rejected or revoked link takes no
+correction.
 
 ## Reading a report
 
@@ -163,6 +175,10 @@ line at fault.
   has one.
 - The forecast's route needs a token, and is one that the compiler doesn't let save anything.
 
+**Proved** of the check that comes before a link is corrected, given the link that was read: it passes
+just if the caller is the proposer, and the link is pending, or is approved and keeps its factor.
+Finding the link and saving the correction are only tested.
+
 The proofs stop at the rows that go in and the record that comes out, and don't rule out a panic.
 Those about linked quantities and the range take it from Postgres that a contract's codes differ, and
 that a line has at most one approved link.
@@ -177,7 +193,8 @@ row can be written by its author without the lock, which is how it's added.
 payment is entered once and none follows the final one, and that a contract has at most one winner. It
 also checks that a link starts as a proposal from an added line to a bid item, that a reviewer who
 didn't propose it is recorded as approving it, that this record never changes, and that a line has at
-most one approved link.
+most one approved link. It keeps a link's line, item and proposer from ever changing, its factor once
+it's reviewed, and its reason once it's rejected or revoked.
 
 **Only tested:**
 - Which upsets there are and their deciding lines, and what's in each line's `linked` and
@@ -185,7 +202,8 @@ most one approved link.
   fractions, credits, rounding, ties and the largest amounts.
 - Reading a contract's rows, whether it's final, that a line's own total quantity is from 0 to a
   billion, and the JSON. A team makes thousands of random entries, corrections, deletions and reviews.
-  After each, the status and the published report have to match a plain model of the documents.
+  After each, the status, the links and the published report have to match a plain model of the
+  documents, which a refused request leaves as it was.
 - A forecast's warnings, which of two tied rivals it names, when an unfinished job's is refused, and
   the statement that adds up the change orders and finds their latest prices. After each of those
   random changes, the forecast has to match a plain model too. The team then really pays for the
@@ -197,7 +215,7 @@ most one approved link.
 - That Postgres reads at most three times a contract's rows for a request, even if the contract is
   newer than its statistics. That script needs `psql`.
 - That a crowd for one contract's report doesn't hold up another's, and that its own forecast waits
-  behind them.
+  behind them. A reader who arrives just as the crowd does is answered before half of it is.
 - The largest contract, of 3,000 lines and 50 bids, which a script enters. Its report takes about
   1.3 s in the development build that the script runs. After `stet build`, its report and its forecast
   each take about 0.4 s. A forecast also reads every change, so it takes 0.7 s if 100 orders each
