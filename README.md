@@ -159,9 +159,10 @@ line at fault.
 - The verdict is true of the totals as built. It's withheld just if the job isn't final, or there's
   only one bid, or no item was priced by everyone.
 - Adding, removing or changing links that aren't approved leaves the whole report the same.
-- The range check accepts just the contracts whose linked quantities and bids' costs are within
-  NOTES.md's limits, and the report refuses none of those that has a winner. The function that changes
-  a report's figures only succeeds if that check has then passed.
+- A contract that has a winner has a report, as long as it passes the range check. It passes just if
+  its items' quantities, with their links, and its bids' costs are within NOTES.md's limits.
+- A change to a report's figures only succeeds if the range check has passed. That the check comes
+  after the change, and so refuses one that goes out of range, is only tested.
 
 **Proved** of every forecast, given the same, and each line's total change and latest ordered price:
 - Each line's `authorized`, `built`, `remaining`, `unit_price` and `remaining_cost` are as above.
@@ -180,14 +181,14 @@ just if the caller is the proposer, and the link is pending, or is approved and 
 Finding the link and saving the correction are only tested.
 
 The proofs stop at the rows that go in and the record that comes out, and don't rule out a panic.
-Those about linked quantities and the range take it from Postgres that a contract's codes differ, and
-that a line has at most one approved link.
+Those about linked quantities and the range rely on Postgres for two things: a contract's codes all
+differ, and a line has at most one approved link.
 
 **Checked by the compiler:** a route can only write once it has found the caller's token again, and
 locked it against being revoked. It can only write a contract's documents or links once it holds the
-contract's lock, and only write its items, prices, payments or a link's status inside the function
-that ends with the range check. Deleting a whole bid or contract needs no check, and a contract's own
-row can be written by its author without the lock, which is how it's added.
+contract's lock. It can only write a report's figures (items, prices, payments or a link's status)
+inside the function that makes the range check. Deleting a whole bid or contract needs no check, and a
+contract's own row can be written by its author without the lock, which is how it's added.
 
 **Checked at run time.** The service makes that range check on each such write. Postgres checks that a
 payment is entered once and none follows the final one, and that a contract has at most one winner. It
@@ -195,6 +196,9 @@ also checks that a link starts as a proposal from an added line to a bid item, t
 didn't propose it is recorded as approving it, that this record never changes, and that a line has at
 most one approved link. It keeps a link's line, item and proposer from ever changing, its factor once
 it's reviewed, and its reason once it's rejected or revoked.
+
+**Nothing checks** that a reviewer saw the factor that they approved. Its proposer can correct it between
+the reading and the approval.
 
 **Only tested:**
 - Which upsets there are and their deciding lines, and what's in each line's `linked` and
@@ -210,8 +214,9 @@ it's reviewed, and its reason once it's rejected or revoked.
   remaining work, and the report has to be the expected one.
 - Who may use each route, and races and retries, in runs of the whole server. A script revokes a
   volunteer who is writing nonstop.
-- That no request gets a 500, by a search of about 40,000 that gets every write to save, apart from the
-  admin's. Random runs of those are checked against which tokens then work.
+- That no request gets a 500, by a search of about 40,000 requests. It saves something through every
+  route that writes, apart from the admin's. Those have their own random runs, which check which tokens
+  work afterward.
 - That Postgres reads at most three times a contract's rows for a request, even if the contract is
   newer than its statistics. That script needs `psql`.
 - That a crowd for one contract's report doesn't hold up another's, and that its own forecast waits
