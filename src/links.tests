@@ -19,8 +19,10 @@ fn proposal(line: Str = "ledge", item: Str = "rock", factor: Ratio = 1) -> Text 
     .finish()
 }
 
-fn decide(client: TestClient, link: Str, decision: Decision) -> Int {
-  client.post("{link}/review", json.encode(Review { decision })).status()
+data SentReview is Json { decision: Decision, version: Int? }
+
+fn decide(client: TestClient, link: Str, decision: Decision, version: Int? = none) -> Int {
+  client.post("{link}/review", json.encode(SentReview { decision, version })).status()
 }
 
 test "a link changes the report only while it's approved" {
@@ -166,27 +168,17 @@ test "when two links that are only too large together are approved at once, one 
 
 // ## Corrections
 
-const tons_of_ledge: Str = """
-  \{"number": 1, "date": "2027-04-01", "reason": "Site conditions", "added": [
-    \{"code": "ledge", "description": "Ledge", "unit": "TON", "quantity": 200, "unit_price": 275}],
-    "changed": [\{"code": "rock", "quantity_change": -10}]}
-  """
+const without_factor: Str = `{"line":"ledge","item":"rock","reason":"Renamed"}`
 
-// On Ash Street, Ann has proposed a link from tons of ledge to yards of rock, and left out its
-// factor. Her account is 2, and Rita's is 3.
+// On Ash Street, Ann has proposed a link from tons of ledge to yards of rock. Her account is 2, and
+// Rita's is 3.
 data Slip { ann: TestClient, rita: TestClient, job: Text, link: Text }
 
-fn new_slip(is_paid: Bool = true) -> Slip {
+fn new_slip(proposed: Str = without_factor, is_paid: Bool = true) -> Slip {
   (ann, rita) = (join("ann"), join("rita", :reviewer))
-  job = scene.job_with(ann, [scene.winning_bid, scene.bolt_bid])
-  _ = enter(ann, "{job}/change-orders", tons_of_ledge)
-  if is_paid {
-    paid = scene.payment(1, [("pipe", 1000, 40_000), ("ledge", 200, 55_000)], is_final: true)
-    _ = enter(ann, "{job}/payments", paid)
-  }
-
-  link = enter(ann, "{job}/links", `{"line":"ledge","item":"rock","reason":"Renamed"}`)
-  Slip { ann, rita, job, link }
+  job = scene.ledge_job(ann)
+  if is_paid { _ = enter(ann, "{job}/payments", scene.pipe_and_ledge()) }
+  Slip { ann, rita, job, link: enter(ann, "{job}/links", proposed) }
 }
 
 fn correction(factor: Ratio, reason: Str = "Two tons to the yard") -> Text {
@@ -332,5 +324,47 @@ test "a correction that races a review is saved before it, or refused" {
     link = slip.only_link()
     expect statuses[0] == 204 and link.status == decision.after
     expect (statuses[1] == 204 and link.factor == 0.5) or (statuses[1] == 409 and link.factor == 1)
+  })
+}
+
+// ## Versions
+
+fn Slip.version(self) -> Int { @ann.get("/links").int_at("items.0.version") }
+
+test "an approval has to name the link's current version" {
+  with_server(() => {
+    slip = new_slip(scene.ledge_as_rock)
+    expect slip.correct(correction(0.1)) == 204
+
+    expect decide(slip.rita, slip.link, :approve, none) == 400
+    for version in [1, 3, 0] {
+      refused = slip.rita.post("{slip.link}/review", scene.approval(version))
+      expect refused.status() == 409 and refused.contains("read it again")
+    }
+
+    expect slip.only_link() is Link { status: :pending, approved_by: none, .. }
+    expect_built(slip.report(), rock: 0, acme: 40_000, bolt: 50_000)
+
+    expect slip.version() == 2 and decide(slip.rita, slip.link, :approve, 2) == 204
+    expect slip.report().verdict == :winner_is_lowest
+    expect_built(slip.report(), rock: 20, acme: 50_000, bolt: 51_600)
+  })
+}
+
+test "an approved link keeps its version and reason, and closing a link needs no version" {
+  with_server(() => {
+    slip = new_slip(scene.ledge_as_rock)
+    expect slip.version() == 1 and decide(slip.rita, slip.link, :approve, 1) == 204
+    expect slip.report().verdict == :another_is_lower
+    expect_built(slip.report(), rock: 100, acme: 90_000, bolt: 58_000)
+
+    expect slip.correct(correction(0.5, "Reworded")) == 409
+    expect slip.only_link().reason == "Renamed" and slip.version() == 1
+
+    expect decide(slip.rita, slip.link, :revoke, 2) == 409
+    expect decide(slip.rita, slip.link, :revoke, none) == 204 and slip.version() == 1
+    again = enter(slip.ann, "{slip.job}/links", scene.ledge_as_rock)
+    expect decide(slip.rita, again, :reject, 2) == 409
+    expect decide(slip.rita, again, :reject, none) == 204
   })
 }

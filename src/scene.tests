@@ -128,6 +128,32 @@ pub fn payment(number: Int, lines: [(Str, Int, Int)], is_final: Bool = false) ->
   json.encode(PaymentSheet { number, is_final, lines: paid })
 }
 
+// The rock is taken off, and comes back as ledge, which is measured in tons.
+pub const tons_of_ledge: Str = """
+  \{"number": 1, "date": "2027-04-01", "reason": "Site conditions", "added": [
+    \{"code": "ledge", "description": "Ledge", "unit": "TON", "quantity": 200, "unit_price": 275}],
+    "changed": [\{"code": "rock", "quantity_change": -10}]}
+  """
+
+// Enters Ash Street with both bids and that order, and returns its path.
+pub fn ledge_job(client: TestClient) -> Text {
+  job = job_with(client, [winning_bid, bolt_bid])
+  _ = enter(client, "{job}/change-orders", tons_of_ledge)
+  job
+}
+
+// That job's only payment.
+pub fn pipe_and_ledge() -> Text {
+  payment(1, [("pipe", 1000, 40_000), ("ledge", 200, 55_000)], is_final: true)
+}
+
+// Once this link is approved, Bolt is lower.
+pub const ledge_as_rock: Str = `{"line":"ledge","item":"rock","factor":0.5,"reason":"Renamed"}`
+
+pub fn approval(version: Int = 1) -> Text {
+  json.object().put("decision", "approve").put("version", version).finish()
+}
+
 pub fn expect_no_results(shown: Reply) {
   expect shown.text_at("verdict") == "too_early" and shown.json_at("is_final") == "false"
   results = ["ranking_changed", "upsets", "rank_as_built", "overrun", "overrun_parts"]
