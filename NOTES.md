@@ -1,13 +1,8 @@
 # Notes
 
 ## Open questions about the spec
-1. Should a proposer be able to correct the factor of a link that's already approved? The ticket only
-   closes rejected and revoked links. But a new factor would change a published report unreviewed,
-   against rule 3, and a second approval would replace the first approver, against rule 10. So it's
-   refused with 409, and the link has to be revoked and proposed again.
-2. Should an approval name the factor that its reviewer read? It applies to the link as it then is, so
-   a correction that's made between the reading and the approval is approved unseen. The ticket keeps
-   the review's route as it was, so nothing stops that.
+1. May a link's correction name a `version`? The ticket says that it needs none, and not that one is
+   checked, as it does of a rejection. So it's still refused with 400, like any other extra field.
 
 ## Rules that must always hold
 1. The quantity, price and new-work parts of an overrun add up, to the cent, to the final cost minus
@@ -35,6 +30,7 @@
 15. Nobody but its proposer corrects a link.
 16. A link's line, item and proposer never change.
 17. A correction that's refused changes nothing.
+18. An approved link's factor and reason are those of the version that its approver named.
 
 ## Other rules
 - A contract's report is public once its winning bid is entered, and follows each later correction.
@@ -67,9 +63,7 @@
 - Only a change order adds a line, so a line that was renamed without one is entered as if it had one.
 - A link leads straight from an added line to a bid item, even if the line was renamed twice. One
   that's rejected or revoked is closed, and has to be proposed again.
-- A link's proposer may correct its factor and reason while it's pending. Once it's approved, a
-  correction has to send the same factor, and only replaces the reason, which no report shows. Anyone
-  else gets 403, even for a closed link.
+- Anyone but its proposer gets 403 for correcting a link, even one that's no longer pending.
 - Lines aren't merged. An added line counts toward at most one bid item, so one that replaces several
   stays new work.
 - A link that is or was approved shows that account as `approved_by`, and `reviewed_by` is its latest

@@ -36,7 +36,7 @@ Acme wins by bidding low on pipe and high on rock. The rock then grows tenfold, 
     post $ann /contracts/1/payments '{"number": 1, "date": "2027-05-31", "is_final": true, "lines": [
       {"code": "pipe", "quantity": 1000, "amount": 40000}, {"code": "ledge", "quantity": 100, "amount": 55000}]}'
     post $ann /contracts/1/links '{"line": "ledge", "item": "rock", "reason": "The same work, renamed"}'
-    post $ADMIN_TOKEN /contracts/1/links/1/review '{"decision": "approve"}'
+    post $ADMIN_TOKEN /contracts/1/links/1/review '{"decision": "approve", "version": 1}'
 
     curl -s 127.0.0.1:8080/contracts/1/report | jq 'del(.lines)'
 
@@ -58,7 +58,7 @@ DOCS is `bids`, `change-orders` or `payments`.
 | `POST /contracts`, `/contracts/:id/DOCS` | volunteer | Enters a document |
 | `PUT` or `DELETE` on `/contracts/:id`, `…/DOCS/:id` | its author, or a reviewer | Replaces or removes it |
 | `POST /contracts/:id/links` | volunteer | Proposes a link |
-| `PUT /contracts/:id/links/:id` | its proposer alone | Corrects its `factor` and `reason` |
+| `PUT /contracts/:id/links/:id` | its proposer alone | Corrects its `factor` and `reason`, while it's pending |
 | `GET /links?status=&contract_id=` | volunteer | Links that are `pending`, `approved`, `rejected` or `revoked` |
 | `POST /contracts/:id/links/:id/review` | reviewer | Decides to `approve`, `reject` or `revoke` |
 | `GET` or `POST /accounts`, `POST` or `DELETE /accounts/:id/token` | admin | Accounts and their tokens |
@@ -77,10 +77,15 @@ In the example, Ann could send this just before the review:
     curl -s -X PUT 127.0.0.1:8080/contracts/1/links/1 -H "Authorization: Bearer $ann" \
       --json '{"factor": 0.5, "reason": "Two tons to the yard"}'
 
-**Correct a factor before the link is approved.** After that, a new factor is refused with 409, since it
-would change a published report with no review. A reviewer has to revoke the link, and it's proposed
-again. An approved link's reason can still be corrected, and a rejected or revoked link takes no
-correction.
+**A link can only be corrected while it's pending.** After that it's refused with 409. A reviewer has
+to revoke an approved link, and it's proposed again.
+
+### Versions
+
+A link shows a `version`, which starts at 1 and rises by 1 with each correction. An approval has to
+send the one that its reviewer read, which after Ann's correction is 2. It gets 400 with none, and 409
+with any but the current one. Read it again before you retry. Rejecting or revoking a link needs no
+version, but checks one that's sent.
 
 ## Reading a report
 
@@ -176,9 +181,13 @@ line at fault.
   has one.
 - The forecast's route needs a token, and is one that the compiler doesn't let save anything.
 
-**Proved** of the check that comes before a link is corrected, given the link that was read: it passes
-just if the caller is the proposer, and the link is pending, or is approved and keeps its factor.
-Finding the link and saving the correction are only tested.
+**Proved** of the checks that come before these writes, given the record that was read:
+- A link's correction passes just if the caller is the proposer, and the link is pending.
+- An approval passes just if the link is pending, someone else proposed it, and it names the link's
+  version. A rejection or a revocation passes just if the link is pending or approved respectively,
+  and it names that version or none.
+
+Finding the record and saving the change are only tested.
 
 The proofs stop at the rows that go in and the record that comes out, and don't rule out a panic.
 Those about linked quantities and the range rely on Postgres for two things: a contract's codes all
@@ -194,11 +203,8 @@ contract's own row can be written by its author without the lock, which is how i
 payment is entered once and none follows the final one, and that a contract has at most one winner. It
 also checks that a link starts as a proposal from an added line to a bid item, that a reviewer who
 didn't propose it is recorded as approving it, that this record never changes, and that a line has at
-most one approved link. It keeps a link's line, item and proposer from ever changing, its factor once
-it's reviewed, and its reason once it's rejected or revoked.
-
-**Nothing checks** that a reviewer saw the factor that they approved. Its proposer can correct it between
-the reading and the approval.
+most one approved link. It keeps a link's line, item and proposer from ever changing. Its factor and
+reason only change while it's pending, and with its next version.
 
 **Only tested:**
 - Which upsets there are and their deciding lines, and what's in each line's `linked` and

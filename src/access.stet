@@ -10,7 +10,6 @@ import server/db { Tx }
 import server/http { SignedIn, Staff }
 import server/tables
 import server/verbs
-import ./work { LinkStatus }
 
 // ## Callers
 
@@ -251,11 +250,10 @@ pub fn Editor.pending_links(self) -> Writable<Links> {
   Links.rows().restrict_to("contract_id = {@contract_id} and status = 'pending'")
 }
 
-// A write to these can't change a link's status, and Postgres keeps an approved link's factor. So
-// it can't change a report.
-pub fn Editor.own_links(self, status: LinkStatus) -> Writable<Links> {
+// A write to these can't change a link's status, so it can't change a report.
+pub fn Editor.own_pending_links(self) -> Writable<Links> {
   Links.rows().restrict_to(
-    "contract_id = {@contract_id} and proposed_by = {@writer.account_id} and status = {status}"
+    "contract_id = {@contract_id} and proposed_by = {@writer.account_id} and status = 'pending'"
   )
 }
 

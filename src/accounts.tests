@@ -36,7 +36,7 @@ test "an approval that's still arriving when its reviewer's token is revoked isn
 
     statuses = tasks.map_index(2, at => {
       if at == 0 {
-        return rita.with_slow_body(1s).post("{link}/review", `{"decision":"approve"}`).status()
+        return rita.with_slow_body(1s).post("{link}/review", scene.approval()).status()
       }
 
       wait(500ms)

@@ -256,5 +256,15 @@ pub Migrations is db.Schema {
               where account.id = new.reviewed_by and account.role in ('reviewer', 'admin')))
         """,
     ),
+    db.step("add_link_version", "alter table link add column version bigint not null default 1"),
+    // So a version stands for one factor and reason, and a review changes none of the three.
+    db_rules.on_update(
+      "only_a_pending_link_is_corrected",
+      "link",
+      """
+        (new.factor, new.reason, new.version) = (old.factor, old.reason, old.version)
+          or (new.status = 'pending' and new.version = old.version + 1)
+        """,
+    ),
   ]
 }

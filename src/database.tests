@@ -71,7 +71,7 @@ test "Postgres itself records who approves a link, and never lets that change" {
   })
 }
 
-test "Postgres itself keeps a link's factor once it's reviewed, and its reason once it's closed" {
+test "Postgres itself only corrects a link while it's pending, and as its next version" {
   with_server(() => {
     (ann, _) = (join("ann"), join("rita", :reviewer))  // Their accounts are 2 and 3.
     job = finished_job(ann)
@@ -79,22 +79,35 @@ test "Postgres itself keeps a link's factor once it's reviewed, and its reason o
       _ = enter(ann, "{job}/links", `{"line":"ledge","item":"rock","reason":"Same"}`)
     }
 
-    expect is_saved("update link set factor = 2, reason = 'Pending'")
-    expect not is_saved(
-      "update link set factor = 3, status = 'approved', reviewed_by = 3, approved_by = 3 where id = 1"
-    )
+    expect not is_saved("update link set factor = 2")
+    expect not is_saved("update link set reason = 'Pending'")
+    expect not is_saved("update link set factor = 2, version = 3")
+    expect is_saved("update link set factor = 2, reason = 'Pending', version = 2")
+    for version in [2, 3] {
+      expect not is_saved("""
+        update link set factor = 3, version = {version},
+          status = 'approved', reviewed_by = 3, approved_by = 3 where id = 1
+        """)
+    }
 
     expect can_set_link(1, "approved", 3, 3)
-    expect not is_saved("update link set factor = 3 where id = 1")
+    expect_takes_no_correction(1)
     expect not can_set_link(1, "pending", none, none) and not can_set_link(1, "approved", 1, 3)
-    expect is_saved("update link set reason = 'Approved' where id = 1")
 
     expect can_set_link(1, "revoked", 3, 3) and can_set_link(2, "rejected", 3, none)
-    for id in [1, 2] {
-      expect not is_saved("update link set factor = 3 where id = {id}")
-      expect not is_saved("update link set reason = 'Closed' where id = {id}")
-    }
+    for id in [1, 2] { expect_takes_no_correction(id) }
   })
+}
+
+fn expect_takes_no_correction(id: Int) {
+  for rise in [0, 1] {
+    expect not is_saved("update link set factor = 3, version = version + {rise} where id = {id}")
+    expect not is_saved(
+      "update link set reason = 'New', version = version + {rise} where id = {id}"
+    )
+  }
+
+  expect not is_saved("update link set version = version + 1 where id = {id}")
 }
 
 test "Postgres itself never lets a link's line, item or proposer change" {
@@ -177,7 +190,10 @@ test "of the links that an older build stored, just the approved one gets an app
     expect listed_accounts("approved_by") == [none, none, 3, none]
     expect not can_set_link(1, "revoked", 3, 3)
 
-    for (id, decision) in [(3, `{"decision":"revoke"}`), (4, `{"decision":"approve"}`)] {
+    for (id, decision) in [
+      (3, `{"decision":"revoke"}`),
+      (4, `{"decision":"approve","version":1}`),
+    ] {
       expect scene.admin().post("/contracts/1/links/{id}/review", decision).status() == 204
     }
 

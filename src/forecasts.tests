@@ -48,7 +48,7 @@ fn Job.propose(self, factor: Int = 1) -> Text {
 }
 
 fn review(link: Str, decision: Str) {
-  body = json.object().put("decision", decision).finish()
+  body = json.object().put("decision", decision).put("version", 1).finish()
   expect admin().post("{link}/review", body).status() == 204
 }
 

@@ -135,7 +135,7 @@ test "a link and a price that are only too large together can't both be saved" {
         return ann.put("{job}/bids/2", bolt_bid.replace("80", "80000")).status()
       }
 
-      rita.post("{link}/review", `{"decision":"approve"}`).status()
+      rita.post("{link}/review", scene.approval()).status()
     }))
 
     expect statuses.sorted() == [204, 409]

@@ -14,6 +14,7 @@ import ./contracts { Added }
 import ./ledgers
 import ./lines
 import ./texts { Code, Description }
+import ./versions
 import ./work { LinkStatus }
 
 const max_pending = lines.max_per_contract
@@ -27,6 +28,7 @@ pub fn add_routes(edit router: http.Router<Login>) {
 
 data Link is Json, Row {
   id: Int,
+  version: Int,
   contract_id: Int,
   line: Text,
   item: Text,
@@ -76,37 +78,24 @@ fn propose(caller: Volunteer, edit tx: Tx, contract_id: Int, new: Proposal) -> C
 data Correction is Json { factor: Factor, reason: Description }
 
 fn correct(caller: Volunteer, edit tx: Tx, contract_id: Int, id: Int, sent: Correction) {
-  claim before Tx.execute(_, _) { check_may_correct(_, _, sent.factor) returned _ }
+  claim before Tx.execute(_, _) { check_may_correct(_, _) returned _ }
 
   editor = access.lock_contract(edit tx, caller, contract_id)
-  link = error.found(tx.find<Link>(access.links(contract_id), id))
-  check_may_correct(editor, link, sent.factor)
+  check_may_correct(editor, error.found(tx.find<Link>(access.links(contract_id), id)))
   tx.execute("""
-    update {editor.own_links(link.status)} set factor = {sent.factor}, reason = {sent.reason}
-    where id = {id}
+    update {editor.own_pending_links()}
+    set factor = {sent.factor}, reason = {sent.reason}, version = version + 1 where id = {id}
     """)
 }
 
-fn check_may_correct(editor: Editor, link: Link, factor: Factor) {
-  claim succeeds
-    == (link.proposed_by == editor.writer.account_id
-      and (link.status == :pending or (link.status == :approved and factor == link.factor)))
-
-  // Once a link has been reviewed, no correction gives it another factor.
-  claim if succeeds and factor != link.factor { link.status == :pending }
+fn check_may_correct(editor: Editor, link: Link) {
+  claim succeeds == (link.proposed_by == editor.writer.account_id and link.status == :pending)
 
   if link.proposed_by != editor.writer.account_id {
     fail error.forbidden("Only the account that proposed a link can correct it.")
   }
 
-  if link.status is :rejected | :revoked { fail error.conflict("That link is {link.status}.") }
-
-  // A new factor would change the published report, and no reviewer has approved it.
-  if link.status == :approved and factor != link.factor {
-    fail error.conflict(
-      "An approved link's factor can't change. Have it revoked, and propose it again."
-    )
-  }
+  if link.status != :pending { fail error.conflict("That link is {link.status}.") }
 }
 
 table Decision | before: LinkStatus | after: LinkStatus {
@@ -115,13 +104,15 @@ table Decision | before: LinkStatus | after: LinkStatus {
   revoke       | :approved          | :revoked
 }
 
-data Review is Json { decision: Decision }
+data Review is Json { decision: Decision, version: Int? }
 
 fn review(reviewer: Reviewer, edit tx: Tx, contract_id: Int, id: Int, sent: Review) {
+  claim before Tx.execute(_, _) { check_may_review(_, _, sent) returned _ }
+
   editor = access.lock_contract(edit tx, reviewer.caller, contract_id)
   link = error.found(tx.find<Link>(access.links(contract_id), id))
-  if link.status != sent.decision.before { fail error.conflict("That link is {link.status}.") }
-  if sent.decision == :approve { check_may_approve(edit tx, editor, link) }
+  check_may_review(editor, link, sent)
+  if sent.decision == :approve { check_has_no_rival(edit tx, link) }
 
   reviewed_by = editor.writer.account_id
   approved_by = if sent.decision == :approve { some(reviewed_by) } else { link.approved_by }
@@ -134,12 +125,30 @@ fn review(reviewer: Reviewer, edit tx: Tx, contract_id: Int, id: Int, sent: Revi
   })
 }
 
-fn check_may_approve(edit tx: Tx, editor: Editor, link: Link) {
-  if link.proposed_by == editor.writer.account_id {
+fn check_may_review(editor: Editor, link: Link, sent: Review) {
+  claim succeeds == match sent.decision {
+    :approve => link.status == :pending
+      and link.proposed_by != editor.writer.account_id
+      and sent.version == link.version
+    :reject => link.status == :pending and (sent.version is none or sent.version == link.version)
+    :revoke => link.status == :approved and (sent.version is none or sent.version == link.version)
+  }
+
+  is_approval = sent.decision == :approve
+  if is_approval {
+    _ = error.check_field("version", sent.version, "is needed to approve a link")
+  }
+
+  if link.status != sent.decision.before { fail error.conflict("That link is {link.status}.") }
+  if is_approval and link.proposed_by == editor.writer.account_id {
     fail error.forbidden("Another reviewer has to approve a link that you proposed.")
   }
 
-  links = access.links(editor.contract_id)
+  if sent.version is some(named) { versions.check_is_current(named, link.version) }
+}
+
+fn check_has_no_rival(edit tx: Tx, link: Link) {
+  links = access.links(link.contract_id)
   rival = tx.one<Int>("select id from {links} where line = {link.line} and status = 'approved'")
   if rival is some(id) {
     fail error.conflict("Link {id} is already approved for that line.")

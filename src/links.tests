@@ -19,10 +19,8 @@ fn proposal(line: Str = "ledge", item: Str = "rock", factor: Ratio = 1) -> Text 
     .finish()
 }
 
-data SentReview is Json { decision: Decision, version: Int? }
-
-fn decide(client: TestClient, link: Str, decision: Decision, version: Int? = none) -> Int {
-  client.post("{link}/review", json.encode(SentReview { decision, version })).status()
+fn decide(client: TestClient, link: Str, decision: Decision, version: Int? = 1) -> Int {
+  client.post("{link}/review", json.encode(Review { decision, version })).status()
 }
 
 test "a link changes the report only while it's approved" {
@@ -211,10 +209,11 @@ test "a correction replaces a link's factor and reason, and counts once it's app
     slip = new_slip()
     (proposed, unlinked) = (slip.only_link(), slip.report())
     expect slip.correct(correction(0.5)) == 204 and slip.report() == unlinked
-    expect slip.only_link() == Link { ..proposed, factor: 0.5, reason: "Two tons to the yard" }
+    expect slip.only_link()
+      == Link { ..proposed, version: 2, factor: 0.5, reason: "Two tons to the yard" }
     expect slip.only_link() is Link { line: "ledge", item: "rock", proposed_by: 2, .. }
 
-    expect decide(slip.rita, slip.link, :approve) == 204
+    expect decide(slip.rita, slip.link, :approve, 2) == 204
     shown = slip.report()
     expect_built(shown, rock: 100, acme: 90_000, bolt: 58_000)
     expect shown.overrun == 50_000
@@ -226,7 +225,7 @@ test "the last correction is the one that counts" {
   with_server(() => {
     slip = new_slip()
     expect slip.correct(correction(0.5)) == 204 and slip.correct(correction(0.1)) == 204
-    expect slip.only_link().factor == 0.1 and decide(slip.rita, slip.link, :approve) == 204
+    expect slip.only_link().factor == 0.1 and decide(slip.rita, slip.link, :approve, 3) == 204
 
     shown = slip.report()
     expect_built(shown, rock: 20, acme: 50_000, bolt: 51_600)
@@ -240,7 +239,7 @@ test "a forecast uses a correction once it's approved" {
     slip = new_slip(is_paid: false)
     unlinked = slip.forecast()
     expect slip.correct(correction(0.4)) == 204 and slip.forecast() == unlinked
-    expect decide(slip.rita, slip.link, :approve) == 204
+    expect decide(slip.rita, slip.link, :approve, 2) == 204
     expect_built(slip.forecast().expected, rock: 80, acme: 80_000, bolt: 56_400)
   })
 }
@@ -298,38 +297,52 @@ test "a rejected or revoked link takes no correction" {
   })
 }
 
-test "a correction can change an approved link's reason, but never the published report" {
+test "an approved link takes no correction" {
   with_server(() => {
     slip = new_slip()
     expect decide(slip.rita, slip.link, :approve) == 204
     (approved, published) = (slip.only_link(), slip.report())
 
-    expect slip.correct(correction(0.1)) == 409
-    expect slip.only_link() == approved and slip.report() == published
-
-    expect slip.correct(`{"factor":1.0,"reason":"Reworded"}`) == 204
-    expect slip.only_link() == Link { ..approved, reason: "Reworded" }
-      and slip.report() == published
+    for body in [correction(0.1), correction(1, "Reworded"), correction(1, "Renamed")] {
+      expect slip.correct(body) == 409
+      expect slip.only_link() == approved and slip.report() == published
+    }
   })
 }
 
-test "a correction that races a review is saved before it, or refused" {
+test "a correction that races a rejection is saved before it, or refused" {
   with_server(() => {
-    (slip, decision) = (new_slip(), each(Decision.approve, Decision.reject))
-    scene.open_connections()
-    statuses = simulate(only: [], () => tasks.map_index(2, at => {
-      if at == 0 { decide(slip.rita, slip.link, decision) } else { slip.correct(correction(0.5)) }
-    }))
-
+    slip = new_slip()
+    statuses = slip.race_correction_with(:reject, none)
     link = slip.only_link()
-    expect statuses[0] == 204 and link.status == decision.after
+    expect statuses[0] == 204 and link.status == :rejected
     expect (statuses[1] == 204 and link.factor == 0.5) or (statuses[1] == 409 and link.factor == 1)
   })
 }
 
-// ## Versions
+test "of a correction and an approval at once, only one is saved" {
+  with_server(() => {
+    slip = new_slip()
+    statuses = slip.race_correction_with(:approve, 1)
+    link = slip.only_link()
+    expect (statuses == [204, 409]
+        and link is Link { status: :approved, version: 1, .. }
+        and link.factor == 1)
+      or (statuses == [409, 204]
+        and link is Link { status: :pending, version: 2, .. }
+        and link.factor == 0.5)
+  })
+}
 
-fn Slip.version(self) -> Int { @ann.get("/links").int_at("items.0.version") }
+// Returns the review's status, and then the correction's.
+fn Slip.race_correction_with(self, decision: Decision, version: Int?) -> List<Int> {
+  scene.open_connections()
+  simulate(only: [], () => tasks.map_index(2, at => {
+    if at == 0 { decide(@rita, @link, decision, version) } else { @correct(correction(0.5)) }
+  }))
+}
+
+// ## Versions
 
 test "an approval has to name the link's current version" {
   with_server(() => {
@@ -345,7 +358,7 @@ test "an approval has to name the link's current version" {
     expect slip.only_link() is Link { status: :pending, approved_by: none, .. }
     expect_built(slip.report(), rock: 0, acme: 40_000, bolt: 50_000)
 
-    expect slip.version() == 2 and decide(slip.rita, slip.link, :approve, 2) == 204
+    expect slip.only_link().version == 2 and decide(slip.rita, slip.link, :approve, 2) == 204
     expect slip.report().verdict == :winner_is_lowest
     expect_built(slip.report(), rock: 20, acme: 50_000, bolt: 51_600)
   })
@@ -354,15 +367,15 @@ test "an approval has to name the link's current version" {
 test "an approved link keeps its version and reason, and closing a link needs no version" {
   with_server(() => {
     slip = new_slip(scene.ledge_as_rock)
-    expect slip.version() == 1 and decide(slip.rita, slip.link, :approve, 1) == 204
+    expect slip.only_link().version == 1 and decide(slip.rita, slip.link, :approve, 1) == 204
     expect slip.report().verdict == :another_is_lower
     expect_built(slip.report(), rock: 100, acme: 90_000, bolt: 58_000)
 
     expect slip.correct(correction(0.5, "Reworded")) == 409
-    expect slip.only_link().reason == "Renamed" and slip.version() == 1
+    expect slip.only_link().reason == "Renamed" and slip.only_link().version == 1
 
     expect decide(slip.rita, slip.link, :revoke, 2) == 409
-    expect decide(slip.rita, slip.link, :revoke, none) == 204 and slip.version() == 1
+    expect decide(slip.rita, slip.link, :revoke, none) == 204 and slip.only_link().version == 1
     again = enter(slip.ann, "{slip.job}/links", scene.ledge_as_rock)
     expect decide(slip.rita, again, :reject, 2) == 409
     expect decide(slip.rita, again, :reject, none) == 204

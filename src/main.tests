@@ -45,9 +45,8 @@ fn set_up_team(name: Str) -> Customer {
   for (proposal, decisions) in reviews {
     link = enter(author, "{job}/links", proposal)
     for decision in decisions {
-      expect reviewer.post("{link}/review", json.object().put("decision", decision).finish())
-          .status()
-        == 204
+      review = json.object().put("decision", decision).put("version", 1).finish()
+      expect reviewer.post("{link}/review", review).status() == 204
     }
   }
 
@@ -61,8 +60,7 @@ fn set_up_team(name: Str) -> Customer {
     staff: [scene.admin()],
     staff_only: ["/accounts/*"],
     never_changes: [
-      ([author], "select * from link where status in ('rejected', 'revoked')"),
-      ([author], "select to_jsonb(link) - 'reason' from link where status <> 'pending'"),
+      ([author], "select * from link where status <> 'pending'"),
       ([other], "select * from link where (status <> 'pending' or proposed_by = {author_id})"),
       ([other], "select * from contract where entered_by = {author_id}"),
       ([other], "select * from bid join bid_price on bid_id = id where entered_by = {author_id}"),

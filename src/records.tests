@@ -51,7 +51,7 @@ pub Proposal is Json
 
 // ## What's kept
 
-pub data Entered<T> { id: Int, by: Int, content: T }
+pub data Entered<T> { id: Int, by: Int, version: Int = 1, content: T }
 
 // Each list is in the order of entry.
 pub data Records {

@@ -11,8 +11,7 @@ with Keys, keys.KeyChecks = scene.test_keys()
 
 // ## Links
 
-data LinkCopy is Json { id: Int, factor: Ratio, reason: Text, status: LinkStatus, version: Int? }
-data Approval is Json { decision: Text = "approve", version: Int? }
+data LinkCopy is Json { id: Int, factor: Ratio, reason: Text, status: LinkStatus, version: Int }
 
 fn latest_link(client: TestClient) -> LinkCopy {
   json.decode<List<LinkCopy>>(client.get("/links").json_at("items")).last()
@@ -39,7 +38,7 @@ test "an approved link always has the factor and reason that its approver read" 
           _ = ann.put(link, json.object().put("factor", factor).put("reason", reason).finish())
         }
         :approve => {
-          reply = rita.post("{link}/review", json.encode(Approval { version: ritas_copy.version }))
+          reply = rita.post("{link}/review", scene.approval(ritas_copy.version))
           if ritas_copy == before and approved is none { expect reply.status() == 204 }
           if reply.status() == 204 { approved = ritas_copy }
         }

@@ -1,5 +1,6 @@
 // Has a team enter, correct, delete and review random documents. After each request, its status,
 // the links, the published report and the forecast have to be the ones that the plain models give.
+// Each request names the version that the model has. versions.tests sends old ones.
 import json { Json }
 import random { Rng }
 import server/scenarios { TestClient, anonymous }
@@ -222,21 +223,20 @@ fn Walk.propose(edit self, by: Int, edit next: Records) -> Request? {
   }
 }
 
-// Its proposer may correct a link that isn't closed, but only a reviewer changes what a link does
-// to a report.
+// Only its proposer may correct a link, and only while it's pending.
 fn Walk.correct_link(edit self, by: Int, edit next: Records) -> Request? {
   may_be_anothers = not is_likely(edit @rng)
   id = (try @rng.choice(next.links.filter(link => may_be_anothers or link.by == by))).id
   edit link = try next.links.first_where(link => link.id == id)
-  before = link.content
+  link.version += 1
   if @rng.below(3) > 0 { link.content.factor = some_factor(edit @rng) }
   Request {
-    kind: "{before.status} link",
+    kind: "link",
     verb: :put,
     path: "/links/{id}",
     body: json.object().put("factor", link.content.factor).put("reason", "Corrected").finish(),
     is_allowed: link.by == by,
-    is_timely: before.status == :pending or (before.status == :approved and link.content == before),
+    is_timely: link.content.status == :pending,
   }
 }
 
@@ -258,7 +258,7 @@ fn Walk.review(edit self, by: Int, edit next: Records) -> Request? {
     kind: decision.name,
     verb: :review,
     path: "/links/{link.id}/review",
-    body: json.object().put("decision", decision.name).finish(),
+    body: json.object().put("decision", decision.name).put("version", link.version).finish(),
     is_allowed: @team[by].is_reviewer
       and not (is_timely and decision == :approve and link.by == by),
     is_timely,
@@ -311,6 +311,7 @@ fn give_id(edit next: Records, id: Int) {
 
 data Listed {
   id: Int,
+  version: Int,
   line: Text,
   item: Text,
   factor: Factor,
@@ -325,7 +326,15 @@ fn Walk.expect_links(self) {
   reply = @team[0].client.get("/links?contract_id={@job.trim_prefix("/contracts/")}")
   expect json.decode<List<Listed>>(reply.json_at("items")) == @now.links.map(link => {
     Link { line, item, factor, status } = link.content
-    Listed { id: link.id, line, item, factor, status, proposed_by: link.by + 2 }
+    Listed {
+      id: link.id,
+      version: link.version,
+      line,
+      item,
+      factor,
+      status,
+      proposed_by: link.by + 2,
+    }
   })
 }
 
@@ -396,7 +405,7 @@ fn expect_variety(walks: [Walk]) {
     + [
       "put contract",
       "post links",
-      "put pending link",
+      "put link",
       "review approve",
       "review reject",
       "review revoke",

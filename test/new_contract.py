@@ -120,7 +120,7 @@ def main():
     measure_document(f"{job}/payments", payment(PAYMENTS + 1))
     measure_document(f"{job}/change-orders", order(2, [f"more {code}" for code in ADDED]))
     for decision in ["approve", "revoke"]:
-        measure("POST", f"{links[0]}/review", {"decision": decision}, 204)
+        measure("POST", f"{links[0]}/review", {"decision": decision, "version": 1}, 204)
     again = measure("POST", f"{job}/links", proposal(0), 201)
     measure("PUT", again, {"factor": 2, "reason": "Other units"}, 204)
     measure("POST", f"{again}/review", {"decision": "reject"}, 204)
