@@ -52,6 +52,16 @@ pub fn enter(client: TestClient, path: Str, body: Str) -> Text {
   "{path}/{reply.int_at("id")}"
 }
 
+// Makes a document's body into a correction of that version.
+pub fn at_version(version: Int, body: Str) -> Text { "\{\"version\": {version}, {body[1..]}" }
+
+// Reads a document, in the form that its correction takes.
+pub fn read_copy(path: Str) -> json.Tree {
+  var document = json.decode<json.Tree>(anonymous().get(path).body)
+  for field in ["id", "entered_by"] { _ = document.remove(field) }
+  document
+}
+
 pub const acme_bid: Str = """
   \{"bidder": "Acme", "is_winner": true, "prices": [\{"code": "pipe", "unit_price": 40},
     \{"code": "rock", "unit_price": 500}, \{"code": "sign", "unit_price": 100}]}
@@ -100,7 +110,7 @@ pub fn finished_job(client: TestClient) -> Text {
 
 // ## Ash Street, which has only the pipe and the rock
 
-const pipe_and_rock: Str = """
+pub const pipe_and_rock: Str = """
   \{"agency": "Springfield", "number": "27-02", "title": "Ash Street", "items": [
     \{"code": "pipe", "description": "Pipe", "unit": "FT", "quantity": 1000},
     \{"code": "rock", "description": "Rock", "unit": "CY", "quantity": 10}]}

@@ -1,9 +1,10 @@
 // People act on copies that they read earlier, and send back the version that they were shown.
 import json { Json }
 import keys
-import server/scenarios { TestClient }
+import tasks
+import server/scenarios { TestClient, anonymous }
 import ./amounts { Ratio }
-import ./scene { enter, join, with_server }
+import ./scene { at_version, bolt_bid, enter, join, read_copy, with_server }
 import ./work { LinkStatus }
 
 with scenarios
@@ -63,5 +64,112 @@ test "an approved link always has the factor and reason that its approver read" 
         expect now.status == :pending
       }
     }
+  })
+}
+
+// ## Documents
+
+// Ann has entered all of Ash Street, and Rita has approved its link. `bid` is the losing one.
+data Job { ann: TestClient, rita: TestClient, path: Text, bid: Text, order: Text, payment: Text }
+
+fn new_job(losing_bid: Str = bolt_bid) -> Job {
+  (ann, rita) = (join("ann"), join("rita", :reviewer))
+  path = scene.job_with(ann, [scene.winning_bid])
+  bid = enter(ann, "{path}/bids", losing_bid)
+  order = enter(ann, "{path}/change-orders", scene.tons_of_ledge)
+  payment = enter(ann, "{path}/payments", scene.pipe_and_ledge())
+  link = enter(ann, "{path}/links", scene.ledge_as_rock)
+  expect rita.post("{link}/review", scene.approval()).status() == 204
+  Job { ann, rita, path, bid, order, payment }
+}
+
+fn Job.verdict(self) -> Text { anonymous().get("{@path}/report").text_at("verdict") }
+
+fn version_of(path: Str) -> Int { anonymous().get(path).int_at("version") }
+
+fn mistyped_bid() -> Text { bolt_bid.replace("Bolt", "Blot").replace("80", "800") }
+
+test "an old copy doesn't undo a correction" {
+  with_server(() => {
+    job = new_job(mistyped_bid())
+    old_copy = read_copy(job.bid).json()
+    expect job.rita.put(job.bid, old_copy.replace("800", "80")).status() == 204
+    expect job.verdict() == "another_is_lower"
+
+    refused = job.ann.put(job.bid, old_copy.replace("Blot", "Bolt"))
+    expect job.verdict() == "another_is_lower"
+    expect refused.status() == 409 and refused.contains("read it again")
+  })
+}
+
+test "a bid's correction has to name its current version" {
+  with_server(() => {
+    job = new_job(mistyped_bid())
+    expect job.rita.put(job.bid, at_version(1, bolt_bid.replace("Bolt", "Blot"))).status() == 204
+
+    renamed = bolt_bid.replace("80", "800")
+    for version in [1, 3, 0] {
+      expect job.ann.put(job.bid, at_version(version, renamed)).status() == 409
+    }
+
+    unnamed = job.ann.put(job.bid, renamed)
+    expect unnamed.status() == 400 and unnamed.text_at("field") == "version"
+    expect join("bo").put(job.bid, at_version(1, renamed)).status() == 403
+    expect anonymous().get(job.bid).text_at("bidder") == "Blot" and version_of(job.bid) == 2
+    expect job.verdict() == "another_is_lower"
+
+    expect job.ann.put(job.bid, at_version(2, bolt_bid)).status() == 204
+    expect version_of(job.bid) == 3 and version_of(job.path) == 1
+    listed = anonymous().get("{job.path}/bids")
+    expect listed.int_at("0.version") == 1 and listed.int_at("1.version") == 3
+  })
+}
+
+test "a version is corrected once, and is shown in lists but not in a report or a forecast" {
+  with_server(() => {
+    job = new_job()
+    for (path, corrected) in [
+      (job.path, scene.pipe_and_rock.replace("Ash", "Oak")),
+      (job.order, scene.tons_of_ledge.replace("2027-04-01", "2027-04-02")),
+      (job.payment, scene.pipe_and_ledge().replace("2027-05-01", "2027-05-02")),
+    ] {
+      expect job.ann.put(path, corrected).status() == 400 and version_of(path) == 1
+      expect job.ann.put(path, at_version(1, corrected)).status() == 204
+      expect job.ann.put(path, at_version(1, corrected)).status() == 409 and version_of(path) == 2
+    }
+
+    expect anonymous().get("/contracts").int_at("items.0.version") == 2
+    for kind in ["change-orders", "payments"] {
+      expect anonymous().get("{job.path}/{kind}").int_at("0.version") == 2
+    }
+
+    for kind in ["report", "forecast"] {
+      shown = job.ann.get("{job.path}/{kind}")
+      expect shown.status() == 200 and not shown.body.contains("version")
+    }
+  })
+}
+
+test "of two corrections of one version at once, one is saved, and its retry changes nothing" {
+  with_server(() => {
+    job = new_job()
+    people = [
+      job.ann.with_header("idempotency-key", "a"),
+      job.rita.with_header("idempotency-key", "r"),
+    ]
+    amounts = ["40001", "40002"]
+    bodies = amounts.map(amount => at_version(1, scene.pipe_and_ledge().replace("40000", amount)))
+    scene.open_connections()
+    statuses = simulate(
+      only: [],
+      () => tasks.map_index(2, at => people[at].put(job.payment, bodies[at]).status()),
+    )
+    expect statuses.sorted() == [204, 409]
+
+    saved = if statuses[0] == 204 { 0 } else { 1 }
+    shown = anonymous().get(job.payment)
+    expect shown.json_at("lines.1.amount") == "{amounts[saved]}.00" and shown.int_at("version") == 2
+    expect people[saved].put(job.payment, bodies[saved]).status() == 204
+    expect anonymous().get(job.payment).body == shown.body
   })
 }
