@@ -173,3 +173,78 @@ test "of two corrections of one version at once, one is saved, and its retry cha
     expect anonymous().get(job.payment).body == shown.body
   })
 }
+
+// A correction changes a `heading`, or a `figure` in the first of the `rows`, which has `places`.
+table Kind | heading: Str | rows: Str | figure: Str  | places: Size {
+  contract | "title"      | "items"   | "quantity"   | 4
+  bid      | "bidder"     | "prices"  | "unit_price" | 5
+  order    | "reason"     | "added"   | "quantity"   | 4
+  payment  | "date"       | "lines"   | "amount"     | 2
+}
+
+fn Job.path_of(self, kind: Kind) -> Str {
+  match kind {
+    :contract => @path
+    :bid => @bid
+    :order => @order
+    :payment => @payment
+  }
+}
+
+// Each `mark` gives another value. A date suits every heading.
+fn change_heading(edit document: json.Tree, kind: Kind, mark: Int) {
+  expect document.put(kind.heading, :text("{2030 + mark}-01-01"))
+}
+
+fn change_figure(edit document: json.Tree, kind: Kind, mark: Int) {
+  var rows = copy document.list_at(kind.rows) else panic("a document has rows")
+  figure = json.decode<json.Tree>("{mark + 1}.{"0".repeat(kind.places)}")
+  expect rows[0].put(kind.figure, figure) and document.put(kind.rows, :list(rows))
+}
+
+fn without_version(take document: json.Tree) -> json.Tree {
+  _ = document.remove("version")
+  document
+}
+
+type Action = reread | fix_heading | fix_figure | resend
+data Step { is_anns: Bool, action: Action }
+type Steps = List<Step> where it.size <= 12
+
+// `corrections` is how many the document had had when it was read.
+data Copied { document: json.Tree, corrections: Int }
+
+test "a correction is saved just if nobody has made another since its copy was read" (
+  steps: Steps,
+) {
+  with_server(() => {
+    job = new_job()
+    for kind in Kind.all {
+      path = job.path_of(kind)
+      var stored = Copied { document: read_copy(path), corrections: 0 }
+      var copies = [copy stored, copy stored]
+      for mark, step in steps {
+        edit own = copies[Int(step.is_anns)]
+        match step.action {
+          :reread => {
+            own = copy stored
+            continue
+          }
+          :fix_heading => change_heading(edit own.document, kind, mark)
+          :fix_figure => change_figure(edit own.document, kind, mark)
+          :resend => {}
+        }
+
+        status =
+          (if step.is_anns { job.ann } else { job.rita }).put(path, own.document.json()).status()
+        now = read_copy(path)
+        if own.corrections == stored.corrections {
+          expect status == 204 and without_version(now) == without_version(own.document)
+          stored = Copied { document: now, corrections: stored.corrections + 1 }
+        } else {
+          expect status == 409 and now == stored.document
+        }
+      }
+    }
+  })
+}
