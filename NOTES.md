@@ -31,6 +31,7 @@
 16. A link's line, item and proposer never change.
 17. A correction that's refused changes nothing.
 18. An approved link's factor and reason are those of the version that its approver named.
+19. No correction of a document replaces a version other than the one it names.
 
 ## Other rules
 - A contract's report is public once its winning bid is entered, and follows each later correction.
@@ -40,6 +41,9 @@
   authorizes work, so it costs nothing until a payment has that work.
 - Volunteers are trusted. Their documents aren't reviewed, and they have no quota. An author may
   correct what a reviewer corrected, and stays its `entered_by` throughout.
+- Someone who may not correct a document or approve a link gets 403, whichever version they name.
+- A correction raises the version even if it changes nothing. A review doesn't, and nor does a change
+  to another of the contract's documents.
 - Account 1 signs in with `ADMIN_TOKEN` alone. Its token can't be replaced or revoked by a request.
 - Two requests for a contract's report or forecast are worked on at a time. Another waits up to 25 s,
   and then gets 503.

@@ -82,10 +82,13 @@ to revoke an approved link, and it's proposed again.
 
 ### Versions
 
-A link shows a `version`, which starts at 1 and rises by 1 with each correction. An approval has to
-send the one that its reviewer read, which after Ann's correction is 2. It gets 400 with none, and 409
-with any but the current one. Read it again before you retry. Rejecting or revoking a link needs no
-version, but checks one that's sent.
+Every contract, bid, change order, payment and link shows a `version`, wherever it's read or listed. It
+starts at 1, and rises by 1 with each correction of that record. Reports and forecasts don't show it.
+
+A document's correction has to send the version that it replaces, beside its other fields. An approval
+has to send the one that its reviewer read, which after Ann's correction is 2. Each gets 400 with none,
+and 409 with any but the current one. **After that 409, read the record again,** since someone has
+changed it. Rejecting or revoking a link needs no version, but checks one that's sent.
 
 ## Reading a report
 
@@ -182,6 +185,7 @@ line at fault.
 - The forecast's route needs a token, and is one that the compiler doesn't let save anything.
 
 **Proved** of the checks that come before these writes, given the record that was read:
+- A document's correction passes just if the caller is its author or a reviewer, and names its version.
 - A link's correction passes just if the caller is the proposer, and the link is pending.
 - An approval passes just if the link is pending, someone else proposed it, and it names the link's
   version. A rejection or a revocation passes just if the link is pending or approved respectively,
@@ -204,7 +208,8 @@ payment is entered once and none follows the final one, and that a contract has 
 also checks that a link starts as a proposal from an added line to a bid item, that a reviewer who
 didn't propose it is recorded as approving it, that this record never changes, and that a line has at
 most one approved link. It keeps a link's line, item and proposer from ever changing. Its factor and
-reason only change while it's pending, and with its next version.
+reason only change while it's pending, and with its next version. A document's own row only changes
+into its next version.
 
 **Only tested:**
 - Which upsets there are and their deciding lines, and what's in each line's `linked` and
@@ -218,6 +223,8 @@ reason only change while it's pending, and with its next version.
   the statement that adds up the change orders and finds their latest prices. After each of those
   random changes, the forecast has to match a plain model too. The team then really pays for the
   remaining work, and the report has to be the expected one.
+- That a correction is saved just if none was made since its copy was read, and that an approved link
+  is the copy that its approver read, by drawing those steps in any order.
 - Who may use each route, and races and retries, in runs of the whole server. A script revokes a
   volunteer who is writing nonstop.
 - That no request gets a 500, by a search of about 40,000 requests. It saves something through every

@@ -7,7 +7,7 @@ import server/db { Tx }
 import server/http { Anyone, Created }
 import server/row
 import server/verbs { Verbs }
-import ./access { Editor, Login, Volunteer }
+import ./access { Editor, Login, Stamp, Volunteer }
 import ./amounts { UnitPrice }
 import ./contracts { Added }
 import ./ledgers
@@ -27,7 +27,14 @@ pub fn add_routes(edit router: http.Router<Login>) {
 data ItemPrice is Json, Row { code: Code, unit_price: UnitPrice }
 data BidSheet is Json { bidder: Name, is_winner: Bool = false, prices: List<ItemPrice> }
 
-data Bid is Json, Row { id: Int, bidder: Text, is_winner: Bool, entered_by: Int }
+data Correction is Json {
+  version: Int,
+  bidder: Name,
+  is_winner: Bool = false,
+  prices: List<ItemPrice>,
+}
+
+data Bid is Json, Row { id: Int, version: Int, bidder: Text, is_winner: Bool, entered_by: Int }
 data WholeBid is Json { bid: Flat<Bid>, prices: List<ItemPrice> }
 data StoredPrice is Row { bid_id: Int, contract_id: Int, price: ItemPrice }
 
@@ -47,7 +54,7 @@ fn show_bid(_: Anyone, edit tx: Tx, contract_id: Int, id: Int) -> WholeBid {
 
 fn add_bid(caller: Volunteer, edit tx: Tx, contract_id: Int, sheet: BidSheet) -> Created<Added> {
   editor = access.lock_contract(edit tx, caller, contract_id)
-  check_fits(edit tx, editor, sheet, replaces: none)
+  check_fits(edit tx, editor, sheet.is_winner, sheet.prices, replaces: none)
   added = row.required(tx.execute_one<Added>("""
     insert into {editor.bids()} (contract_id, bidder, is_winner, entered_by)
     values ({contract_id}, {sheet.bidder}, {sheet.is_winner}, {editor.writer.account_id}) returning id
@@ -57,33 +64,35 @@ fn add_bid(caller: Volunteer, edit tx: Tx, contract_id: Int, sheet: BidSheet) ->
   Created(added)
 }
 
-fn correct_bid(caller: Volunteer, edit tx: Tx, contract_id: Int, id: Int, sheet: BidSheet) {
+fn correct_bid(caller: Volunteer, edit tx: Tx, contract_id: Int, id: Int, sent: Correction) {
   editor = access.lock_contract(edit tx, caller, contract_id)
-  editor.check_may_correct(tx.one<Int>("select entered_by from {editor.bids()} where id = {id}"))
-  check_fits(edit tx, editor, sheet, replaces: id)
+  stored = tx.one<Stamp>("select * from {editor.bids()} where id = {id}")
+  editor.check_may_correct(stored, sent.version)
+  check_fits(edit tx, editor, sent.is_winner, sent.prices, replaces: id)
   tx.execute("""
-    update {editor.bids()} set bidder = {sheet.bidder}, is_winner = {sheet.is_winner}
+    update {editor.bids()}
+    set version = {sent.version + 1}, bidder = {sent.bidder}, is_winner = {sent.is_winner}
     where id = {id}
     """)
-  save_prices(edit tx, editor, id, sheet.prices)
+  save_prices(edit tx, editor, id, sent.prices)
 }
 
 fn delete_bid(caller: Volunteer, edit tx: Tx, contract_id: Int, id: Int) {
   editor = access.lock_contract(edit tx, caller, contract_id)
-  editor.check_may_correct(tx.one<Int>("select entered_by from {editor.bids()} where id = {id}"))
+  editor.check_may_change(tx.one<Int>("select entered_by from {editor.bids()} where id = {id}"))
   tx.execute("delete from {editor.bids()} where id = {id}")
 }
 
-fn check_fits(edit tx: Tx, editor: Editor, sheet: BidSheet, replaces: Int?) {
-  error.check(not sheet.prices.is_empty(), "A bid needs at least one price.")
-  lines.check_are_items(edit tx, editor, "prices", sheet.prices.map(price => price.code))
+fn check_fits(edit tx: Tx, editor: Editor, is_winner: Bool, prices: [ItemPrice], replaces: Int?) {
+  error.check(not prices.is_empty(), "A bid needs at least one price.")
+  lines.check_are_items(edit tx, editor, "prices", prices.map(price => price.code))
 
   others = tx.all<Bid>("select * from {editor.bids()} where id is distinct from {replaces}")
   if others.size >= max_per_contract {
     fail error.conflict("A contract can have at most {max_per_contract} bids.")
   }
 
-  if sheet.is_winner and others.any(bid => bid.is_winner) {
+  if is_winner and others.any(bid => bid.is_winner) {
     fail error.conflict("Another bid is already the winner.")
   }
 }

@@ -1,7 +1,7 @@
 import keys
 import tasks
 import server/scenarios { anonymous }
-import ./scene { acme_bid, awarded_job, bolt_bid, elm_street, enter, join, with_server }
+import ./scene { acme_bid, at_version, awarded_job, bolt_bid, elm_street, enter, join, with_server }
 
 with scenarios
 with Keys, keys.KeyChecks = scene.test_keys()
@@ -28,10 +28,10 @@ test "a bid is corrected or deleted by its author or a reviewer, under its own c
     (ann, bo, rita) = (join("ann"), join("bo"), join("rita", :reviewer))
     bid = "{awarded_job(ann)}/bids/2"
     other = enter(ann, "/contracts", elm_street.replace("27-01", "27-02"))
-    expect ann.put("{other}/bids/2", bolt_bid).status() == 404
-    expect bo.put(bid, bolt_bid).status() == 403 and bo.delete(bid).status() == 403
+    expect ann.put("{other}/bids/2", at_version(1, bolt_bid)).status() == 404
+    expect bo.put(bid, at_version(1, bolt_bid)).status() == 403 and bo.delete(bid).status() == 403
 
-    expect ann.put(bid, bolt_bid.replace("80", "85.125")).status() == 204
+    expect ann.put(bid, at_version(1, bolt_bid.replace("80", "85.125"))).status() == 204
     expect bo.get(bid).json_at("prices.1.unit_price") == "85.12500"
     expect rita.delete(bid).status() == 204 and bo.get(bid).status() == 404
   })
@@ -41,8 +41,9 @@ test "correcting the sheet keeps its bids, and can't drop an item that has a pri
   with_server(() => {
     ann = join("ann")
     job = awarded_job(ann)
-    expect ann.put(job, elm_street.replace("1000", "1100")).status() == 204
-    expect ann.put(job, elm_street.replace(`"sign"`, `"post"`)).contains("can't be removed")
+    expect ann.put(job, at_version(1, elm_street.replace("1000", "1100"))).status() == 204
+    expect ann.put(job, at_version(2, elm_street.replace(`"sign"`, `"post"`)))
+      .contains("can't be removed")
     expect ann.delete(job).status() == 409
     expect ann.get("{job}/bids/1").int_at("prices.size") == 3
   })

@@ -8,7 +8,7 @@ import time { Date }
 import server/db { Tx }
 import server/http { Anyone, Created }
 import server/verbs { Verbs }
-import ./access { Editor, Login, Volunteer }
+import ./access { Editor, Login, Stamp, Volunteer }
 import ./amounts { LineQuantity, QuantityChange, UnitPrice }
 import ./contracts { Added }
 import ./lines { StoredLine }
@@ -46,7 +46,24 @@ data OrderSheet is Json {
   changed: List<LineChange> = [],
 }
 
-data Order is Json, Row { id: Int, number: Int, date: Date, reason: Text, entered_by: Int }
+data Correction is Json {
+  version: Int,
+  number: OrderNumber,
+  date: Date,
+  reason: Description,
+  added: List<NewLine> = [],
+  changed: List<LineChange> = [],
+}
+
+data Order is Json, Row {
+  id: Int,
+  version: Int,
+  number: Int,
+  date: Date,
+  reason: Text,
+  entered_by: Int,
+}
+
 data WholeOrder is Json { order: Flat<Order>, added: List<NewLine>, changed: List<LineChange> }
 data StoredChange is Row { change_order_id: Int, contract_id: Int, change: LineChange }
 
@@ -85,21 +102,23 @@ fn add_order(
   Created(added)
 }
 
-fn correct_order(caller: Volunteer, edit tx: Tx, contract_id: Int, id: Int, sheet: OrderSheet) {
+fn correct_order(caller: Volunteer, edit tx: Tx, contract_id: Int, id: Int, sent: Correction) {
   editor = access.lock_contract(edit tx, caller, contract_id)
-  orders = editor.change_orders()
-  editor.check_may_correct(tx.one<Int>("select entered_by from {orders} where id = {id}"))
+  stored = tx.one<Stamp>("select * from {editor.change_orders()} where id = {id}")
+  editor.check_may_correct(stored, sent.version)
   tx.execute("""
-    update {orders} set number = {sheet.number}, date = {sheet.date}, reason = {sheet.reason}
+    update {editor.change_orders()}
+    set version = {sent.version + 1}, number = {sent.number}, date = {sent.date},
+      reason = {sent.reason}
     where id = {id}
     """)
-  save_lines(edit tx, editor, id, sheet.added, sheet.changed)
+  save_lines(edit tx, editor, id, sent.added, sent.changed)
 }
 
 fn delete_order(caller: Volunteer, edit tx: Tx, contract_id: Int, id: Int) {
   editor = access.lock_contract(edit tx, caller, contract_id)
   orders = editor.change_orders()
-  editor.check_may_correct(tx.one<Int>("select entered_by from {orders} where id = {id}"))
+  editor.check_may_change(tx.one<Int>("select entered_by from {orders} where id = {id}"))
   save_lines(edit tx, editor, id, [], [])
   tx.execute("delete from {orders} where id = {id}")
 }

@@ -1,6 +1,8 @@
 import keys
 import server/scenarios { anonymous }
-import ./scene { awarded_job, bolt_bid, elm_street, enter, join, ledge_order, with_server }
+import ./scene {
+  at_version, awarded_job, bolt_bid, elm_street, enter, join, ledge_order, with_server,
+}
 
 with scenarios
 with Keys, keys.KeyChecks = scene.test_keys()
@@ -22,8 +24,8 @@ test "a change order adds lines and changes others, and leaves the bid sheet alo
     expect anonymous().get(orders).int_at("size") == 1
 
     expect ann.get(job).int_at("items.size") == 3
-    expect ann.put("{job}/bids/2", bolt_bid.replace("rock", "ledge")).status() == 400
-    expect ann.put(job, elm_street).status() == 204
+    expect ann.put("{job}/bids/2", at_version(1, bolt_bid.replace("rock", "ledge"))).status() == 400
+    expect ann.put(job, at_version(1, elm_street)).status() == 204
     expect ann.get("{orders}/{shown.int_at("id")}").int_at("added.size") == 2
   })
 }
@@ -38,8 +40,9 @@ test "a change order can be corrected, and deleted once nothing names its lines"
       orders,
       `{"number":2,"date":"2027-05-01","reason":"Fuel","changed":[{"code":"ledge","unit_price":9}]}`,
     )
-    expect bo.put(first, ledge_order).status() == 403 and bo.delete(first).status() == 403
-    expect ann.put(first, ledge_order.replace(`"fence"`, `"gate"`)).status() == 204
+    expect bo.put(first, at_version(1, ledge_order)).status() == 403
+      and bo.delete(first).status() == 403
+    expect ann.put(first, at_version(1, ledge_order.replace(`"fence"`, `"gate"`))).status() == 204
     expect ann.get(first).text_at("added.1.code") == "gate"
 
     expect ann.delete(first).status() == 409

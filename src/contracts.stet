@@ -7,7 +7,7 @@ import server/db { Page, Tx }
 import server/http { Anyone, Created }
 import server/owned
 import server/verbs { Verbs }
-import ./access { Editor, Login, Volunteer }
+import ./access { Editor, Login, Stamp, Volunteer }
 import ./amounts { LineQuantity }
 import ./ledgers
 import ./lines { StoredLine }
@@ -27,7 +27,23 @@ pub data Added is Json, Row { id: Int }
 data Item is Json, Row { code: Code, description: Description, unit: Name, quantity: LineQuantity }
 data ContractSheet is Json { agency: Name, number: Name, title: Description, items: List<Item> }
 
-pub data Contract is Json, Row { id: Int, agency: Text, number: Text, title: Text, entered_by: Int }
+data Correction is Json {
+  version: Int,
+  agency: Name,
+  number: Name,
+  title: Description,
+  items: List<Item>,
+}
+
+pub data Contract is Json, Row {
+  id: Int,
+  version: Int,
+  agency: Text,
+  number: Text,
+  title: Text,
+  entered_by: Int,
+}
+
 data WholeContract is Json { contract: Flat<Contract>, items: List<Item> }
 data Filter is http.Query { agency: Text? = none }
 
@@ -64,19 +80,20 @@ fn add_contract(caller: Volunteer, edit tx: Tx, sheet: ContractSheet) -> Created
   Created(added)
 }
 
-fn correct_contract(caller: Volunteer, edit tx: Tx, contract_id: Int, sheet: ContractSheet) {
+fn correct_contract(caller: Volunteer, edit tx: Tx, contract_id: Int, sent: Correction) {
   editor = access.lock_contract(edit tx, caller, contract_id)
-  editor.check_may_correct(tx.one<Int>("select entered_by from {editor.contract()}"))
+  editor.check_may_correct(tx.one<Stamp>("select * from {editor.contract()}"), sent.version)
   tx.execute("""
     update {editor.contract()}
-    set agency = {sheet.agency}, number = {sheet.number}, title = {sheet.title}
+    set version = {sent.version + 1}, agency = {sent.agency}, number = {sent.number},
+      title = {sent.title}
     """)
-  save_items(edit tx, editor, sheet.items)
+  save_items(edit tx, editor, sent.items)
 }
 
 fn delete_contract(caller: Volunteer, edit tx: Tx, contract_id: Int) {
   editor = access.lock_contract(edit tx, caller, contract_id)
-  editor.check_may_correct(tx.one<Int>("select entered_by from {editor.contract()}"))
+  editor.check_may_change(tx.one<Int>("select entered_by from {editor.contract()}"))
   _ = tx.try_execute("delete from {editor.contract()}") catch error.Error {
     cause: :foreign_key(_),
     ..,

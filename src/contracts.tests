@@ -1,6 +1,6 @@
 import keys
 import server/scenarios { anonymous }
-import ./scene { elm_street, enter, join, with_server }
+import ./scene { at_version, elm_street, enter, join, with_server }
 
 with scenarios
 with Keys, keys.KeyChecks = scene.test_keys()
@@ -40,12 +40,13 @@ test "a contract is corrected or deleted by its author or a reviewer" {
     (ann, bo, rita) = (join("ann"), join("bo"), join("rita", :reviewer))
     job = enter(ann, "/contracts", elm_street)
     corrected = elm_street.replace(`"sign"`, `"post"`).replace("Elm", "Oak")
-    expect bo.put(job, corrected).status() == 403 and bo.delete(job).status() == 403
-    expect ann.put(job, corrected).status() == 204
+    expect bo.put(job, at_version(1, corrected)).status() == 403 and bo.delete(job).status() == 403
+    expect ann.put(job, at_version(1, corrected)).status() == 204
 
     shown = bo.get(job)
     expect shown.text_at("title") == "Oak Street" and shown.int_at("items.size") == 3
     expect shown.text_at("items.2.code") == "post"
-    expect rita.delete(job).status() == 204 and ann.put(job, corrected).status() == 404
+    expect rita.delete(job).status() == 204
+      and ann.put(job, at_version(2, corrected)).status() == 404
   })
 }

@@ -266,5 +266,27 @@ pub Migrations is db.Schema {
           or (new.status = 'pending' and new.version = old.version + 1)
         """,
     ),
+    db.step(
+      "add_contract_version",
+      "alter table contract add column version bigint not null default 1",
+    ),
+    db.step("add_bid_version", "alter table bid add column version bigint not null default 1"),
+    db.step(
+      "add_change_order_version",
+      "alter table change_order add column version bigint not null default 1",
+    ),
+    db.step(
+      "add_payment_version",
+      "alter table payment add column version bigint not null default 1",
+    ),
+    // A correction saves the version that it named plus 1, so these refuse one that named another.
+    db_rules.on_update("contract_version_is_next", "contract", "new.version = old.version + 1"),
+    db_rules.on_update("bid_version_is_next", "bid", "new.version = old.version + 1"),
+    db_rules.on_update(
+      "change_order_version_is_next",
+      "change_order",
+      "new.version = old.version + 1",
+    ),
+    db_rules.on_update("payment_version_is_next", "payment", "new.version = old.version + 1"),
   ]
 }

@@ -144,9 +144,21 @@ test "Postgres itself only takes a pending link, from an added line to a bid ite
 test "Postgres itself refuses a second winner" {
   with_server(() => {
     _ = finished_job(join("ann"))
-    expect not is_saved("update bid set is_winner = true where bidder = 'Bolt'")
-    expect is_saved("update bid set is_winner = false where bidder = 'Acme'")
-    expect is_saved("update bid set is_winner = true where bidder = 'Bolt'")
+    expect not is_saved("update bid set version = 2, is_winner = true where bidder = 'Bolt'")
+    expect is_saved("update bid set version = 2, is_winner = false where bidder = 'Acme'")
+    expect is_saved("update bid set version = 2, is_winner = true where bidder = 'Bolt'")
+  })
+}
+
+test "Postgres itself only changes a document into its next version" {
+  with_server(() => {
+    _ = finished_job(join("ann"))
+    for (version, is_next) in [(1, false), (3, false), (2, true), (2, false), (1, false)] {
+      expect is_saved("update contract set title = 'Oak Street', version = {version}") == is_next
+      expect is_saved("update bid set bidder = bidder || '!', version = {version}") == is_next
+      expect is_saved("update change_order set reason = 'Rain', version = {version}") == is_next
+      expect is_saved("update payment set date = date + 1, version = {version}") == is_next
+    }
   })
 }
 
@@ -180,14 +192,14 @@ const older_links: List<Sql> = [
   "update link set status = 'approved', reviewed_by = 3 where id = 3",
 ]
 
-fn listed_accounts(field: Str) -> List<Int?> {
+fn listed_numbers(field: Str) -> List<Int?> {
   listed = json.parse(scene.admin().get("/links").body)
   listed.at("items").items().map(link => link.at(field).opt_int())
 }
 
 test "of the links that an older build stored, just the approved one gets an approver" {
   test_db.run(main.main, Migrations.steps[..15], inserts: older_links, () => {
-    expect listed_accounts("approved_by") == [none, none, 3, none]
+    expect listed_numbers("approved_by") == [none, none, 3, none]
     expect not can_set_link(1, "revoked", 3, 3)
 
     for (id, decision) in [
@@ -197,7 +209,27 @@ test "of the links that an older build stored, just the approved one gets an app
       expect scene.admin().post("/contracts/1/links/{id}/review", decision).status() == 204
     }
 
-    expect listed_accounts("approved_by") == [none, none, 3, 1]
-    expect listed_accounts("reviewed_by") == [3, 3, 1, 1]
+    expect listed_numbers("approved_by") == [none, none, 3, 1]
+    expect listed_numbers("reviewed_by") == [3, 3, 1, 1]
+  })
+}
+
+const older_documents: List<Sql> = [
+  "insert into bid (contract_id, bidder, is_winner, entered_by) values (1, 'Acme', true, 2)",
+  """
+    insert into payment (contract_id, number, date, is_final, entered_by)
+    values (1, 1, '2027-01-01', false, 2)
+    """,
+]
+
+test "whatever an older build stored is at version 1" {
+  test_db.run(main.main, Migrations.steps[..15], inserts: older_links + older_documents, () => {
+    expect listed_numbers("version") == [1, 1, 1, 1]
+    for path in ["", "/bids/1", "/change-orders/1", "/payments/1"] {
+      expect scene.admin().get("/contracts/1{path}").int_at("version") == 1
+    }
+
+    corrected = scene.at_version(1, scene.payment(1, [("rock", 1, 5)]))
+    expect scene.admin().put("/contracts/1/payments/1", corrected).status() == 204
   })
 }

@@ -5,7 +5,9 @@ import server/scenarios { Reply, TestClient, anonymous }
 import ./amounts { LineQuantity, Money }
 import ./forecast { Forecast }
 import ./overrun { Overrun }
-import ./scene { admin, bolt_bid, enter, job_with, join, payment, winning_bid, with_server }
+import ./scene {
+  admin, at_version, bolt_bid, enter, job_with, join, payment, winning_bid, with_server,
+}
 import ./tipping { TippingPoint }
 
 with scenarios
@@ -146,11 +148,13 @@ test "a forecast counts the order that added a line among those that price it" {
     expect job.forecast().lines[2].unit_price == 550
 
     repriced = order(5, `{"code":"ledge","unit_price":500}`, added: ledge)
-    expect job.ann.put(adding, repriced).status() == 204
+    expect job.ann.put(adding, at_version(1, repriced)).status() == 204
     _ = job.order(11, `{"code":"ledge","quantity_change":1}`)
     expect job.forecast().lines[2].unit_price == 500
 
-    expect job.ann.put(earlier, order(10, `{"code":"ledge","unit_price":700}`)).status() == 204
+    expect job.ann.put(earlier, at_version(1, order(10, `{"code":"ledge","unit_price":700}`)))
+        .status()
+      == 204
     expect job.forecast().lines[2].remaining_cost == 70_700
   })
 }
@@ -288,7 +292,7 @@ test "a forecast that's read during a correction has all of it or none" {
     corrected = order(2, `{"code":"rock","quantity_change":-10}`, added: ledge)
     scene.open_connections()
     replies = simulate(only: [], () => tasks.map_index(4, at => {
-      if at == 0 { job.ann.put(entered, corrected) } else { job.ask() }
+      if at == 0 { job.ann.put(entered, at_version(1, corrected)) } else { job.ask() }
     }))
 
     after = job.ask().body

@@ -3,8 +3,8 @@ import sim
 import tasks
 import server/scenarios { Reply, anonymous, kill, start }
 import ./scene {
-  awarded_job, bolt_bid, elm_street, enter, expect_no_results, finished_job, first_payment,
-  job_with, join, payment, winning_bid, with_server,
+  at_version, awarded_job, bolt_bid, elm_street, enter, expect_no_results, finished_job,
+  first_payment, job_with, join, payment, winning_bid, with_server,
 }
 
 import ./walk
@@ -72,11 +72,13 @@ test "a change that would make a line too large to price is refused" {
   with_server(() => {
     ann = join("ann")
     job = awarded_job(ann)
-    expect ann.put("{job}/bids/2", bolt_bid.replace("50", "10000000000")).text_at("field")
+    expect ann.put("{job}/bids/2", at_version(1, bolt_bid.replace("50", "10000000000")))
+        .text_at("field")
       == "line pipe"
-    expect ann.put("{job}/bids/2", bolt_bid.replace("80", "10000000000")).status() == 204
+    expect ann.put("{job}/bids/2", at_version(1, bolt_bid.replace("80", "10000000000"))).status()
+      == 204
     expect ann.post("{job}/payments", rock_payment(1, 101)).status() == 409
-    expect ann.put(job, elm_street.replace(": 10}", ": 101}")).status() == 409
+    expect ann.put(job, at_version(1, elm_street.replace(": 10}", ": 101}"))).status() == 409
     expect ann.get("{job}/report").status() == 200
   })
 }
@@ -114,7 +116,11 @@ test "a report that's read during a correction has all of it or none" {
     corrected = scene.final_payment.replace("3000", "3100").replace("true", "false")
     scene.open_connections()
     replies = simulate(only: [], () => tasks.map_index(4, at => {
-      if at == 0 { ann.put("{job}/payments/2", corrected) } else { anonymous().get("{job}/report") }
+      if at == 0 {
+        ann.put("{job}/payments/2", at_version(1, corrected))
+      } else {
+        anonymous().get("{job}/report")
+      }
     }))
 
     after = ann.get("{job}/report").body
@@ -132,7 +138,7 @@ test "a link and a price that are only too large together can't both be saved" {
     scene.open_connections()
     statuses = simulate(only: [], () => tasks.map_index(2, at => {
       if at == 0 {
-        return ann.put("{job}/bids/2", bolt_bid.replace("80", "80000")).status()
+        return ann.put("{job}/bids/2", at_version(1, bolt_bid.replace("80", "80000"))).status()
       }
 
       rita.post("{link}/review", scene.approval()).status()

@@ -5,7 +5,9 @@ import ./amounts { Money, Quantity, Ratio }
 import ./forecast { Forecast }
 import ./overrun { Overrun }
 import ./report { Report }
-import ./scene { awarded_job, elm_street, enter, finished_job, join, ledge_order, with_server }
+import ./scene {
+  at_version, awarded_job, elm_street, enter, finished_job, join, ledge_order, with_server,
+}
 
 with scenarios
 with Keys, keys.KeyChecks = scene.test_keys()
@@ -113,7 +115,8 @@ test "a link leads from an added line to a bid item, and keeps it in range" {
       expect ann.post("{job}/links", wrong).status() == 400
     }
 
-    expect ann.put("{job}/bids/2", scene.bolt_bid.replace("80", "80000")).status() == 204
+    expect ann.put("{job}/bids/2", at_version(1, scene.bolt_bid.replace("80", "80000"))).status()
+      == 204
     expect decide(rita, enter(ann, "{job}/links", proposal(factor: 1_000_000)), :approve) == 409
   })
 }
@@ -135,13 +138,13 @@ test "a linked line can't be removed or made into other work until its link is r
     job = awarded_job(ann)
     order = enter(ann, "{job}/change-orders", ledge_order)
     link = enter(ann, "{job}/links", proposal())
-    expect ann.put(order, ledge_order.replace("Ledge", "Topsoil")).status() == 409
+    expect ann.put(order, at_version(1, ledge_order.replace("Ledge", "Topsoil"))).status() == 409
     expect decide(rita, link, :approve) == 204
 
-    expect ann.put(order, ledge_order.replace("Ledge", "Topsoil")).status() == 409
-    expect ann.put(job, elm_street.replace("CY", "TON")).status() == 409
+    expect ann.put(order, at_version(1, ledge_order.replace("Ledge", "Topsoil"))).status() == 409
+    expect ann.put(job, at_version(1, elm_street.replace("CY", "TON"))).status() == 409
     expect ann.delete(order).status() == 409
-    expect ann.put(order, ledge_order.replace("550", "560")).status() == 204
+    expect ann.put(order, at_version(1, ledge_order.replace("550", "560"))).status() == 204
     expect decide(rita, link, :revoke) == 204 and ann.delete(order).status() == 204
   })
 }
@@ -151,7 +154,8 @@ test "when two links that are only too large together are approved at once, one 
   with_server(() => {
     (ann, reviewers) = (join("ann"), [join("rita", :reviewer), join("ravi", :reviewer)])
     job = finished_job(ann)
-    expect ann.put("{job}/bids/2", scene.bolt_bid.replace("80", "800000")).status() == 204
+    expect ann.put("{job}/bids/2", at_version(1, scene.bolt_bid.replace("80", "800000"))).status()
+      == 204
     links = [proposal("ledge", factor: 10_000), proposal("fence", factor: 1_000_000)].map(
       body => enter(ann, "{job}/links", body)
     )

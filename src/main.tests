@@ -4,7 +4,7 @@ import server/access_test { Customer }
 import server/request_search
 import server/scenarios
 import server/test_db
-import ./scene { enter, join, with_server }
+import ./scene { at_version, enter, join, with_server }
 
 with scenarios
 with Keys, keys.KeyChecks = scene.test_keys()
@@ -15,7 +15,7 @@ fn set_up_team(name: Str) -> Customer {
 
   sheet = scene.elm_street.replace("Springfield", name)
   job = enter(author, "/contracts", sheet)
-  expect author.put(job, sheet).status() == 204
+  expect author.put(job, at_version(1, sheet)).status() == 204
 
   // The job is finished, so that the search reaches a report's ranking and overrun.
   only_payment = scene.first_payment.replace(`"lines"`, `"is_final": true, "lines"`)
@@ -28,7 +28,7 @@ fn set_up_team(name: Str) -> Customer {
     ),
     ("payments", only_payment),
   ] {
-    expect author.put(enter(author, "{job}/{kind}", body), body).status() == 204
+    expect author.put(enter(author, "{job}/{kind}", body), at_version(1, body)).status() == 204
   }
 
   spare = enter(author, "{job}/change-orders", `{"number":3,"date":"2027-05-01","reason":"Rain"}`)

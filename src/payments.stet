@@ -8,7 +8,7 @@ import time { Date }
 import server/db { Tx }
 import server/http { Anyone, Created }
 import server/verbs { Verbs }
-import ./access { Figures, Login, Volunteer }
+import ./access { Figures, Login, Stamp, Volunteer }
 import ./amounts { PaidAmount, QuantityChange }
 import ./contracts { Added }
 import ./ledgers
@@ -34,7 +34,23 @@ data PaymentSheet is Json {
   lines: List<PaidLine>,
 }
 
-data Payment is Json, Row { id: Int, number: Int, date: Date, is_final: Bool, entered_by: Int }
+data Correction is Json {
+  version: Int,
+  number: PaymentNumber,
+  date: Date,
+  is_final: Bool = false,
+  lines: List<PaidLine>,
+}
+
+data Payment is Json, Row {
+  id: Int,
+  version: Int,
+  number: Int,
+  date: Date,
+  is_final: Bool,
+  entered_by: Int,
+}
+
 data WholePayment is Json { payment: Flat<Payment>, lines: List<PaidLine> }
 data StoredPaidLine is Row { payment_id: Int, contract_id: Int, line: PaidLine }
 
@@ -72,24 +88,26 @@ fn add_payment(
   })
 }
 
-fn correct_payment(caller: Volunteer, edit tx: Tx, contract_id: Int, id: Int, sheet: PaymentSheet) {
+fn correct_payment(caller: Volunteer, edit tx: Tx, contract_id: Int, id: Int, sent: Correction) {
   editor = access.lock_contract(edit tx, caller, contract_id)
-  payments = access.payments(contract_id)
-  editor.check_may_correct(tx.one<Int>("select entered_by from {payments} where id = {id}"))
+  stored = tx.one<Stamp>("select * from {access.payments(contract_id)} where id = {id}")
+  editor.check_may_correct(stored, sent.version)
   ledgers.change_figures(edit tx, editor, (edit same, figures) => {
     same.execute("""
       update {figures.payments()}
-      set number = {sheet.number}, date = {sheet.date}, is_final = {sheet.is_final} where id = {id}
+      set version = {sent.version + 1}, number = {sent.number}, date = {sent.date},
+        is_final = {sent.is_final}
+      where id = {id}
       """)
     same.execute("delete from {figures.payment_lines()} where payment_id = {id}")
-    add_lines(edit same, figures, id, sheet.lines)
+    add_lines(edit same, figures, id, sent.lines)
   })
 }
 
 fn delete_payment(caller: Volunteer, edit tx: Tx, contract_id: Int, id: Int) {
   editor = access.lock_contract(edit tx, caller, contract_id)
   payments = access.payments(contract_id)
-  editor.check_may_correct(tx.one<Int>("select entered_by from {payments} where id = {id}"))
+  editor.check_may_change(tx.one<Int>("select entered_by from {payments} where id = {id}"))
   ledgers.change_figures(edit tx, editor, (edit same, figures) => {
     same.execute("delete from {figures.payments()} where id = {id}")
   })

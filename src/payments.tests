@@ -1,7 +1,9 @@
 import keys
 import tasks
 import server/scenarios { anonymous }
-import ./scene { awarded_job, final_payment, finished_job, first_payment, join, with_server }
+import ./scene {
+  at_version, awarded_job, final_payment, finished_job, first_payment, join, with_server,
+}
 
 with scenarios
 with Keys, keys.KeyChecks = scene.test_keys()
@@ -29,9 +31,10 @@ test "a payment is corrected or deleted by its author or a reviewer" {
   with_server(() => {
     (ann, bo, rita) = (join("ann"), join("bo"), join("rita", :reviewer))
     payment = "{finished_job(ann)}/payments/2"
-    expect bo.put(payment, final_payment).status() == 403 and bo.delete(payment).status() == 403
-    expect ann.put(payment, first_payment).status() == 409
-    expect ann.put(payment, final_payment.replace("3000", "3100.50")).status() == 204
+    expect bo.put(payment, at_version(1, final_payment)).status() == 403
+      and bo.delete(payment).status() == 403
+    expect ann.put(payment, at_version(1, first_payment)).status() == 409
+    expect ann.put(payment, at_version(1, final_payment.replace("3000", "3100.50"))).status() == 204
     expect bo.get(payment).json_at("lines.0.amount") == "3100.50"
     expect rita.delete(payment).status() == 204 and bo.get(payment).status() == 404
   })

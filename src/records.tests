@@ -53,8 +53,9 @@ pub Proposal is Json
 
 pub data Entered<T> { id: Int, by: Int, version: Int = 1, content: T }
 
-// Each list is in the order of entry.
+// `version` and `items` are the contract's own. Each list is in the order of entry.
 pub data Records {
+  version: Int = 1,
   items: List<SheetLine>,
   bids: List<Entered<BidSheet>> = [],
   orders: List<Entered<OrderSheet>> = [],

@@ -202,11 +202,6 @@ fn change_figure(edit document: json.Tree, kind: Kind, mark: Int) {
   expect rows[0].put(kind.figure, figure) and document.put(kind.rows, :list(rows))
 }
 
-fn without_version(take document: json.Tree) -> json.Tree {
-  _ = document.remove("version")
-  document
-}
-
 type Action = reread | fix_heading | fix_figure | resend
 data Step { is_anns: Bool, action: Action }
 type Steps = List<Step> where it.size <= 12
@@ -221,13 +216,13 @@ test "a correction is saved just if nobody has made another since its copy was r
     job = new_job()
     for kind in Kind.all {
       path = job.path_of(kind)
-      var stored = Copied { document: read_copy(path), corrections: 0 }
-      var copies = [copy stored, copy stored]
+      var stored = read_copy(path), corrections = 0
+      var copies = List.filled(2, Copied { document: stored, corrections })
       for mark, step in steps {
         edit own = copies[Int(step.is_anns)]
         match step.action {
           :reread => {
-            own = copy stored
+            own = Copied { document: read_copy(path), corrections }
             continue
           }
           :fix_heading => change_heading(edit own.document, kind, mark)
@@ -235,15 +230,16 @@ test "a correction is saved just if nobody has made another since its copy was r
           :resend => {}
         }
 
-        status =
-          (if step.is_anns { job.ann } else { job.rita }).put(path, own.document.json()).status()
-        now = read_copy(path)
-        if own.corrections == stored.corrections {
-          expect status == 204 and without_version(now) == without_version(own.document)
-          stored = Copied { document: now, corrections: stored.corrections + 1 }
-        } else {
-          expect status == 409 and now == stored.document
+        (sender, is_current) =
+          (if step.is_anns { job.ann } else { job.rita }, own.corrections == corrections)
+        expect sender.put(path, own.document.json()).status() == if is_current { 204 } else { 409 }
+        if is_current {
+          corrections += 1
+          stored = copy own.document
+          expect stored.put("version", :number(json.Number.from_int(1 + corrections)))
         }
+
+        expect read_copy(path) == stored
       }
     }
   })

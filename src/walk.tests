@@ -14,7 +14,7 @@ import ./records {
 }
 import ./report { Ledger, Report }
 import ./samples { some_amount, some_factor, some_price, some_quantity }
-import ./scene { enter, join }
+import ./scene { at_version, enter, join }
 import ./work { Link, LinkStatus }
 
 // ## Random documents
@@ -149,8 +149,10 @@ fn Walk.step(edit self) {
     0 => {
       sheet = some_contract(edit @rng, @number)
       next.items = sheet.items
+      next.version += 1
+      body = at_version(@now.version, json.encode(sheet))
       is_allowed = by == 0 or @team[by].is_reviewer
-      Request { kind: "contract", verb: :put, path: "", body: json.encode(sheet), is_allowed }
+      Request { kind: "contract", verb: :put, path: "", body, is_allowed }
     }
     1..=3 => @change(by, "bids", edit next.bids, some_bid(edit @rng, @now))
     4..=6 => @change(by, "change-orders", edit next.orders, some_order(edit @rng, @now))
@@ -206,8 +208,10 @@ fn Walk.change<T: Json + Copy>(
     return Request { kind, verb: :delete, path, body: "", is_allowed }
   }
 
+  correction = at_version(entered[at].version, body)
   entered[at].content = content
-  Request { kind, verb: :put, path, body, is_allowed }
+  entered[at].version += 1
+  Request { kind, verb: :put, path, body: correction, is_allowed }
 }
 
 fn Walk.propose(edit self, by: Int, edit next: Records) -> Request? {

@@ -76,7 +76,7 @@ def enter_work(job):
     forecast = parse(read(job, "forecast"))
     call("POST", f"{job}/payments", payment(PAYMENTS), 201)
     call("POST", f"{job}/payments", payment(301), 400)
-    call("PUT", job, sheet(CODES), 204)
+    call("PUT", job, {**sheet(CODES), "version": 1}, 204)
     return forecast
 
 

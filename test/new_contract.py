@@ -100,7 +100,7 @@ def measure_document(path, body):
     document = measure("POST", path, body, 201)
     measure("GET", path)
     measure("GET", document)
-    measure("PUT", document, body, 204)
+    measure("PUT", document, {**body, "version": 1}, 204)
     measure("DELETE", document, expect=204)
 
 
@@ -127,8 +127,8 @@ def main():
 
     # Postgres looks for each line's links when it's described differently, or removed.
     sql("update link set status = 'rejected', reviewed_by = 1 where status = 'pending'")
-    measure("PUT", job, sheet(2, "Other work"), 204)
-    measure("PUT", linked_order, order(1, ADDED, "Other work"), 204)
+    measure("PUT", job, {**sheet(2, "Other work"), "version": 1}, 204)
+    measure("PUT", linked_order, {**order(1, ADDED, "Other work"), "version": 1}, 204)
     measure("DELETE", linked_order, expect=204)
 
     # A join would read all of these orders again for each change.
