@@ -61,3 +61,22 @@ test "when two volunteers each enter a winner at once, only one is saved" {
     expect statuses.sorted() == [201, 409]
   })
 }
+
+test "a correction can't leave out whether a bid won, but can say that it didn't" {
+  with_server(() => {
+    ann = join("ann")
+    job = awarded_job(ann)
+    published = anonymous().get("{job}/report").body
+
+    partial = acme_bid.replace(`"is_winner": true,`, "")
+    refused = ann.put("{job}/bids/1", at_version(1, partial))
+    expect anonymous().get("{job}/report").body == published
+    expect refused.status() == 400 and refused.text_at("field") == "is_winner"
+
+    expect ann.put("{job}/bids/1", at_version(1, acme_bid.replace("true", "false"))).status() == 204
+    expect anonymous().get("{job}/report").text_at("code") == "no_winner"
+
+    new = enter(ann, "{job}/bids", partial.replace("Acme", "Cole"))
+    expect ann.get(new).json_at("is_winner") == "false"
+  })
+}

@@ -49,3 +49,28 @@ test "a change order can be corrected, and deleted once nothing names its lines"
     expect bo.delete(second).status() == 204 and ann.delete(first).status() == 204
   })
 }
+
+test "a correction can't leave out an order's lines, but can send none" {
+  with_server(() => {
+    ann = join("ann")
+    job = scene.ledge_job(ann)
+    order = "{job}/change-orders/1"
+    for field in ["added", "changed"] {
+      var partial = scene.read_copy(order)
+      _ = partial.remove(field)
+      refused = ann.put(order, partial.json())
+      expect ann.get("{job}/forecast").json_at("expected.paid") == "95000.00"
+      expect refused.status() == 400 and refused.text_at("field") == field
+      expect ann.get(order).int_at("version") == 1
+    }
+
+    emptied = `{"version":1,"number":1,"date":"2027-04-02","reason":"Void","added":[],"changed":[]}`
+    expect ann.put(order, emptied).status() == 204
+    expect ann.get("{job}/forecast").json_at("expected.paid") == "45000.00"
+
+    new = ann.get(
+      enter(ann, "{job}/change-orders", `{"number":2,"date":"2027-05-01","reason":"Rain"}`)
+    )
+    expect new.json_at("added") == "[]" and new.json_at("changed") == "[]"
+  })
+}

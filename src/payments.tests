@@ -60,3 +60,24 @@ test "a retry doesn't pay twice, even if a reply is lost" {
     expect ann.get(payments).int_at("size") == 1
   })
 }
+
+test "a correction can't leave out whether a payment is final, but can say that it isn't" {
+  with_server(() => {
+    ann = join("ann")
+    job = scene.ledge_job(ann)
+    payment = scene.enter(ann, "{job}/payments", scene.pipe_and_ledge())
+    published = anonymous().get("{job}/report").body
+
+    partial = scene.pipe_and_ledge().replace(`"is_final":true,`, "")
+    refused = ann.put(payment, at_version(1, partial))
+    expect anonymous().get("{job}/report").body == published
+    expect refused.status() == 400 and refused.text_at("field") == "is_final"
+
+    not_final = scene.pipe_and_ledge().replace("true", "false")
+    expect ann.put(payment, at_version(1, not_final)).status() == 204
+    expect anonymous().get("{job}/report").text_at("verdict") == "too_early"
+
+    new = scene.enter(ann, "{job}/payments", `{"number":2,"date":"2027-06-01","lines":[]}`)
+    expect ann.get(new).json_at("is_final") == "false"
+  })
+}
