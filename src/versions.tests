@@ -244,3 +244,25 @@ test "a correction is saved just if nobody has made another since its copy was r
     }
   })
 }
+
+// This takes the fields from the document as it's read, so it also covers ones that are added
+// later.
+test "a correction has to give every field of the document that it replaces" {
+  with_server(() => {
+    job = new_job()
+    path = job.path_of(each(Kind.all))
+    stored = read_copy(path)
+    for member in stored.root().entries() {
+      field = member.name
+      var without = copy stored, with_null = copy stored
+      expect without.remove(field) is not none and with_null.put(field, :null)
+      for partial in [without, with_null] {
+        refused = job.ann.put(path, partial.json())
+        expect read_copy(path) == stored
+        expect refused.status() == 400 and refused.text_at("field") == field
+      }
+    }
+
+    expect job.ann.put(path, stored.json()).status() == 204
+  })
+}
