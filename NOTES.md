@@ -44,6 +44,8 @@
 - Someone who may not correct a document or approve a link gets 403, whichever version they name.
 - A correction raises the version even if it changes nothing. A review doesn't, and nor does a change
   to another of the contract's documents.
+- Each entry of a correction's `changed` is read as a new order's is. Without `quantity_change` it
+  changes no quantity, and without `unit_price` no price, whatever the entry that it replaces did.
 - Account 1 signs in with `ADMIN_TOKEN` alone. Its token can't be replaced or revoked by a request.
 - Two requests for a contract's report or forecast are worked on at a time. Another waits up to 25 s,
   and then gets 503.

@@ -71,6 +71,10 @@ link each of its parts. A link's `factor`, which is 1 if left out, is how many o
 one unit of the line stands for. So it's 1 for "north pipe" and "south pipe", 3 from yards to feet,
 and perhaps 0.6 and 0.4 for "furnish pipe" and "install pipe", which measure the same feet twice.
 
+A correction replaces the whole document, and each of its lists. So it has to send every field, even
+`is_winner`, `is_final`, `added` and `changed`, which are false or empty if a new document leaves them
+out. Otherwise it gets 400, and `field` names one that's missing.
+
 To correct a link, send both its `factor` and its `reason`, and nothing else. Its line and item stay.
 In the example, Ann could send this just before the review:
 
@@ -225,6 +229,7 @@ into its next version.
   remaining work, and the report has to be the expected one.
 - That a correction is saved just if none was made since its copy was read, and that an approved link
   is the copy that its approver read, by drawing those steps in any order.
+- That a document's correction is refused without any one of its fields.
 - Who may use each route, and races and retries, in runs of the whole server. A script revokes a
   volunteer who is writing nonstop.
 - That no request gets a 500, by a search of about 40,000 requests. It saves something through every

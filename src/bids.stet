@@ -27,12 +27,8 @@ pub fn add_routes(edit router: http.Router<Login>) {
 data ItemPrice is Json, Row { code: Code, unit_price: UnitPrice }
 data BidSheet is Json { bidder: Name, is_winner: Bool = false, prices: List<ItemPrice> }
 
-data Correction is Json {
-  version: Int,
-  bidder: Name,
-  is_winner: Bool = false,
-  prices: List<ItemPrice>,
-}
+// This has no defaults, since one would erase what the sender left out.
+data Correction is Json { version: Int, bidder: Name, is_winner: Bool, prices: List<ItemPrice> }
 
 data Bid is Json, Row { id: Int, version: Int, bidder: Text, is_winner: Bool, entered_by: Int }
 data WholeBid is Json { bid: Flat<Bid>, prices: List<ItemPrice> }

@@ -46,13 +46,14 @@ data OrderSheet is Json {
   changed: List<LineChange> = [],
 }
 
+// This has no defaults, since one would erase what the sender left out.
 data Correction is Json {
   version: Int,
   number: OrderNumber,
   date: Date,
   reason: Description,
-  added: List<NewLine> = [],
-  changed: List<LineChange> = [],
+  added: List<NewLine>,
+  changed: List<LineChange>,
 }
 
 data Order is Json, Row {

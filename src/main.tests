@@ -9,6 +9,11 @@ import ./scene { at_version, enter, join, with_server }
 with scenarios
 with Keys, keys.KeyChecks = scene.test_keys()
 
+const fuel_order: Str = """
+  \{"number": 2, "date": "2027-05-01", "reason": "Fuel", "added": [],
+    "changed": [\{"code": "pipe", "unit_price": 9}]}
+  """
+
 fn set_up_team(name: Str) -> Customer {
   (author, other) = (join(name), join("{name} other"))
   reviewer = join("{name} reviewer", :reviewer)
@@ -18,14 +23,11 @@ fn set_up_team(name: Str) -> Customer {
   expect author.put(job, at_version(1, sheet)).status() == 204
 
   // The job is finished, so that the search reaches a report's ranking and overrun.
-  only_payment = scene.first_payment.replace(`"lines"`, `"is_final": true, "lines"`)
+  only_payment = scene.first_payment.replace("false", "true")
   for (kind, body) in [
     ("bids", scene.acme_bid),
     ("change-orders", scene.ledge_order),
-    (
-      "change-orders",
-      `{"number":2,"date":"2027-05-01","reason":"Fuel","changed":[{"code":"pipe","unit_price":9}]}`,
-    ),
+    ("change-orders", fuel_order),
     ("payments", only_payment),
   ] {
     expect author.put(enter(author, "{job}/{kind}", body), at_version(1, body)).status() == 204

@@ -34,11 +34,12 @@ data PaymentSheet is Json {
   lines: List<PaidLine>,
 }
 
+// This has no defaults, since one would erase what the sender left out.
 data Correction is Json {
   version: Int,
   number: PaymentNumber,
   date: Date,
-  is_final: Bool = false,
+  is_final: Bool,
   lines: List<PaidLine>,
 }
 

@@ -68,7 +68,7 @@ pub const acme_bid: Str = """
   """
 
 pub const bolt_bid: Str = """
-  \{"bidder": "Bolt", "prices": [\{"code": "pipe", "unit_price": 50},
+  \{"bidder": "Bolt", "is_winner": false, "prices": [\{"code": "pipe", "unit_price": 50},
     \{"code": "rock", "unit_price": 80}]}
   """
 
@@ -88,7 +88,8 @@ pub const ledge_order: Str = """
   """
 
 pub const first_payment: Str = """
-  \{"number": 1, "date": "2027-04-30", "lines": [\{"code": "pipe", "quantity": 950, "amount": 38000},
+  \{"number": 1, "date": "2027-04-30", "is_final": false, "lines": [
+    \{"code": "pipe", "quantity": 950, "amount": 38000},
     \{"code": "rock", "quantity": 10, "amount": 5000}]}
   """
 

@@ -57,7 +57,7 @@ def bid(number):
 
 def payment(number):
     lines = [{"code": code, "quantity": 1, "amount": 1} for code in ITEMS]
-    return {"number": number, "date": "2027-01-01", "lines": lines}
+    return {"number": number, "date": "2027-01-01", "is_final": False, "lines": lines}
 
 
 def order(number, codes, description="Work"):
