@@ -218,3 +218,41 @@ test "a finished job has all of its results, even with nothing to compare" {
     }
   })
 }
+
+// ## What a verdict leaves out
+
+fn expect_left_out(job: Str, verdict: Str, left_out: Str, paid: Str) {
+  shown = anonymous().get("{job}/report")
+  expect shown.text_at("verdict") == verdict and shown.json_at("paid") == paid
+  expect shown.json_at("paid_left_out") == left_out
+}
+
+test "a verdict says how much was paid for the work that it leaves out" {
+  with_server(() => {
+    ann = join("ann")
+    job = scene.ledge_job(ann)
+    _ = enter(ann, "{job}/payments", scene.pipe_and_ledge())
+    link = enter(ann, "{job}/links", scene.ledge_as_rock)
+    expect_left_out(job, "winner_is_lowest", left_out: "55000.00", paid: "95000.00")
+
+    expect scene.admin().post("{link}/review", scene.approval()).status() == 204
+    expect_left_out(job, "another_is_lower", left_out: "0.00", paid: "95000.00")
+
+    _ = enter(ann, "{job}/bids", `{"bidder":"Cole","prices":[{"code":"pipe","unit_price":60}]}`)
+    expect_left_out(job, "winner_is_lowest", left_out: "55000.00", paid: "95000.00")
+  })
+}
+
+test "an unfinished job and its forecast also say how much is left out, after any credits" {
+  with_server(() => {
+    ann = join("ann")
+    job = scene.ledge_job(ann)
+    _ = enter(ann, "{job}/payments", payment(1, [("pipe", 100, 4000), ("ledge", 20, 5500)]))
+    _ = enter(ann, "{job}/links", scene.ledge_as_rock)
+    expect_left_out(job, "too_early", left_out: "5500.00", paid: "9500.00")
+    expect ann.get("{job}/forecast").json_at("expected.paid_left_out") == "55000.00"
+
+    _ = enter(ann, "{job}/payments", payment(2, [("ledge", -2, -550)]))
+    expect_left_out(job, "too_early", left_out: "4950.00", paid: "8950.00")
+  })
+}
