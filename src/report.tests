@@ -92,3 +92,17 @@ test "a report matches the model, and only fails if it's out of range" (seed: si
   // Otherwise the ledgers have stopped being varied enough.
   expect verdicts.size == Verdict.all.size and refused > 0
 }
+
+// What a reader needs, to see how much of the job a verdict covers.
+data PublishedLine { is_compared: Bool, paid: Money }
+data Published is Json { paid: Money, paid_left_out: Money = 0, lines: List<PublishedLine> }
+
+test "every cent is either on a compared line or published as left out" (seed: sim.Seed) {
+  var rng = random.new(seed)
+  for _ in 0..100 {
+    report = outcome(Ledger { ..some_ledger(edit rng), is_final: rng.below(2) == 0 }) else continue
+    shown = json.decode<Published>(json.encode(report))
+    compared = shown.lines.filter(each => each.is_compared)
+    expect shown.paid_left_out + compared.sum(each => each.paid) == shown.paid
+  }
+}
