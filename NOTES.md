@@ -32,6 +32,7 @@
 17. A correction that's refused changes nothing.
 18. An approved link's factor and reason are those of the version that its approver named.
 19. No correction of a document replaces a version other than the one it names.
+20. `paid_left_out` plus what was paid on compared lines is `paid`, to the cent.
 
 ## Other rules
 - A contract's report is public once its winning bid is entered, and follows each later correction.

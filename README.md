@@ -99,15 +99,21 @@ changed it. Rejecting or revoking a link needs no version, but checks one that's
 | Field | Meaning |
 |-|-|
 | `verdict` | `winner_is_lowest`, `tied`, `another_is_lower`, `nothing_to_compare`, or `too_early` until `is_final` |
+| `paid_left_out` | How much of `paid` the verdict ignores: the total on the lines that aren't compared, with their approved links and any credits |
 | `award`, `paid`, `overrun` | The winner's bid, all the payments, and the difference |
 | `overrun_parts` | `quantity` is the change in quantities at the winner's bid prices, `price` is what was paid beyond those prices, and `new_work` is what was paid for work that the winner never priced |
 | `bids` | Each bid's total and rank on the compared lines, `as_bid` and `as_built`. `whole_bid` has its other items too |
 | `ranking_changed`, `upsets` | Each pair of bids whose order changed, with the fewest `lines` that would undo it, had they been built as estimated. |
 | `lines` | Each line's quantities, links and share of the overrun. Its `costs` are in the order of `bids`, and if one is `unknown` the line isn't compared |
 
+**Read `paid_left_out` beside the verdict,** which only covers work that every bidder priced. An item
+that one of them left blank counts there, and so does new work. That includes work with only a pending
+link. In the example, it's 55,000 of the 95,000 until the link is approved, and the verdict until then
+is `winner_is_lowest`.
+
 Until `is_final` is true, a report leaves out its results: `ranking_changed`, `upsets`, `overrun`,
 `overrun_parts`, each bid's `rank_as_built` and each line's `overrun_parts`. The rest is the facts so
-far, so `built` and `as_built` count only the work that has been paid for.
+far, so `built`, `as_built` and `paid_left_out` count only the work that has been paid for.
 
 ## Reading a forecast
 
@@ -166,6 +172,7 @@ line at fault.
   other cost is at their own price, to the nearest cent.
 - Every bid's compared totals use its own prices, the quantities that are shown, and just the items
   that all bidders priced.
+- `paid_left_out` plus what was paid on the compared lines is exactly `paid`.
 - A bid's rank is one more than the number of cheaper bids, and a finished job's `ranking_changed` is
   true just if two bids swapped places, or made or broke a tie.
 - The verdict is true of the totals as built. It's withheld just if the job isn't final, or there's

@@ -161,6 +161,7 @@ pub fn expect_report(report: Report, ledger: Ledger) {
   var expected = Report {
     is_final: ledger.is_final,
     verdict: verdict(bids, winner, not compared.is_empty(), ledger.is_final),
+    paid_left_out: paid - compared.sum(shown => shown.line.value.paid),
     ranking_changed: none,
     award,
     paid,

@@ -102,6 +102,7 @@ spec fn ReportLine.shows_costs_of(self, bids: [Bid]) -> Bool {
 pub data Report {
   is_final: Bool,
   verdict: Verdict,
+  paid_left_out: Money,  // on the lines that aren't compared
   ranking_changed: Bool?,
   award: Money,
   paid: Money,
@@ -189,6 +190,12 @@ pub fn of(ledger: Ledger) -> Report {
     every shown in result.lines { shown.shows_costs_of(ledger.bids) }
   }
 
+  // Every cent was either paid on a compared line, or is said to be left out.
+  claim if succeeds {
+    compared = result.lines.filter(shown => shown.is_compared)
+    result.paid_left_out + compared.sum(shown => shown.line.value.paid) == result.paid
+  }
+
   // Every bid is repriced at the quantities that are shown, and ranked by its total.
   claim if succeeds {
     lines = result.lines[..ledger.items.size].map(shown => shown.line.value)
@@ -258,10 +265,12 @@ fn of_reviewed(ledger: Ledger) -> Report {
   standings = ranking.rank(lines, bids, is_final)
   award = winner.total(lines).as_bid
   paid = done.items.sum(item => item.total.paid) + done.new_work.sum(line => line.paid)
+  shown = show_lines(done, bids, winner, is_final)
 
   Report {
     is_final,
     verdict: verdict(standings, compared.size, is_final),
+    paid_left_out: paid_left_out(shown),
     ranking_changed: if is_final { ranking.has_changed(standings) } else { none },
     award,
     paid,
@@ -269,7 +278,7 @@ fn of_reviewed(ledger: Ledger) -> Report {
     overrun_parts: if is_final { overrun.split(done, winner) } else { none },
     bids: standings,
     upsets: if is_final { upsets.find(compared, bids) } else { none },
-    lines: show_lines(done, bids, winner, is_final),
+    lines: shown,
   }
 }
 
@@ -305,6 +314,13 @@ fn verdict(standings: [Standing], compared_lines: Size, is_final: Bool) -> Verdi
   if lowest.size == 1 { :winner_is_lowest } else { :tied }
 }
 
+fn paid_left_out(lines: [ReportLine]) -> Money {
+  claim result + lines.filter(shown => shown.is_compared).sum(shown => shown.line.value.paid)
+    == lines.sum(shown => shown.line.value.paid)
+
+  lines.sum(shown => if shown.is_compared { 0 } else { shown.line.value.paid })
+}
+
 fn show_lines(done: Work, bids: [Bid], winner: Bid, is_final: Bool) -> List<ReportLine> {
   claim if pricing.can_cost_all(bids, done.items.map(item => item.total))
       and every item in done.items { winner.can_cost(item.total) } {
@@ -320,6 +336,11 @@ fn show_lines(done: Work, bids: [Bid], winner: Bid, is_final: Bool) -> List<Repo
 
   claim if succeeds {
     result[..done.items.size].map(shown => shown.line.value) == done.items.map(item => item.total)
+  }
+
+  claim if succeeds {
+    result.sum(shown => shown.line.value.paid)
+      == done.items.sum(item => item.total.paid) + done.new_work.sum(line => line.paid)
   }
 
   claim if succeeds {

@@ -95,7 +95,7 @@ test "a report matches the model, and only fails if it's out of range" (seed: si
 
 // What a reader needs, to see how much of the job a verdict covers.
 data PublishedLine { is_compared: Bool, paid: Money }
-data Published is Json { paid: Money, paid_left_out: Money = 0, lines: List<PublishedLine> }
+data Published is Json { paid: Money, paid_left_out: Money, lines: List<PublishedLine> }
 
 test "every cent is either on a compared line or published as left out" (seed: sim.Seed) {
   var rng = random.new(seed)
