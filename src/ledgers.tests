@@ -256,3 +256,57 @@ test "an unfinished job and its forecast also say how much is left out, after an
     expect_left_out(job, "too_early", left_out: "4950.00", paid: "8950.00")
   })
 }
+
+// ## A finished job with no compared work built
+
+fn expect_nothing_to_compare(job: Str, overrun: Str) {
+  shown = anonymous().get("{job}/report")
+  expect shown.text_at("verdict") == "nothing_to_compare"
+  expect shown.json_at("ranking_changed") == "false" and shown.json_at("upsets") == "[]"
+  expect of_both_bids(shown, "as_built") == ("0.00", "0.00")
+  expect of_both_bids(shown, "rank_as_built") == ("1", "1")
+  expect of_both_bids(shown, "rank_as_bid") == ("1", "2")
+  expect shown.json_at("overrun") == overrun
+  expect scene.admin().get("{job}/forecast").json_at("expected") == shown.body
+}
+
+fn expect_bolt_is_lower(job: Str, acme: Str, bolt: Str) {
+  shown = anonymous().get("{job}/report")
+  expect shown.text_at("verdict") == "another_is_lower"
+  expect of_both_bids(shown, "as_built") == (acme, bolt)
+}
+
+test "a job with nothing built isn't a tie" {
+  with_server(() => {
+    ann = join("ann")
+    job = scene.ledge_job(ann)
+    _ = enter(ann, "{job}/payments", payment(1, [], is_final: true))
+    expect_nothing_to_compare(job, overrun: "-45000.00")
+  })
+}
+
+test "a job with only new work built has nothing to compare, until that's linked" {
+  with_server(() => {
+    ann = join("ann")
+    job = scene.ledge_job(ann)
+    _ = enter(ann, "{job}/payments", payment(1, [("ledge", 200, 55_000)], is_final: true))
+    link = enter(ann, "{job}/links", scene.ledge_as_rock)
+    expect_nothing_to_compare(job, overrun: "10000.00")
+    expect anonymous().get("{job}/report").json_at("paid_left_out") == "55000.00"
+
+    expect scene.admin().post("{link}/review", scene.approval()).status() == 204
+    expect_bolt_is_lower(job, acme: "50000.00", bolt: "8000.00")
+  })
+}
+
+test "an empty final payment still gives a verdict on the work that was built before it" {
+  with_server(() => {
+    ann = join("ann")
+    job = scene.ledge_job(ann)
+    _ = enter(ann, "{job}/payments", payment(1, [("pipe", 1000, 40_000), ("ledge", 200, 55_000)]))
+    _ = enter(ann, "{job}/payments", payment(2, [], is_final: true))
+    link = enter(ann, "{job}/links", scene.ledge_as_rock)
+    expect scene.admin().post("{link}/review", scene.approval()).status() == 204
+    expect_bolt_is_lower(job, acme: "90000.00", bolt: "58000.00")
+  })
+}
