@@ -125,6 +125,16 @@ spec fn Report.has_results_just_if(self, is_final: Bool) -> Bool {
     and every shown in @lines { (shown.overrun_parts is not none) == is_final }
 }
 
+spec fn Report.judges_bids(self) -> Bool {
+  @verdict is :winner_is_lowest | :tied | :another_is_lower
+    or @ranking_changed == true
+    or (@upsets is some(listed) and listed.size > 0)
+}
+
+spec fn has_compared_work(lines: [ReportLine]) -> Bool {
+  any shown in lines { shown.is_compared and shown.line.value.built > 0 }
+}
+
 spec fn Report.lists(self, ledger: Ledger) -> Bool {
   (items, new_work) = (ledger.items, work.unlinked(ledger.added, ledger.links))
   @lines.size == items.size + new_work.size
@@ -216,6 +226,9 @@ pub fn of(ledger: Ledger) -> Report {
       and (result.verdict == :too_early) == not ledger.is_final
       and (result.verdict == :nothing_to_compare) == (ledger.is_final and not can_compare)
   }
+
+  // Nobody is said to have won, tied or caught up, unless work that they all priced was built.
+  claim if succeeds and result.judges_bids() { has_compared_work(result.lines) }
 
   claim if succeeds and ledger.is_final {
     result.ranking_changed is some(has_changed)
