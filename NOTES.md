@@ -56,8 +56,8 @@
 - A price of 0 is a price. Only an item that's left out of a bid is unpriced.
 - The ranking as bid covers the same lines as the ranking as built. So the winner may not be first
   in it, and the verdict can be `another_is_lower` though the ranking didn't change.
-- Making or breaking a tie is a change in the ranking. An upset lists the 20 largest of its deciding
-  lines, and counts them all.
+- Making or breaking a tie is a change in the ranking, unless no compared work was built. An upset
+  lists the 20 largest of its deciding lines, and counts them all.
 - A report is final once the final payment and all those numbered before it, from 1, are entered.
   Until then its figures are for the work paid so far. No payment is numbered after the final one.
   A correction can make a job unfinished again, and its results then go.

@@ -111,6 +111,10 @@ that one of them left blank counts there, and so does new work. That includes wo
 link. In the example, it's 55,000 of the 95,000 until the link is approved, and the verdict until then
 is `winner_is_lowest`.
 
+A finished job has `nothing_to_compare` if it has only one bid, or no compared item has a `built` above
+0. Then `ranking_changed` is false and `upsets` is empty, though it still has its totals, ranks and
+overrun.
+
 Until `is_final` is true, a report leaves out its results: `ranking_changed`, `upsets`, `overrun`,
 `overrun_parts`, each bid's `rank_as_built` and each line's `overrun_parts`. The rest is the facts so
 far, so `built`, `as_built` and `paid_left_out` count only the work that has been paid for.
@@ -174,9 +178,9 @@ line at fault.
   that all bidders priced.
 - `paid_left_out` plus what was paid on the compared lines is exactly `paid`.
 - A bid's rank is one more than the number of cheaper bids, and a finished job's `ranking_changed` is
-  true just if two bids swapped places, or made or broke a tie.
+  true just if some compared work was built, and two bids swapped places, or made or broke a tie.
 - The verdict is true of the totals as built. It's withheld just if the job isn't final, or there's
-  only one bid, or no item was priced by everyone.
+  only one bid, or no compared item was built. With none built, there are no upsets either.
 - Adding, removing or changing links that aren't approved leaves the whole report the same.
 - A contract that has a winner has a report, as long as it passes the range check. It passes just if
   its items' quantities, with their links, and its bids' costs are within NOTES.md's limits.

@@ -139,11 +139,11 @@ fn standings(lines: [ReportLine], bids: [Bid]) -> List<Standing> {
   })
 }
 
-fn verdict(bids: [Standing], winner: Int, has_compared: Bool, is_final: Bool) -> Verdict {
+fn verdict(bids: [Standing], winner: Int, has_work: Bool, is_final: Bool) -> Verdict {
   if not is_final { return :too_early }
   best_rival = bids.filter(bid => not bid.is_winner).map(bid => bid.as_built).min()
     else return :nothing_to_compare
-  if not has_compared { return :nothing_to_compare }
+  if not has_work { return :nothing_to_compare }
   if best_rival < bids[winner].as_built { return :another_is_lower }
   if best_rival == bids[winner].as_built { :tied } else { :winner_is_lowest }
 }
@@ -154,13 +154,14 @@ pub fn expect_report(report: Report, ledger: Ledger) {
   lines = report_lines(ledger)
   compared = lines.filter(shown => shown.is_compared)
   bids = standings(lines, ledger.bids)
+  has_work = compared.any(shown => shown.line.value.built != 0)
   award = bids[winner].whole_bid
   paid = (ledger.items + ledger.added).sum(line => line.paid)
 
   // An unfinished job has only these facts.
   var expected = Report {
     is_final: ledger.is_final,
-    verdict: verdict(bids, winner, not compared.is_empty(), ledger.is_final),
+    verdict: verdict(bids, winner, has_work, ledger.is_final),
     paid_left_out: paid - compared.sum(shown => shown.line.value.paid),
     ranking_changed: none,
     award,
@@ -174,7 +175,7 @@ pub fn expect_report(report: Report, ledger: Ledger) {
 
   if ledger.is_final {
     upsets = report.upsets else panic("a finished job has a list of upsets")
-    expect_upsets(upsets, compared, ledger.bids)
+    if has_work { expect_upsets(upsets, compared, ledger.bids) } else { expect upsets.is_empty() }
     add_results(edit expected, winner, upsets)
   }
 

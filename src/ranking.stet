@@ -25,16 +25,7 @@ pub fn is_compared(line: Line, bids: [Bid]) -> Bool {
   bids.all(bid => bid.prices.has(line.code))
 }
 
-pub spec fn share_an_item(bids: [Bid], items: [Line]) -> Bool {
-  opaque
-  any item in items {
-    every bid in bids { bid.prices.has(item.code) }
-  }
-}
-
 pub fn compared_lines(lines: [Line], bids: [Bid]) -> List<Line> {
-  claim (result.size > 0) == share_an_item(bids, lines)
-
   lines.filter(line => is_compared(line, bids))
 }
 

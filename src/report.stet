@@ -220,7 +220,7 @@ pub fn of(ledger: Ledger) -> Report {
   // The verdict is true, and is only withheld from a job that's unfinished or has no comparison.
   claim if succeeds { result.verdict.is_true_of(result.bids) }
   claim if succeeds {
-    can_compare = ledger.bids.size >= 2 and ranking.share_an_item(ledger.bids, ledger.items)
+    can_compare = ledger.bids.size >= 2 and has_compared_work(result.lines)
 
     result.is_final == ledger.is_final
       and (result.verdict == :too_early) == not ledger.is_final
@@ -232,7 +232,8 @@ pub fn of(ledger: Ledger) -> Report {
 
   claim if succeeds and ledger.is_final {
     result.ranking_changed is some(has_changed)
-      and has_changed == ranking.has_reordered_pair(result.bids)
+      and has_changed
+        == (has_compared_work(result.lines) and ranking.has_reordered_pair(result.bids))
   }
 
   proof work.others_are_ignored(ledger.added, ledger.links)
@@ -270,9 +271,6 @@ fn of_reviewed(ledger: Ledger) -> Report {
   prove lines.sum(line => winner.cents_for(line.code, line.estimated))
     == items.sum(line => winner.cents_for(line.code, line.estimated))
 
-  // They have the same codes.
-  prove ranking.share_an_item(bids, lines) == ranking.share_an_item(bids, items)
-
   compared = ranking.compared_lines(lines, bids)
 
   standings = ranking.rank(lines, bids, is_final)
@@ -280,23 +278,26 @@ fn of_reviewed(ledger: Ledger) -> Report {
   paid = done.items.sum(item => item.total.paid) + done.new_work.sum(line => line.paid)
   shown = show_lines(done, bids, winner, is_final)
 
+  // Without any, every bid comes to 0, which says nothing about them.
+  has_work = shown.any(each => each.is_compared and each.line.value.built > 0)
+
   Report {
     is_final,
-    verdict: verdict(standings, compared.size, is_final),
+    verdict: verdict(standings, has_work, is_final),
     paid_left_out: paid_left_out(shown),
-    ranking_changed: if is_final { ranking.has_changed(standings) } else { none },
+    ranking_changed: if is_final { has_work and ranking.has_changed(standings) } else { none },
     award,
     paid,
     overrun: if is_final { paid - award } else { none },
     overrun_parts: if is_final { overrun.split(done, winner) } else { none },
     bids: standings,
-    upsets: if is_final { upsets.find(compared, bids) } else { none },
+    upsets: if not is_final { none } else if has_work { upsets.find(compared, bids) } else { [] },
     lines: shown,
   }
 }
 
 // Part of a job says little about the whole of it, so there's no verdict until it's paid in full.
-fn verdict(standings: [Standing], compared_lines: Size, is_final: Bool) -> Verdict {
+fn verdict(standings: [Standing], has_work: Bool, is_final: Bool) -> Verdict {
   proved require ranking.is_numbered(standings)
   proved require if is_final {
     every each in standings { each.rank_as_built is not none }
@@ -305,7 +306,7 @@ fn verdict(standings: [Standing], compared_lines: Size, is_final: Bool) -> Verdi
   claim result.is_true_of(standings)
 
   if not is_final { return :too_early }
-  if standings.size < 2 or compared_lines == 0 { return :nothing_to_compare }
+  if standings.size < 2 or not has_work { return :nothing_to_compare }
 
   lowest = standings.filter(each => each.rank_as_built == 1)
   if not lowest.any(each => each.is_winner) { return :another_is_lower }

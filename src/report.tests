@@ -1,6 +1,6 @@
 import random
 import sim
-import ./amounts { Factor, Price, Quantity, Ratio }
+import ./amounts { Factor, LineQuantity, Price, Quantity, Ratio }
 import ./model
 import ./samples { bid, line, some_ledger }
 import ./work { LinkStatus }
@@ -18,6 +18,14 @@ test "the verdict says where the winner ends up, if that can be known" {
   expect verdict_for([winner, bid("Other", [])]) == :nothing_to_compare
   expect verdict_for([winner]) == :nothing_to_compare
   expect verdict_for([bid("Other", [])]) fails NoWinner {}
+}
+
+test "any quantity built is enough for a verdict, and money alone isn't" {
+  (built, paid, expected): (LineQuantity, Money, Verdict) =
+    each((0.0001, 0, :winner_is_lowest), (0, 500, :nothing_to_compare))
+  bids: List<Bid> = [bid("Winner", [("pipe", 500)]), bid("Other", [("pipe", 600)])]
+  items: List<Line> = [line("pipe", 1, built, paid), line("unpriced", 1, 1, 7)]
+  expect of(Ledger { items, added: [], links: [], bids, is_final: true }).verdict == expected
 }
 
 test "the verdict doesn't depend on the order of the bids, or on a tie between the others" {
