@@ -76,8 +76,19 @@ def enter_work(job):
     forecast = parse(read(job, "forecast"))
     call("POST", f"{job}/payments", payment(PAYMENTS), 201)
     call("POST", f"{job}/payments", payment(301), 400)
-    call("PUT", job, {**sheet(CODES), "version": 1}, 204)
     return forecast
+
+
+def correct_documents(job):
+    """Sends each kind again unchanged, which is taken once for each version."""
+    for path, body in [
+        (job, sheet(CODES)),
+        (f"{job}/bids/1", bid(0)),
+        (f"{job}/change-orders/1", {**order(ORDERS), "added": []}),
+        (f"{job}/payments/1", payment(1)),
+    ]:
+        for status in [204, 409]:
+            call("PUT", path, {**body, "version": 1}, status)
 
 
 def check_tipping_points(forecast):
@@ -95,7 +106,7 @@ def check(report):
         "price": grown * PAYMENTS,
         "new_work": 0,
     }
-    assert report["verdict"] == "another_is_lower"
+    assert report["verdict"] == "another_is_lower" and report["paid_left_out"] == 0
     for bidder, standing in enumerate(report["bids"]):
         assert standing["as_built"] == (100 - bidder) * grown * PAYMENTS
         assert (standing["rank_as_bid"], standing["rank_as_built"]) == (bidder + 1, BIDS - bidder)
@@ -107,6 +118,7 @@ def main():
     job = enter_contract()
     check_tipping_points(parse(read(job, "forecast")))
     forecast = enter_work(job)
+    correct_documents(job)
     print(f"entered in {time.monotonic() - start:.1f} s")
     text = read(job, "report")
     report = parse(text)
