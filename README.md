@@ -71,9 +71,9 @@ link each of its parts. A link's `factor`, which is 1 if left out, is how many o
 one unit of the line stands for. So it's 1 for "north pipe" and "south pipe", 3 from yards to feet,
 and perhaps 0.6 and 0.4 for "furnish pipe" and "install pipe", which measure the same feet twice.
 
-A correction replaces the whole document, and each of its lists. So it has to send every field, even
-`is_winner`, `is_final`, `added` and `changed`, which are false or empty if a new document leaves them
-out. Otherwise it gets 400, and `field` names one that's missing.
+A document's correction replaces all of it, lists included. So it has to send every field, or it gets
+400, and `field` names one that's missing. That goes for `is_winner`, `is_final`, `added` and `changed`
+too, though a new document may leave them out, and they're then false or empty.
 
 To correct a link, send both its `factor` and its `reason`, and nothing else. Its line and item stay.
 In the example, Ann could send this just before the review:
@@ -107,9 +107,9 @@ changed it. Rejecting or revoking a link needs no version, but checks one that's
 | `lines` | Each line's quantities, links and share of the overrun. Its `costs` are in the order of `bids`, and if one is `unknown` the line isn't compared |
 
 **Read `paid_left_out` beside the verdict,** which only covers work that every bidder priced. An item
-that one of them left blank counts there, and so does new work. That includes work with only a pending
-link. In the example, it's 55,000 of the 95,000 until the link is approved, and the verdict until then
-is `winner_is_lowest`.
+that one of them left blank is left out, and so is new work. Work with only a pending link is still new
+work, so it counts in `paid_left_out`. In the example, that's 55,000 of the 95,000 until the link is
+approved, and the verdict until then is `winner_is_lowest`.
 
 A finished job has `nothing_to_compare` if it has only one bid, or no compared item has a `built` above
 0. Then `ranking_changed` is false and `upsets` is empty, though it still has its totals, ranks and
@@ -199,14 +199,15 @@ line at fault.
   has one.
 - The forecast's route needs a token, and is one that the compiler doesn't let save anything.
 
-**Proved** of the checks that come before these writes, given the record that was read:
+**Proved** of the first check on each of these writes, given the record that was read:
 - A document's correction passes just if the caller is its author or a reviewer, and names its version.
 - A link's correction passes just if the caller is the proposer, and the link is pending.
 - An approval passes just if the link is pending, someone else proposed it, and it names the link's
   version. A rejection or a revocation passes just if the link is pending or approved respectively,
   and it names that version or none.
 
-Finding the record and saving the change are only tested.
+A link is only corrected or reviewed once its check has passed. That each document's route makes its
+check is only tested, as are finding the record and saving the change.
 
 The proofs stop at the rows that go in and the record that comes out, and don't rule out a panic.
 Those about linked quantities and the range rely on Postgres for two things: a contract's codes all
