@@ -75,8 +75,8 @@ A document's correction replaces all of it, lists included. So it has to send ev
 400, and `field` names one that's missing. That goes for `is_winner`, `is_final`, `added` and `changed`
 too, though a new document may leave them out, and they're then false or empty.
 
-To correct a link, send both its `factor` and its `reason`, and nothing else. Its line and item stay.
-In the example, Ann could send this just before the review:
+To correct a link, send both its `factor` and its `reason`, and nothing else. Even a `version` gets 400.
+Its line and item stay. In the example, Ann could send this just before the review:
 
     curl -s -X PUT 127.0.0.1:8080/contracts/1/links/1 -H "Authorization: Bearer $ann" \
       --json '{"factor": 0.5, "reason": "Two tons to the yard"}'
