@@ -1,7 +1,7 @@
 import keys
 import tasks
 import server/scenarios { TestClient, anonymous, wait }
-import ./scene { admin, enter, join, with_server }
+import ./scene { admin, enter, join, race, with_server }
 
 with scenarios
 with Keys, keys.KeyChecks = scene.test_keys()
@@ -34,6 +34,7 @@ test "an approval that's still arriving when its reviewer's token is revoked isn
     link = enter(ann, "{job}/links", `{"line":"ledge","item":"rock","reason":"Renamed"}`)
     before = anonymous().get("{job}/report").body
 
+    // This isn't a `race`, since the clock sets the order.
     statuses = tasks.map_index(2, at => {
       if at == 0 {
         return rita.with_slow_body(1s).post("{link}/review", scene.approval()).status()
@@ -51,11 +52,7 @@ test "an approval that's still arriving when its reviewer's token is revoked isn
 test "of two admins who revoke each other at once, one is left" {
   with_server(() => {
     admins = [join("ada", :admin), join("abe", :admin)]  // Their accounts are 2 and 3.
-    scene.open_connections()
-    statuses = simulate(
-      only: [],
-      () => tasks.map_index(2, at => admins[at].delete("/accounts/{3 - at}/token").status()),
-    )
+    statuses = race(2, at => admins[at].delete("/accounts/{3 - at}/token").status())
     expect statuses.sorted() == [204, 401]
     expect admins.count(each => each.get("/accounts").status() == 200) == 1
   })

@@ -1,7 +1,8 @@
 import keys
-import tasks
 import server/scenarios { anonymous }
-import ./scene { acme_bid, at_version, awarded_job, bolt_bid, elm_street, enter, join, with_server }
+import ./scene {
+  acme_bid, at_version, awarded_job, bolt_bid, elm_street, enter, join, race, with_server,
+}
 
 with scenarios
 with Keys, keys.KeyChecks = scene.test_keys()
@@ -53,11 +54,8 @@ test "when two volunteers each enter a winner at once, only one is saved" {
   with_server(() => {
     people = [join("ann"), join("bo")]
     job = enter(people[0], "/contracts", elm_street)
-    scene.open_connections()
-    statuses = tasks.map_index(
-      2,
-      at => people[at].post("{job}/bids", acme_bid.replace("Acme", "Firm {at}")).status(),
-    )
+    statuses =
+      race(2, at => people[at].post("{job}/bids", acme_bid.replace("Acme", "Firm {at}")).status())
     expect statuses.sorted() == [201, 409]
   })
 }

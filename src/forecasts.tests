@@ -1,6 +1,5 @@
 import json
 import keys
-import tasks
 import server/scenarios { Reply, TestClient, anonymous }
 import ./amounts { LineQuantity, Money }
 import ./forecast { Forecast }
@@ -286,17 +285,11 @@ test "a forecast that's read during a correction has all of it or none" {
   with_server(() => {
     job = new_job()
     entered = job.order(1, `{"code":"rock","quantity_change":5}`)
-    before = job.ask().body
 
     // The lines and the changes to them are read by different statements.
     corrected = order(2, `{"code":"rock","quantity_change":-10}`, added: ledge)
-    scene.open_connections()
-    replies = simulate(only: [], () => tasks.map_index(4, at => {
-      if at == 0 { job.ann.put(entered, at_version(1, corrected)) } else { job.ask() }
-    }))
-
-    after = job.ask().body
-    expect replies[0].status() == 204 and after != before
-    expect replies[1..].all(reply => reply.body == before or reply.body == after)
+    scene.expect_all_or_none(job.ann, "{job.path}/forecast", () => {
+      job.ann.put(entered, at_version(1, corrected))
+    })
   })
 }

@@ -1,10 +1,9 @@
 import keys
 import sim
-import tasks
 import server/scenarios { Reply, anonymous, kill, start }
 import ./scene {
   at_version, awarded_job, bolt_bid, elm_street, enter, expect_no_results, finished_job,
-  first_payment, job_with, join, payment, winning_bid, with_server,
+  first_payment, job_with, join, payment, winning_bid, race, with_server,
 }
 
 import ./walk
@@ -88,9 +87,7 @@ test "corrections can't take a quantity below zero, even if they're entered at o
     people = [join("ann"), join("bo")]
     job = awarded_job(people[0])
     first = enter(people[0], "{job}/payments", rock_payment(1, 10))
-    scene.open_connections()
-    statuses =
-      tasks.map_index(2, at => people[at].post("{job}/payments", rock_payment(2 + at, -6)).status())
+    statuses = race(2, at => people[at].post("{job}/payments", rock_payment(2 + at, -6)).status())
     expect statuses.sorted() == [201, 409]
     expect people[0].delete(first).status() == 409
     expect anonymous().get("{job}/report").json_at("lines.1.built") == "4.0000"
@@ -110,22 +107,12 @@ test "a report that's read during a correction has all of it or none" {
   with_server(() => {
     ann = join("ann")
     job = finished_job(ann)
-    before = ann.get("{job}/report").body
 
     // The amounts and `is_final` are read by different statements.
     corrected = scene.final_payment.replace("3000", "3100").replace("true", "false")
-    scene.open_connections()
-    replies = simulate(only: [], () => tasks.map_index(4, at => {
-      if at == 0 {
-        ann.put("{job}/payments/2", at_version(1, corrected))
-      } else {
-        anonymous().get("{job}/report")
-      }
-    }))
-
-    after = ann.get("{job}/report").body
-    expect replies[0].status() == 204 and after != before
-    expect replies[1..].all(reply => reply.body == before or reply.body == after)
+    scene.expect_all_or_none(anonymous(), "{job}/report", () => {
+      ann.put("{job}/payments/2", at_version(1, corrected))
+    })
   })
 }
 
@@ -135,14 +122,13 @@ test "a link and a price that are only too large together can't both be saved" {
     job = finished_job(ann)
     link =
       enter(ann, "{job}/links", `{"line":"ledge","item":"rock","factor":1000000,"reason":"Typo"}`)
-    scene.open_connections()
-    statuses = simulate(only: [], () => tasks.map_index(2, at => {
+    statuses = race(2, at => {
       if at == 0 {
         return ann.put("{job}/bids/2", at_version(1, bolt_bid.replace("80", "80000"))).status()
       }
 
       rita.post("{link}/review", scene.approval()).status()
-    }))
+    })
 
     expect statuses.sorted() == [204, 409]
     expect anonymous().get("{job}/report").status() == 200

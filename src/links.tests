@@ -1,12 +1,11 @@
 import keys
-import tasks
 import server/scenarios { TestClient, anonymous }
 import ./amounts { Money, Quantity, Ratio }
 import ./forecast { Forecast }
 import ./overrun { Overrun }
 import ./report { Report }
 import ./scene {
-  at_version, awarded_job, elm_street, enter, finished_job, join, ledge_order, with_server,
+  at_version, awarded_job, elm_street, enter, finished_job, join, ledge_order, race, with_server,
 }
 
 with scenarios
@@ -94,9 +93,7 @@ test "when two reviewers approve a link at once, it shows the one who succeeded"
   with_server(() => {
     (ann, reviewers) = (join("ann"), [join("rita", :reviewer), join("rob", :reviewer)])
     link = enter(ann, "{finished_job(ann)}/links", proposal())
-    scene.open_connections()
-    statuses =
-      simulate(only: [], () => tasks.map_index(2, at => decide(reviewers[at], link, :approve)))
+    statuses = race(2, at => decide(reviewers[at], link, :approve))
     expect statuses.sorted() == [204, 409]
     expect ann.get("/links").int_at("items.0.approved_by") == if statuses[0] == 204 { 3 } else { 4 }
   })
@@ -126,9 +123,7 @@ test "when two links from one line are approved at once, only one counts" {
     (ann, reviewers) = (join("ann"), [join("rita", :reviewer), join("ravi", :reviewer)])
     job = finished_job(ann)
     rivals = ["rock", "pipe"].map(item => enter(ann, "{job}/links", proposal("ledge", item)))
-    scene.open_connections()
-    expect tasks.map_index(2, at => decide(reviewers[at], rivals[at], :approve)).sorted()
-      == [204, 409]
+    expect race(2, at => decide(reviewers[at], rivals[at], :approve)).sorted() == [204, 409]
   })
 }
 
@@ -160,9 +155,7 @@ test "when two links that are only too large together are approved at once, one 
       body => enter(ann, "{job}/links", body)
     )
 
-    scene.open_connections()
-    statuses =
-      simulate(only: [], () => tasks.map_index(2, at => decide(reviewers[at], links[at], :approve)))
+    statuses = race(2, at => decide(reviewers[at], links[at], :approve))
     expect statuses.sorted() == [204, 409]
     expect anonymous().get("{job}/report").status() == 200
   })
@@ -340,10 +333,9 @@ test "of a correction and an approval at once, only one is saved" {
 
 // Returns the review's status, and then the correction's.
 fn Slip.race_correction_with(self, decision: Decision, version: Int?) -> List<Int> {
-  scene.open_connections()
-  simulate(only: [], () => tasks.map_index(2, at => {
+  race(2, at => {
     if at == 0 { decide(@rita, @link, decision, version) } else { @correct(correction(0.5)) }
-  }))
+  })
 }
 
 // ## Versions

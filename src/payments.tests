@@ -1,8 +1,7 @@
 import keys
-import tasks
 import server/scenarios { anonymous }
 import ./scene {
-  at_version, awarded_job, final_payment, finished_job, first_payment, join, with_server,
+  at_version, awarded_job, final_payment, finished_job, first_payment, join, race, with_server,
 }
 
 with scenarios
@@ -44,8 +43,7 @@ test "when two volunteers enter the same payment at once, it's saved once" {
   with_server(() => {
     people = [join("ann"), join("bo")]
     payments = "{awarded_job(people[0])}/payments"
-    scene.open_connections()
-    statuses = tasks.map_index(2, at => people[at].post(payments, first_payment).status())
+    statuses = race(2, at => people[at].post(payments, first_payment).status())
     expect statuses.sorted() == [201, 409]
   })
 }

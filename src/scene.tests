@@ -32,9 +32,23 @@ pub fn join(name: Str, role: Role = :volunteer) -> TestClient {
 
 pub fn with_server(scene: fn()) { test_db.run(main.main, database.Migrations.steps, scene) }
 
-// Call this before a race. Otherwise the second request waits for a new connection to the database,
-// and the first is over before it begins.
-pub fn open_connections() { _ = tasks.map_index(8, _ => anonymous().get("/contracts")) }
+// Makes `count` requests at once, and returns their results in order. The whole test is run again
+// for each order of their steps that's tried, with no faults.
+pub fn race<T>(count: Int, request: concurrent fn(Int) -> T) -> List<T> {
+  // Otherwise the second request waits for a new connection to the database, and the first is over
+  // before it begins.
+  _ = tasks.map_index(8, _ => anonymous().get("/contracts"))
+  simulate(only: [], () => tasks.map_index(count, request))
+}
+
+// Reads `path` three times while `correct` is sent, which has to change what's read.
+pub fn expect_all_or_none(reader: TestClient, path: Str, correct: concurrent fn() -> Reply) {
+  before = reader.get(path).body
+  replies = race(4, at => if at == 0 { correct() } else { reader.get(path) })
+  after = reader.get(path).body
+  expect replies[0].status() == 204 and after != before
+  expect replies[1..].all(reply => reply.body == before or reply.body == after)
+}
 
 // ## Elm Street, a job whose winner bid low on pipe and high on rock
 

@@ -1,10 +1,9 @@
 // People act on copies that they read earlier, and send back the version that they were shown.
 import json { Json }
 import keys
-import tasks
 import server/scenarios { TestClient, anonymous }
 import ./amounts { Ratio }
-import ./scene { at_version, bolt_bid, enter, join, read_copy, with_server }
+import ./scene { at_version, bolt_bid, enter, join, read_copy, race, with_server }
 import ./work { LinkStatus }
 
 with scenarios
@@ -159,11 +158,7 @@ test "of two corrections of one version at once, one is saved, and its retry cha
     ]
     amounts = ["40001", "40002"]
     bodies = amounts.map(amount => at_version(1, scene.pipe_and_ledge().replace("40000", amount)))
-    scene.open_connections()
-    statuses = simulate(
-      only: [],
-      () => tasks.map_index(2, at => people[at].put(job.payment, bodies[at]).status()),
-    )
+    statuses = race(2, at => people[at].put(job.payment, bodies[at]).status())
     expect statuses.sorted() == [204, 409]
 
     saved = if statuses[0] == 204 { 0 } else { 1 }
