@@ -1,7 +1,8 @@
 import keys
 import tasks
 import server/scenarios { TestClient, anonymous, wait }
-import ./scene { admin, enter, join, race, with_server }
+import ./bodies { proposal }
+import ./scene { admin, decide, enter, join, race, with_server }
 
 with scenarios
 with Keys, keys.KeyChecks = scene.test_keys()
@@ -31,14 +32,12 @@ test "an approval that's still arriving when its reviewer's token is revoked isn
   with_server(() => {
     (ann, rita) = (join("ann"), join("rita", :reviewer))
     job = scene.finished_job(ann)
-    link = enter(ann, "{job}/links", `{"line":"ledge","item":"rock","reason":"Renamed"}`)
+    link = enter(ann, "{job}/links", proposal())
     before = anonymous().get("{job}/report").body
 
     // This isn't a `race`, since the clock sets the order.
     statuses = tasks.map_index(2, at => {
-      if at == 0 {
-        return rita.with_slow_body(1s).post("{link}/review", scene.approval()).status()
-      }
+      if at == 0 { return decide(rita.with_slow_body(1s), link, :approve) }
 
       wait(500ms)
       admin().delete("/accounts/3/token").status()

@@ -1,8 +1,7 @@
 import keys
 import server/scenarios { anonymous }
-import ./scene {
-  acme_bid, at_version, awarded_job, bolt_bid, elm_street, enter, join, race, with_server,
-}
+import ./bodies { at_version }
+import ./scene { acme_bid, awarded_job, bolt_bid, elm_street, enter, join, race, with_server }
 
 with scenarios
 with Keys, keys.KeyChecks = scene.test_keys()

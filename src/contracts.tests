@@ -1,6 +1,7 @@
 import keys
 import server/scenarios { anonymous }
-import ./scene { at_version, elm_street, enter, join, with_server }
+import ./bodies { at_version }
+import ./scene { elm_street, enter, join, with_server }
 
 with scenarios
 with Keys, keys.KeyChecks = scene.test_keys()

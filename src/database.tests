@@ -5,8 +5,9 @@ import keys
 import sql
 import server/scenarios
 import server/test_db
+import ./bodies { at_version, payment, proposal }
 import ./main
-import ./scene { enter, finished_job, join, with_server }
+import ./scene { decide, enter, finished_job, join, with_server }
 
 with scenarios
 with Keys, keys.KeyChecks = scene.test_keys()
@@ -34,13 +35,7 @@ test "Postgres itself only lets another reviewer approve a link, and one for eac
     // Their accounts are 2, 3 and 4.
     (ann, rita, _) = (join("ann"), join("rita", :reviewer), join("ravi", :reviewer))
     job = finished_job(ann)
-    for item in ["rock", "pipe"] {
-      _ = enter(
-        rita,
-        "{job}/links",
-        "\{\"line\":\"ledge\",\"item\":\"{item}\",\"reason\":\"Renamed\"}",
-      )
-    }
+    for item in ["rock", "pipe"] { _ = enter(rita, "{job}/links", proposal("ledge", item)) }
 
     expect not can_set_link(1, "approved", none, none)
     expect not can_set_link(1, "approved", 2, 2)
@@ -58,7 +53,7 @@ test "Postgres itself records who approves a link, and never lets that change" {
   with_server(() => {
     // Their accounts are 2, 3 and 4.
     (ann, _, _) = (join("ann"), join("rita", :reviewer), join("rob", :reviewer))
-    _ = enter(ann, "{finished_job(ann)}/links", `{"line":"ledge","item":"rock","reason":"Renamed"}`)
+    _ = enter(ann, "{finished_job(ann)}/links", proposal())
 
     expect not can_set_link(1, "rejected", 3, 3)
     expect not can_set_link(1, "approved", 3, none) and not can_set_link(1, "approved", 3, 4)
@@ -75,9 +70,7 @@ test "Postgres itself only corrects a link while it's pending, and as its next v
   with_server(() => {
     (ann, _) = (join("ann"), join("rita", :reviewer))  // Their accounts are 2 and 3.
     job = finished_job(ann)
-    for _ in 0..2 {
-      _ = enter(ann, "{job}/links", `{"line":"ledge","item":"rock","reason":"Same"}`)
-    }
+    for _ in 0..2 { _ = enter(ann, "{job}/links", proposal()) }
 
     expect not is_saved("update link set factor = 2")
     expect not is_saved("update link set reason = 'Pending'")
@@ -113,7 +106,7 @@ fn expect_takes_no_correction(id: Int) {
 test "Postgres itself never lets a link's line, item or proposer change" {
   with_server(() => {
     (ann, _) = (join("ann"), join("bo"))  // Their accounts are 2 and 3.
-    _ = enter(ann, "{finished_job(ann)}/links", `{"line":"ledge","item":"rock","reason":"Renamed"}`)
+    _ = enter(ann, "{finished_job(ann)}/links", proposal())
 
     expect not is_saved("update link set line = 'fence'")
     expect not is_saved("update link set item = 'pipe'")
@@ -202,13 +195,8 @@ test "of the links that an older build stored, just the approved one gets an app
     expect listed_numbers("approved_by") == [none, none, 3, none]
     expect not can_set_link(1, "revoked", 3, 3)
 
-    for (id, decision) in [
-      (3, `{"decision":"revoke"}`),
-      (4, `{"decision":"approve","version":1}`),
-    ] {
-      expect scene.admin().post("/contracts/1/links/{id}/review", decision).status() == 204
-    }
-
+    expect decide(scene.admin(), "/contracts/1/links/3", :revoke, none) == 204
+    expect decide(scene.admin(), "/contracts/1/links/4", :approve) == 204
     expect listed_numbers("approved_by") == [none, none, 3, 1]
     expect listed_numbers("reviewed_by") == [3, 3, 1, 1]
   })
@@ -229,7 +217,7 @@ test "whatever an older build stored is at version 1" {
       expect scene.admin().get("/contracts/1{path}").int_at("version") == 1
     }
 
-    corrected = scene.at_version(1, scene.payment(1, [("rock", 1, 5)]))
+    corrected = at_version(1, payment(1, [("rock", 1, 5)]))
     expect scene.admin().put("/contracts/1/payments/1", corrected).status() == 204
   })
 }

@@ -2,11 +2,10 @@ import json
 import keys
 import server/scenarios { Reply, TestClient, anonymous }
 import ./amounts { LineQuantity, Money }
+import ./bodies { at_version, order, payment, proposal }
 import ./forecast { Forecast }
 import ./overrun { Overrun }
-import ./scene {
-  admin, at_version, bolt_bid, enter, job_with, join, payment, winning_bid, with_server,
-}
+import ./scene { admin, bolt_bid, decide, enter, job_with, join, winning_bid, with_server }
 import ./tipping { TippingPoint }
 
 with scenarios
@@ -27,31 +26,12 @@ fn Job.order(self, number: Int, changed: Str = "", added: Str = "") -> Text {
   @enter("change-orders", order(number, changed, added))
 }
 
-fn order(number: Int, changed: Str, added: Str = "") -> Text {
-  """
-    \{"number": {number}, "date": "2027-04-01", "reason": "Site conditions",
-      "added": [{added}], "changed": [{changed}]}
-    """
-}
-
 const ledge: Str =
   `{"code":"ledge","description":"Ledge","unit":"CY","quantity":100,"unit_price":550}`
 
 fn Job.ask(self) -> Reply { @ann.get("{@path}/forecast") }
 fn Job.forecast(self) -> Forecast { json.decode_strict<Forecast>(@ask().body) }
 fn Job.report(self) -> Reply { anonymous().get("{@path}/report") }
-
-fn Job.propose(self, factor: Int = 1) -> Text {
-  @enter(
-    "links",
-    "\{\"line\":\"ledge\",\"item\":\"rock\",\"factor\":{factor},\"reason\":\"Renamed\"}",
-  )
-}
-
-fn review(link: Str, decision: Str) {
-  body = json.object().put("decision", decision).put("version", 1).finish()
-  expect admin().post("{link}/review", body).status() == 204
-}
 
 fn parts(quantity: Money = 0, price: Money = 0, new_work: Money = 0) -> Overrun {
   Overrun { quantity, price, new_work }
@@ -163,13 +143,13 @@ test "a forecast follows a link once it's approved, and is the report once the j
     job = new_job()
     _ = job.order(1, `{"code":"rock","quantity_change":-10}`, added: ledge)
     unlinked = job.forecast()
-    link = job.propose()
+    link = job.enter("links", proposal())
     expect job.forecast() == unlinked
     expect unlinked.expected.overrun == 50_000 and unlinked.expected.verdict == :winner_is_lowest
     expect unlinked.expected.overrun_parts == parts(quantity: -5000, new_work: 55_000)
     expect unlinked.lines[1].tipping_point == bolt_after(23.8096)
 
-    review(link, "approve")
+    expect decide(admin(), link, :approve) == 204
     linked = job.forecast()
     expect linked.expected.overrun_parts == parts(quantity: 45_000, price: 5000)
     expect linked.expected.verdict == :another_is_lower and linked.lines[1].tipping_point is none
@@ -244,7 +224,7 @@ test "a forecast's tipping point counts what's linked to the item toward its bil
     expect job.forecast().lines[1].tipping_point == bolt_after(1_000_000_000)
 
     // The linked 100 close the gap by a tenth of a cent, which is rounded away.
-    review(job.propose(), "approve")
+    expect decide(admin(), job.enter("links", proposal()), :approve) == 204
     expect job.forecast().expected.verdict == :winner_is_lowest
     expect job.forecast().lines[1].tipping_point is none
   })
@@ -267,11 +247,11 @@ test "a forecast is refused if a link or a rival's price takes it out of range" 
   with_server(() => {
     job = new_job()
     _ = job.order(1, added: ledge.replace("100", "1000"))
-    link = job.propose(factor: 1_000_000)
+    link = job.enter("links", proposal(factor: 1_000_000))
     expect job.ask().status() == 200
-    review(link, "approve")
+    expect decide(admin(), link, :approve) == 204
     expect job.ask().status() == 409 and job.ask().text_at("field") == "line rock"
-    review(link, "revoke")
+    expect decide(admin(), link, :revoke) == 204
 
     _ = job.enter("bids", cole_bid.replace("290", "10000000000"))
     _ = job.order(2, `{"code":"rock","quantity_change":90}`)

@@ -1,22 +1,16 @@
 import keys
 import sim
 import server/scenarios { Reply, anonymous, kill, start }
-import ./scene {
-  at_version, awarded_job, bolt_bid, elm_street, enter, expect_no_results, finished_job,
-  first_payment, job_with, join, payment, winning_bid, race, with_server,
-}
+import ./bodies { at_version, payment, proposal }
 
+import ./scene {
+  awarded_job, bolt_bid, decide, elm_street, enter, expect_no_results, finished_job, first_payment,
+  job_with, join, race, winning_bid, with_server,
+}
 import ./walk
 
 with scenarios
 with Keys, keys.KeyChecks = scene.test_keys()
-
-fn rock_payment(number: Int, quantity: Int) -> Text {
-  """
-    \{"number": {number}, "date": "2027-06-30",
-      "lines": [\{"code": "rock", "quantity": {quantity}, "amount": 1}]}
-    """
-}
 
 test "anyone can read a finished job's report, even after a restart" {
   with_server(() => {
@@ -60,9 +54,9 @@ test "there's no verdict until every payment up to the final one is entered" {
     job = awarded_job(ann)
     _ = enter(ann, "{job}/payments", first_payment)
     expect ann.get("{job}/report").text_at("verdict") == "too_early"
-    _ = enter(ann, "{job}/payments", `{"number":3,"date":"2027-07-31","is_final":true,"lines":[]}`)
+    _ = enter(ann, "{job}/payments", payment(3, [], is_final: true))
     expect ann.get("{job}/report").text_at("verdict") == "too_early"
-    _ = enter(ann, "{job}/payments", rock_payment(2, 100))
+    _ = enter(ann, "{job}/payments", payment(2, [("rock", 100, 1)]))
     expect ann.get("{job}/report").text_at("verdict") == "another_is_lower"
   })
 }
@@ -76,7 +70,7 @@ test "a change that would make a line too large to price is refused" {
       == "line pipe"
     expect ann.put("{job}/bids/2", at_version(1, bolt_bid.replace("80", "10000000000"))).status()
       == 204
-    expect ann.post("{job}/payments", rock_payment(1, 101)).status() == 409
+    expect ann.post("{job}/payments", payment(1, [("rock", 101, 1)])).status() == 409
     expect ann.put(job, at_version(1, elm_street.replace(": 10}", ": 101}"))).status() == 409
     expect ann.get("{job}/report").status() == 200
   })
@@ -86,8 +80,9 @@ test "corrections can't take a quantity below zero, even if they're entered at o
   with_server(() => {
     people = [join("ann"), join("bo")]
     job = awarded_job(people[0])
-    first = enter(people[0], "{job}/payments", rock_payment(1, 10))
-    statuses = race(2, at => people[at].post("{job}/payments", rock_payment(2 + at, -6)).status())
+    first = enter(people[0], "{job}/payments", payment(1, [("rock", 10, 1)]))
+    statuses =
+      race(2, at => people[at].post("{job}/payments", payment(2 + at, [("rock", -6, 1)])).status())
     expect statuses.sorted() == [201, 409]
     expect people[0].delete(first).status() == 409
     expect anonymous().get("{job}/report").json_at("lines.1.built") == "4.0000"
@@ -120,14 +115,13 @@ test "a link and a price that are only too large together can't both be saved" {
   with_server(() => {
     (ann, rita) = (join("ann"), join("rita", :reviewer))
     job = finished_job(ann)
-    link =
-      enter(ann, "{job}/links", `{"line":"ledge","item":"rock","factor":1000000,"reason":"Typo"}`)
+    link = enter(ann, "{job}/links", proposal(factor: 1_000_000))
     statuses = race(2, at => {
       if at == 0 {
         return ann.put("{job}/bids/2", at_version(1, bolt_bid.replace("80", "80000"))).status()
       }
 
-      rita.post("{link}/review", scene.approval()).status()
+      decide(rita, link, :approve)
     })
 
     expect statuses.sorted() == [204, 409]
@@ -218,10 +212,10 @@ test "a verdict says how much was paid for the work that it leaves out" {
     ann = join("ann")
     job = scene.ledge_job(ann)
     _ = enter(ann, "{job}/payments", scene.pipe_and_ledge())
-    link = enter(ann, "{job}/links", scene.ledge_as_rock)
+    link = enter(ann, "{job}/links", proposal(factor: 0.5))
     expect_left_out(job, "winner_is_lowest", left_out: "55000.00", paid: "95000.00")
 
-    expect scene.admin().post("{link}/review", scene.approval()).status() == 204
+    expect decide(scene.admin(), link, :approve) == 204
     expect_left_out(job, "another_is_lower", left_out: "0.00", paid: "95000.00")
 
     _ = enter(ann, "{job}/bids", `{"bidder":"Cole","prices":[{"code":"pipe","unit_price":60}]}`)
@@ -234,7 +228,7 @@ test "an unfinished job and its forecast also say how much is left out, after an
     ann = join("ann")
     job = scene.ledge_job(ann)
     _ = enter(ann, "{job}/payments", payment(1, [("pipe", 100, 4000), ("ledge", 20, 5500)]))
-    _ = enter(ann, "{job}/links", scene.ledge_as_rock)
+    _ = enter(ann, "{job}/links", proposal(factor: 0.5))
     expect_left_out(job, "too_early", left_out: "5500.00", paid: "9500.00")
     expect ann.get("{job}/forecast").json_at("expected.paid_left_out") == "55000.00"
 
@@ -276,11 +270,11 @@ test "a job with only new work built has nothing to compare, until that's linked
     ann = join("ann")
     job = scene.ledge_job(ann)
     _ = enter(ann, "{job}/payments", payment(1, [("ledge", 200, 55_000)], is_final: true))
-    link = enter(ann, "{job}/links", scene.ledge_as_rock)
+    link = enter(ann, "{job}/links", proposal(factor: 0.5))
     expect_nothing_to_compare(job, overrun: "10000.00")
     expect anonymous().get("{job}/report").json_at("paid_left_out") == "55000.00"
 
-    expect scene.admin().post("{link}/review", scene.approval()).status() == 204
+    expect decide(scene.admin(), link, :approve) == 204
     expect_bolt_is_lower(job, acme: "50000.00", bolt: "8000.00")
   })
 }
@@ -291,8 +285,8 @@ test "an empty final payment still gives a verdict on the work that was built be
     job = scene.ledge_job(ann)
     _ = enter(ann, "{job}/payments", payment(1, [("pipe", 1000, 40_000), ("ledge", 200, 55_000)]))
     _ = enter(ann, "{job}/payments", payment(2, [], is_final: true))
-    link = enter(ann, "{job}/links", scene.ledge_as_rock)
-    expect scene.admin().post("{link}/review", scene.approval()).status() == 204
+    link = enter(ann, "{job}/links", proposal(factor: 0.5))
+    expect decide(scene.admin(), link, :approve) == 204
     expect_bolt_is_lower(job, acme: "90000.00", bolt: "58000.00")
   })
 }

@@ -1,28 +1,17 @@
 import keys
 import server/scenarios { TestClient, anonymous }
 import ./amounts { Money, Quantity, Ratio }
+import ./bodies { at_version, link_correction, proposal }
 import ./forecast { Forecast }
 import ./overrun { Overrun }
+import ./records
 import ./report { Report }
 import ./scene {
-  at_version, awarded_job, elm_street, enter, finished_job, join, ledge_order, race, with_server,
+  awarded_job, decide, elm_street, enter, finished_job, join, ledge_order, race, with_server,
 }
 
 with scenarios
 with Keys, keys.KeyChecks = scene.test_keys()
-
-fn proposal(line: Str = "ledge", item: Str = "rock", factor: Ratio = 1) -> Text {
-  json.object()
-    .put("line", line)
-    .put("item", item)
-    .put("factor", factor)
-    .put("reason", "Same work")
-    .finish()
-}
-
-fn decide(client: TestClient, link: Str, decision: Decision, version: Int? = 1) -> Int {
-  client.post("{link}/review", json.encode(Review { decision, version })).status()
-}
 
 test "a link changes the report only while it's approved" {
   with_server(() => {
@@ -163,21 +152,15 @@ test "when two links that are only too large together are approved at once, one 
 
 // ## Corrections
 
-const without_factor: Str = `{"line":"ledge","item":"rock","reason":"Renamed"}`
-
 // On Ash Street, Ann has proposed a link from tons of ledge to yards of rock. Her account is 2, and
 // Rita's is 3.
 data Slip { ann: TestClient, rita: TestClient, job: Text, link: Text }
 
-fn new_slip(proposed: Str = without_factor, is_paid: Bool = true) -> Slip {
+fn new_slip(proposed: Str = proposal(), is_paid: Bool = true) -> Slip {
   (ann, rita) = (join("ann"), join("rita", :reviewer))
   job = scene.ledge_job(ann)
   if is_paid { _ = enter(ann, "{job}/payments", scene.pipe_and_ledge()) }
   Slip { ann, rita, job, link: enter(ann, "{job}/links", proposed) }
-}
-
-fn correction(factor: Ratio, reason: Str = "Two tons to the yard") -> Text {
-  json.object().put("factor", factor).put("reason", reason).finish()
 }
 
 fn Slip.correct(self, body: Str) -> Int { @ann.put(@link, body).status() }
@@ -205,7 +188,7 @@ test "a correction replaces a link's factor and reason, and counts once it's app
   with_server(() => {
     slip = new_slip()
     (proposed, unlinked) = (slip.only_link(), slip.report())
-    expect slip.correct(correction(0.5)) == 204 and slip.report() == unlinked
+    expect slip.correct(link_correction(0.5)) == 204 and slip.report() == unlinked
     expect slip.only_link()
       == Link { ..proposed, version: 2, factor: 0.5, reason: "Two tons to the yard" }
     expect slip.only_link() is Link { line: "ledge", item: "rock", proposed_by: 2, .. }
@@ -221,7 +204,7 @@ test "a correction replaces a link's factor and reason, and counts once it's app
 test "the last correction is the one that counts" {
   with_server(() => {
     slip = new_slip()
-    expect slip.correct(correction(0.5)) == 204 and slip.correct(correction(0.1)) == 204
+    expect slip.correct(link_correction(0.5)) == 204 and slip.correct(link_correction(0.1)) == 204
     expect slip.only_link().factor == 0.1 and decide(slip.rita, slip.link, :approve, 3) == 204
 
     shown = slip.report()
@@ -235,7 +218,7 @@ test "a forecast uses a correction once it's approved" {
   with_server(() => {
     slip = new_slip(is_paid: false)
     unlinked = slip.forecast()
-    expect slip.correct(correction(0.4)) == 204 and slip.forecast() == unlinked
+    expect slip.correct(link_correction(0.4)) == 204 and slip.forecast() == unlinked
     expect decide(slip.rita, slip.link, :approve, 2) == 204
     expect_built(slip.forecast().expected, rock: 80, acme: 80_000, bolt: 56_400)
   })
@@ -245,12 +228,12 @@ test "only a link's proposer makes a correction, and under its own contract" {
   with_server(() => {
     slip = new_slip()
     for other in [join("bo"), slip.rita, scene.admin()] {
-      expect other.put(slip.link, correction(0.5)).status() == 403
+      expect other.put(slip.link, link_correction(0.5)).status() == 403
     }
 
-    expect anonymous().put(slip.link, correction(0.5)).status() == 401
+    expect anonymous().put(slip.link, link_correction(0.5)).status() == 401
     for path in ["{awarded_job(slip.ann)}/links/1", "/contracts/9/links/1", "{slip.job}/links/9"] {
-      expect slip.ann.put(path, correction(0.5)).status() == 404
+      expect slip.ann.put(path, link_correction(0.5)).status() == 404
     }
 
     expect slip.only_link().factor == 1 and slip.only_link().reason == "Renamed"
@@ -270,13 +253,13 @@ test "a correction has just a factor and a reason, within a proposal's limits" {
       `{"factor":0,"reason":"Tons"}`,
       `{"factor":0.1234567,"reason":"Tons"}`,
       `{"factor":1000001,"reason":"Tons"}`,
-      correction(0.5, ""),
-      correction(0.5, "🚧".repeat(501)),
+      link_correction(0.5, ""),
+      link_correction(0.5, "🚧".repeat(501)),
     ] {
       expect slip.correct(wrong) == 400 and slip.only_link() == proposed
     }
 
-    expect slip.correct(correction(1_000_000, "🚧".repeat(500))) == 204
+    expect slip.correct(link_correction(1_000_000, "🚧".repeat(500))) == 204
     expect slip.only_link().factor == 1_000_000
   })
 }
@@ -284,12 +267,17 @@ test "a correction has just a factor and a reason, within a proposal's limits" {
 test "a rejected or revoked link takes no correction" {
   with_server(() => {
     slip = new_slip()
-    decisions: List<Decision> = if each(true, false) { [:reject] } else { [:approve, :revoke] }
+    decisions: List<records.Decision> = if each(true, false) {
+      [:reject]
+    } else {
+      [:approve, :revoke]
+    }
+
     for decision in decisions { expect decide(slip.rita, slip.link, decision) == 204 }
 
     closed = slip.only_link()
-    expect slip.correct(correction(0.5)) == 409 and slip.correct(correction(1)) == 409
-    expect slip.rita.put(slip.link, correction(0.5)).status() == 403
+    expect slip.correct(link_correction(0.5)) == 409 and slip.correct(link_correction(1)) == 409
+    expect slip.rita.put(slip.link, link_correction(0.5)).status() == 403
     expect slip.only_link() == closed and closed.factor == 1
   })
 }
@@ -300,7 +288,11 @@ test "an approved link takes no correction" {
     expect decide(slip.rita, slip.link, :approve) == 204
     (approved, published) = (slip.only_link(), slip.report())
 
-    for body in [correction(0.1), correction(1, "Reworded"), correction(1, "Renamed")] {
+    for body in [
+      link_correction(0.1),
+      link_correction(1, "Reworded"),
+      link_correction(1, "Renamed"),
+    ] {
       expect slip.correct(body) == 409
       expect slip.only_link() == approved and slip.report() == published
     }
@@ -332,9 +324,9 @@ test "of a correction and an approval at once, only one is saved" {
 }
 
 // Returns the review's status, and then the correction's.
-fn Slip.race_correction_with(self, decision: Decision, version: Int?) -> List<Int> {
+fn Slip.race_correction_with(self, decision: records.Decision, version: Int?) -> List<Int> {
   race(2, at => {
-    if at == 0 { decide(@rita, @link, decision, version) } else { @correct(correction(0.5)) }
+    if at == 0 { decide(@rita, @link, decision, version) } else { @correct(link_correction(0.5)) }
   })
 }
 
@@ -342,12 +334,12 @@ fn Slip.race_correction_with(self, decision: Decision, version: Int?) -> List<In
 
 test "an approval has to name the link's current version" {
   with_server(() => {
-    slip = new_slip(scene.ledge_as_rock)
-    expect slip.correct(correction(0.1)) == 204
+    slip = new_slip(proposal(factor: 0.5))
+    expect slip.correct(link_correction(0.1)) == 204
 
     expect decide(slip.rita, slip.link, :approve, none) == 400
     for version in [1, 3, 0] {
-      refused = slip.rita.post("{slip.link}/review", scene.approval(version))
+      refused = slip.rita.post("{slip.link}/review", bodies.review(:approve, version))
       expect refused.status() == 409 and refused.contains("read it again")
     }
 
@@ -362,17 +354,17 @@ test "an approval has to name the link's current version" {
 
 test "an approved link keeps its version and reason, and closing a link needs no version" {
   with_server(() => {
-    slip = new_slip(scene.ledge_as_rock)
+    slip = new_slip(proposal(factor: 0.5))
     expect slip.only_link().version == 1 and decide(slip.rita, slip.link, :approve, 1) == 204
     expect slip.report().verdict == :another_is_lower
     expect_built(slip.report(), rock: 100, acme: 90_000, bolt: 58_000)
 
-    expect slip.correct(correction(0.5, "Reworded")) == 409
+    expect slip.correct(link_correction(0.5, "Reworded")) == 409
     expect slip.only_link().reason == "Renamed" and slip.only_link().version == 1
 
     expect decide(slip.rita, slip.link, :revoke, 2) == 409
     expect decide(slip.rita, slip.link, :revoke, none) == 204 and slip.only_link().version == 1
-    again = enter(slip.ann, "{slip.job}/links", scene.ledge_as_rock)
+    again = enter(slip.ann, "{slip.job}/links", proposal(factor: 0.5))
     expect decide(slip.rita, again, :reject, 2) == 409
     expect decide(slip.rita, again, :reject, none) == 204
   })

@@ -1,10 +1,11 @@
 // These tests find each route by themselves, so they also cover ones that are added later.
-import json
 import server/access_test { Customer }
 import server/request_search
 import server/scenarios
 import server/test_db
-import ./scene { at_version, enter, join, with_server }
+import ./bodies { at_version, link_correction, proposal }
+import ./records { Decision }
+import ./scene { decide, enter, join, with_server }
 
 with scenarios
 with Keys, keys.KeyChecks = scene.test_keys()
@@ -37,23 +38,19 @@ fn set_up_team(name: Str) -> Customer {
   expect author.delete(spare).status() == 204
 
   // The search replays these. An approval is refused the second time, but a rejection isn't.
-  ledge = `{"line":"ledge","item":"rock","reason":"Renamed"}`
-  fence = `{"line":"fence","item":"sign","reason":"Renamed"}`
-  reviews: List<(Str, List<Str>)> = [
-    (fence, ["reject"]),
-    (fence, ["approve", "revoke"]),
-    (ledge, ["approve"]),
+  (ledge, fence) = (proposal("ledge", "rock"), proposal("fence", "sign"))
+  reviews: List<(Str, List<Decision>)> = [
+    (fence, [:reject]),
+    (fence, [:approve, :revoke]),
+    (ledge, [:approve]),
   ]
-  for (proposal, decisions) in reviews {
-    link = enter(author, "{job}/links", proposal)
-    for decision in decisions {
-      review = json.object().put("decision", decision).put("version", 1).finish()
-      expect reviewer.post("{link}/review", review).status() == 204
-    }
+  for (proposed, decisions) in reviews {
+    link = enter(author, "{job}/links", proposed)
+    for decision in decisions { expect decide(reviewer, link, decision) == 204 }
   }
 
   pending = enter(author, "{job}/links", fence)
-  expect author.put(pending, `{"factor":2,"reason":"Two signs to a fence"}`).status() == 204
+  expect author.put(pending, link_correction(2, "Two signs to a fence")).status() == 204
   expect author.get("{job}/report").status() == 200
 
   author_id = author.get(job).int_at("entered_by")

@@ -1,8 +1,7 @@
 import keys
 import server/scenarios { anonymous }
-import ./scene {
-  at_version, awarded_job, final_payment, finished_job, first_payment, join, race, with_server,
-}
+import ./bodies { at_version }
+import ./scene { awarded_job, final_payment, finished_job, first_payment, join, race, with_server }
 
 with scenarios
 with Keys, keys.KeyChecks = scene.test_keys()

@@ -5,7 +5,7 @@ import ./amounts { Factor, LineQuantity, PaidAmount, QuantityChange, UnitPrice }
 import ./model
 import ./pricing { Bid }
 import ./report { Ledger }
-import ./work { Line, Link }
+import ./work { Line, Link, LinkStatus }
 
 // ## What's sent
 
@@ -48,6 +48,15 @@ pub PaymentSheet is Json
 
 pub data Proposal { line: Text, item: Text, factor: Factor, reason: Text = "Renamed" }
 pub Proposal is Json
+
+pub table Decision | before: LinkStatus | after: LinkStatus {
+  approve          | :pending           | :approved
+  reject           | :pending           | :rejected
+  revoke           | :approved          | :revoked
+}
+
+pub data Review { decision: Decision, version: Int? }
+pub Review is Json
 
 // ## What's kept
 

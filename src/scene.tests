@@ -6,10 +6,10 @@ import server/db { Schema }
 import server/scenarios { Reply, TestClient, anonymous, as_user }
 import server/test_db
 import ./access { Role }
-import ./amounts { Money, Quantity }
+import ./bodies { payment }
 import ./database
 import ./main
-import ./records { Paid, PaymentSheet }
+import ./records { Decision }
 
 const admin_token: Str = "the admin's token for tests"
 
@@ -31,6 +31,25 @@ pub fn join(name: Str, role: Role = :volunteer) -> TestClient {
 }
 
 pub fn with_server(scene: fn()) { test_db.run(main.main, database.Migrations.steps, scene) }
+
+// Posts a document, and returns its path.
+pub fn enter(client: TestClient, path: Str, body: Str) -> Text {
+  reply = client.post(path, body)
+  expect reply.status() == 201
+  "{path}/{reply.int_at("id")}"
+}
+
+// Reads a document, in the form that its correction takes.
+pub fn read_copy(path: Str) -> json.Tree {
+  var document = json.decode<json.Tree>(anonymous().get(path).body)
+  for field in ["id", "entered_by"] { _ = document.remove(field) }
+  document
+}
+
+// Sends a review of the link at that path, and returns its status.
+pub fn decide(client: TestClient, link: Str, decision: Decision, version: Int? = 1) -> Int {
+  client.post("{link}/review", bodies.review(decision, version)).status()
+}
 
 // Makes `count` requests at once, and returns their results in order. The whole test is run again
 // for each order of their steps that's tried, with no faults.
@@ -58,23 +77,6 @@ pub const elm_street: Str = """
     \{"code": "rock", "description": "Rock excavation", "unit": "CY", "quantity": 10},
     \{"code": "sign", "description": "Signs", "unit": "EA", "quantity": 4}]}
   """
-
-// Posts a document, and returns its path.
-pub fn enter(client: TestClient, path: Str, body: Str) -> Text {
-  reply = client.post(path, body)
-  expect reply.status() == 201
-  "{path}/{reply.int_at("id")}"
-}
-
-// Makes a document's body into a correction of that version.
-pub fn at_version(version: Int, body: Str) -> Text { "\{\"version\": {version}, {body[1..]}" }
-
-// Reads a document, in the form that its correction takes.
-pub fn read_copy(path: Str) -> json.Tree {
-  var document = json.decode<json.Tree>(anonymous().get(path).body)
-  for field in ["id", "entered_by"] { _ = document.remove(field) }
-  document
-}
 
 pub const acme_bid: Str = """
   \{"bidder": "Acme", "is_winner": true, "prices": [\{"code": "pipe", "unit_price": 40},
@@ -142,17 +144,6 @@ pub fn job_with(client: TestClient, bids: [Str]) -> Text {
   job
 }
 
-// Each of `lines` is a code, a quantity and an amount.
-pub fn payment(number: Int, lines: [(Str, Int, Int)], is_final: Bool = false) -> Text {
-  paid = lines.map(((code, quantity, amount)) => Paid {
-    code,
-    quantity: Quantity(quantity),
-    amount: Money(amount),
-  })
-
-  json.encode(PaymentSheet { number, is_final, lines: paid })
-}
-
 // The rock is taken off, and comes back as ledge, which is measured in tons.
 pub const tons_of_ledge: Str = """
   \{"number": 1, "date": "2027-04-01", "reason": "Site conditions", "added": [
@@ -170,13 +161,6 @@ pub fn ledge_job(client: TestClient) -> Text {
 // That job's only payment.
 pub fn pipe_and_ledge() -> Text {
   payment(1, [("pipe", 1000, 40_000), ("ledge", 200, 55_000)], is_final: true)
-}
-
-// Once this link is approved, Bolt is lower.
-pub const ledge_as_rock: Str = `{"line":"ledge","item":"rock","factor":0.5,"reason":"Renamed"}`
-
-pub fn approval(version: Int = 1) -> Text {
-  json.object().put("decision", "approve").put("version", version).finish()
 }
 
 pub fn expect_no_results(shown: Reply) {

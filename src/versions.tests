@@ -3,7 +3,8 @@ import json { Json }
 import keys
 import server/scenarios { TestClient, anonymous }
 import ./amounts { Ratio }
-import ./scene { at_version, bolt_bid, enter, join, read_copy, race, with_server }
+import ./bodies { at_version, link_correction, proposal }
+import ./scene { bolt_bid, decide, enter, join, race, read_copy, with_server }
 import ./work { LinkStatus }
 
 with scenarios
@@ -25,7 +26,7 @@ test "an approved link always has the factor and reason that its approver read" 
   with_server(() => {
     (ann, rita) = (join("ann"), join("rita", :reviewer))
     links = "{scene.ledge_job(ann)}/links"
-    var link = enter(ann, links, scene.ledge_as_rock)
+    var link = enter(ann, links, proposal(factor: 0.5))
     var ritas_copy = latest_link(rita), approved: LinkCopy? = none
 
     for at, step in steps + [LinkStep.approve] {
@@ -35,22 +36,16 @@ test "an approved link always has the factor and reason that its approver read" 
         :new_factor | :new_reason => {
           factor = if step == :new_factor { Ratio(at + 1) } else { before.factor }
           reason = if step == :new_reason { "Reason {at}" } else { copy before.reason }
-          _ = ann.put(link, json.object().put("factor", factor).put("reason", reason).finish())
+          _ = ann.put(link, link_correction(factor, reason))
         }
         :approve => {
-          reply = rita.post("{link}/review", scene.approval(ritas_copy.version))
-          if ritas_copy == before and approved is none { expect reply.status() == 204 }
-          if reply.status() == 204 { approved = ritas_copy }
+          status = decide(rita, link, :approve, ritas_copy.version)
+          if ritas_copy == before and approved is none { expect status == 204 }
+          if status == 204 { approved = ritas_copy }
         }
         :start_over => {
-          decision = if approved is none {
-            `{"decision":"reject"}`
-          } else {
-            `{"decision":"revoke"}`
-          }
-
-          expect rita.post("{link}/review", decision).status() == 204
-          link = enter(ann, links, scene.ledge_as_rock)
+          expect decide(rita, link, if approved is none { :reject } else { :revoke }, none) == 204
+          link = enter(ann, links, proposal(factor: 0.5))
           ritas_copy = latest_link(rita)
           approved = none
         }
@@ -77,8 +72,8 @@ fn new_job(losing_bid: Str = bolt_bid) -> Job {
   bid = enter(ann, "{path}/bids", losing_bid)
   order = enter(ann, "{path}/change-orders", scene.tons_of_ledge)
   payment = enter(ann, "{path}/payments", scene.pipe_and_ledge())
-  link = enter(ann, "{path}/links", scene.ledge_as_rock)
-  expect rita.post("{link}/review", scene.approval()).status() == 204
+  link = enter(ann, "{path}/links", proposal(factor: 0.5))
+  expect decide(rita, link, :approve) == 204
   Job { ann, rita, path, bid, order, payment }
 }
 

@@ -5,16 +5,17 @@ import json { Json }
 import random { Rng }
 import server/scenarios { TestClient, anonymous }
 import ./amounts { Factor, LineQuantity }
+import ./bodies { at_version }
 import ./forecast { Forecast }
 import ./forecast_model
 import ./model
 import ./records {
-  BidSheet, Changed, ContractSheet, Entered, OrderSheet, Paid, PaymentSheet, Priced, Proposal,
-  Records, SheetLine,
+  BidSheet, Changed, ContractSheet, Decision, Entered, OrderSheet, Paid, PaymentSheet, Priced,
+  Proposal, Records, Review, SheetLine,
 }
 import ./report { Ledger, Report }
 import ./samples { some_amount, some_factor, some_price, some_quantity }
-import ./scene { at_version, enter, join }
+import ./scene { enter, join }
 import ./work { Link, LinkStatus }
 
 // ## Random documents
@@ -238,16 +239,10 @@ fn Walk.correct_link(edit self, by: Int, edit next: Records) -> Request? {
     kind: "link",
     verb: :put,
     path: "/links/{id}",
-    body: json.object().put("factor", link.content.factor).put("reason", "Corrected").finish(),
+    body: bodies.link_correction(link.content.factor, "Corrected"),
     is_allowed: link.by == by,
     is_timely: link.content.status == :pending,
   }
-}
-
-table Decision | before: LinkStatus | after: LinkStatus {
-  approve      | :pending           | :approved
-  reject       | :pending           | :rejected
-  revoke       | :approved          | :revoked
 }
 
 fn Walk.review(edit self, by: Int, edit next: Records) -> Request? {
@@ -262,7 +257,7 @@ fn Walk.review(edit self, by: Int, edit next: Records) -> Request? {
     kind: decision.name,
     verb: :review,
     path: "/links/{link.id}/review",
-    body: json.object().put("decision", decision.name).put("version", link.version).finish(),
+    body: json.encode(Review { decision, version: link.version }),
     is_allowed: @team[by].is_reviewer
       and not (is_timely and decision == :approve and link.by == by),
     is_timely,
