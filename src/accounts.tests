@@ -2,6 +2,7 @@ import keys
 import tasks
 import server/scenarios { TestClient, anonymous, wait }
 import ./bodies { proposal }
+import ./elm
 import ./scene { admin, decide, enter, join, race, with_server }
 
 with scenarios
@@ -24,14 +25,14 @@ test "someone whose token is revoked can enter nothing more" {
     expect ann.get("/accounts").status() == 403
     expect admin().get("/accounts").json_at("items.1") == `{"id":2,"name":"ann","role":"volunteer"}`
     expect admin().delete("/accounts/2/token").status() == 204
-    expect ann.post("/contracts", scene.elm_street).status() == 401
+    expect ann.post("/contracts", elm.contract).status() == 401
   })
 }
 
 test "an approval that's still arriving when its reviewer's token is revoked isn't saved" {
   with_server(() => {
     (ann, rita) = (join("ann"), join("rita", :reviewer))
-    job = scene.finished_job(ann)
+    job = elm.finished_job(ann)
     link = enter(ann, "{job}/links", proposal())
     before = anonymous().get("{job}/report").body
 

@@ -1,7 +1,8 @@
 import keys
 import server/scenarios { anonymous }
 import ./bodies { at_version }
-import ./scene { acme_bid, awarded_job, bolt_bid, elm_street, enter, join, race, with_server }
+import ./elm
+import ./scene { enter, join, race, with_server }
 
 with scenarios
 with Keys, keys.KeyChecks = scene.test_keys()
@@ -9,15 +10,15 @@ with Keys, keys.KeyChecks = scene.test_keys()
 test "a bid prices the sheet's items, and is entered once" {
   with_server(() => {
     ann = join("ann")
-    job = awarded_job(ann)
+    job = elm.awarded_job(ann)
     expect anonymous().get("{job}/bids").text_at("1.bidder") == "Bolt"
     expect anonymous().get("{job}/bids/2").json_at("prices.1")
       == `{"code":"rock","unit_price":80.00000}`
 
-    expect ann.post("{job}/bids", bolt_bid.replace("Bolt", "BOLT")).status() == 409
+    expect ann.post("{job}/bids", elm.bolt_bid.replace("Bolt", "BOLT")).status() == 409
     expect ann.post("{job}/bids", `{"bidder":"Cole","prices":[]}`).status() == 400
     for code in ["pipe", "gold"] {
-      refused = ann.post("{job}/bids", bolt_bid.replace("Bolt", "Cole").replace("rock", code))
+      refused = ann.post("{job}/bids", elm.bolt_bid.replace("Bolt", "Cole").replace("rock", code))
       expect refused.status() == 400 and refused.text_at("field") == "prices[1].code"
     }
   })
@@ -26,12 +27,13 @@ test "a bid prices the sheet's items, and is entered once" {
 test "a bid is corrected or deleted by its author or a reviewer, under its own contract" {
   with_server(() => {
     (ann, bo, rita) = (join("ann"), join("bo"), join("rita", :reviewer))
-    bid = "{awarded_job(ann)}/bids/2"
-    other = enter(ann, "/contracts", elm_street.replace("27-01", "27-02"))
-    expect ann.put("{other}/bids/2", at_version(1, bolt_bid)).status() == 404
-    expect bo.put(bid, at_version(1, bolt_bid)).status() == 403 and bo.delete(bid).status() == 403
+    bid = "{elm.awarded_job(ann)}/bids/2"
+    other = enter(ann, "/contracts", elm.contract.replace("27-01", "27-02"))
+    expect ann.put("{other}/bids/2", at_version(1, elm.bolt_bid)).status() == 404
+    expect bo.put(bid, at_version(1, elm.bolt_bid)).status() == 403
+      and bo.delete(bid).status() == 403
 
-    expect ann.put(bid, at_version(1, bolt_bid.replace("80", "85.125"))).status() == 204
+    expect ann.put(bid, at_version(1, elm.bolt_bid.replace("80", "85.125"))).status() == 204
     expect bo.get(bid).json_at("prices.1.unit_price") == "85.12500"
     expect rita.delete(bid).status() == 204 and bo.get(bid).status() == 404
   })
@@ -40,9 +42,9 @@ test "a bid is corrected or deleted by its author or a reviewer, under its own c
 test "correcting the sheet keeps its bids, and can't drop an item that has a price" {
   with_server(() => {
     ann = join("ann")
-    job = awarded_job(ann)
-    expect ann.put(job, at_version(1, elm_street.replace("1000", "1100"))).status() == 204
-    expect ann.put(job, at_version(2, elm_street.replace(`"sign"`, `"post"`)))
+    job = elm.awarded_job(ann)
+    expect ann.put(job, at_version(1, elm.contract.replace("1000", "1100"))).status() == 204
+    expect ann.put(job, at_version(2, elm.contract.replace(`"sign"`, `"post"`)))
       .contains("can't be removed")
     expect ann.delete(job).status() == 409
     expect ann.get("{job}/bids/1").int_at("prices.size") == 3
@@ -52,9 +54,11 @@ test "correcting the sheet keeps its bids, and can't drop an item that has a pri
 test "when two volunteers each enter a winner at once, only one is saved" {
   with_server(() => {
     people = [join("ann"), join("bo")]
-    job = enter(people[0], "/contracts", elm_street)
-    statuses =
-      race(2, at => people[at].post("{job}/bids", acme_bid.replace("Acme", "Firm {at}")).status())
+    job = enter(people[0], "/contracts", elm.contract)
+    statuses = race(
+      2,
+      at => people[at].post("{job}/bids", elm.acme_bid.replace("Acme", "Firm {at}")).status(),
+    )
     expect statuses.sorted() == [201, 409]
   })
 }
@@ -62,15 +66,16 @@ test "when two volunteers each enter a winner at once, only one is saved" {
 test "a correction can't leave out whether a bid won, but can say that it didn't" {
   with_server(() => {
     ann = join("ann")
-    job = awarded_job(ann)
+    job = elm.awarded_job(ann)
     published = anonymous().get("{job}/report").body
 
-    partial = acme_bid.replace(`"is_winner": true,`, "")
+    partial = elm.acme_bid.replace(`"is_winner": true,`, "")
     refused = ann.put("{job}/bids/1", at_version(1, partial))
     expect anonymous().get("{job}/report").body == published
     expect refused.status() == 400 and refused.text_at("field") == "is_winner"
 
-    expect ann.put("{job}/bids/1", at_version(1, acme_bid.replace("true", "false"))).status() == 204
+    expect ann.put("{job}/bids/1", at_version(1, elm.acme_bid.replace("true", "false"))).status()
+      == 204
     expect anonymous().get("{job}/report").text_at("code") == "no_winner"
 
     new = enter(ann, "{job}/bids", partial.replace("Acme", "Cole"))

@@ -1,7 +1,9 @@
 import keys
 import server/scenarios { anonymous }
+import ./ash
 import ./bodies { at_version }
-import ./scene { awarded_job, bolt_bid, elm_street, enter, join, ledge_order, with_server }
+import ./elm
+import ./scene { enter, join, with_server }
 
 with scenarios
 with Keys, keys.KeyChecks = scene.test_keys()
@@ -9,22 +11,23 @@ with Keys, keys.KeyChecks = scene.test_keys()
 test "a change order adds lines and changes others, and leaves the bid sheet alone" {
   with_server(() => {
     ann = join("ann")
-    job = awarded_job(ann)
+    job = elm.awarded_job(ann)
     orders = "{job}/change-orders"
-    expect ann.post(orders, ledge_order.replace(`"fence"`, `"sign"`)).text_at("field")
+    expect ann.post(orders, elm.ledge_order.replace(`"fence"`, `"sign"`)).text_at("field")
       == "added[1].code"
-    expect ann.post(orders, ledge_order.replace(`"pipe"`, `"gold"`)).text_at("field")
+    expect ann.post(orders, elm.ledge_order.replace(`"pipe"`, `"gold"`)).text_at("field")
       == "changed[0].code"
 
-    shown = anonymous().get(enter(ann, orders, ledge_order))
+    shown = anonymous().get(enter(ann, orders, elm.ledge_order))
     expect shown.text_at("added.1.code") == "fence"
     expect shown.json_at("changed.0.quantity_change") == "-100.0000"
-    expect ann.post(orders, ledge_order).status() == 409
+    expect ann.post(orders, elm.ledge_order).status() == 409
     expect anonymous().get(orders).int_at("size") == 1
 
     expect ann.get(job).int_at("items.size") == 3
-    expect ann.put("{job}/bids/2", at_version(1, bolt_bid.replace("rock", "ledge"))).status() == 400
-    expect ann.put(job, at_version(1, elm_street)).status() == 204
+    expect ann.put("{job}/bids/2", at_version(1, elm.bolt_bid.replace("rock", "ledge"))).status()
+      == 400
+    expect ann.put(job, at_version(1, elm.contract)).status() == 204
     expect ann.get("{orders}/{shown.int_at("id")}").int_at("added.size") == 2
   })
 }
@@ -32,16 +35,17 @@ test "a change order adds lines and changes others, and leaves the bid sheet alo
 test "a change order can be corrected, and deleted once nothing names its lines" {
   with_server(() => {
     (ann, bo) = (join("ann"), join("bo"))
-    orders = "{awarded_job(ann)}/change-orders"
-    first = enter(ann, orders, ledge_order)
+    orders = "{elm.awarded_job(ann)}/change-orders"
+    first = enter(ann, orders, elm.ledge_order)
     second = enter(
       bo,
       orders,
       `{"number":2,"date":"2027-05-01","reason":"Fuel","changed":[{"code":"ledge","unit_price":9}]}`,
     )
-    expect bo.put(first, at_version(1, ledge_order)).status() == 403
+    expect bo.put(first, at_version(1, elm.ledge_order)).status() == 403
       and bo.delete(first).status() == 403
-    expect ann.put(first, at_version(1, ledge_order.replace(`"fence"`, `"gate"`))).status() == 204
+    expect ann.put(first, at_version(1, elm.ledge_order.replace(`"fence"`, `"gate"`))).status()
+      == 204
     expect ann.get(first).text_at("added.1.code") == "gate"
 
     expect ann.delete(first).status() == 409
@@ -51,24 +55,23 @@ test "a change order can be corrected, and deleted once nothing names its lines"
 
 test "a correction can't leave out an order's lines, but can send none" {
   with_server(() => {
-    ann = join("ann")
-    job = scene.ledge_job(ann)
-    order = "{job}/change-orders/1"
+    job = ash.ledge_job()
+    order = "{job.path}/change-orders/1"
     for field in ["added", "changed"] {
       var partial = scene.read_copy(order)
       _ = partial.remove(field)
-      refused = ann.put(order, partial.json())
-      expect ann.get("{job}/forecast").json_at("expected.paid") == "95000.00"
+      refused = job.ann.put(order, partial.json())
+      expect job.get_forecast().json_at("expected.paid") == "95000.00"
       expect refused.status() == 400 and refused.text_at("field") == field
-      expect ann.get(order).int_at("version") == 1
+      expect job.ann.get(order).int_at("version") == 1
     }
 
     emptied = `{"version":1,"number":1,"date":"2027-04-02","reason":"Void","added":[],"changed":[]}`
-    expect ann.put(order, emptied).status() == 204
-    expect ann.get("{job}/forecast").json_at("expected.paid") == "45000.00"
+    expect job.ann.put(order, emptied).status() == 204
+    expect job.get_forecast().json_at("expected.paid") == "45000.00"
 
-    new = ann.get(
-      enter(ann, "{job}/change-orders", `{"number":2,"date":"2027-05-01","reason":"Rain"}`)
+    new = job.ann.get(
+      job.enter("change-orders", `{"number":2,"date":"2027-05-01","reason":"Rain"}`)
     )
     expect new.json_at("added") == "[]" and new.json_at("changed") == "[]"
   })

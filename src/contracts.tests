@@ -1,7 +1,8 @@
 import keys
 import server/scenarios { anonymous }
 import ./bodies { at_version }
-import ./scene { elm_street, enter, join, with_server }
+import ./elm
+import ./scene { enter, join, with_server }
 
 with scenarios
 with Keys, keys.KeyChecks = scene.test_keys()
@@ -9,10 +10,12 @@ with Keys, keys.KeyChecks = scene.test_keys()
 test "a volunteer enters a contract once, and anyone can read it" {
   with_server(() => {
     ann = join("ann")
-    expect anonymous().post("/contracts", elm_street).status() == 401
-    job = enter(ann, "/contracts", elm_street)
-    expect ann.post("/contracts", elm_street.replace("Springfield", "SPRINGFIELD")).status() == 409
-    expect ann.post("/contracts", elm_street.replace("Springfield", "Springfield ")).status() == 400
+    expect anonymous().post("/contracts", elm.contract).status() == 401
+    job = enter(ann, "/contracts", elm.contract)
+    expect ann.post("/contracts", elm.contract.replace("Springfield", "SPRINGFIELD")).status()
+      == 409
+    expect ann.post("/contracts", elm.contract.replace("Springfield", "Springfield ")).status()
+      == 400
 
     expect anonymous().get(job).text_at("items.1.description") == "Rock excavation"
     expect anonymous().get("/contracts?agency=springfield").int_at("items.size") == 1
@@ -24,10 +27,10 @@ test "a volunteer enters a contract once, and anyone can read it" {
 test "a sheet with a bad item saves nothing, and the reply says which" {
   with_server(() => {
     ann = join("ann")
-    twice = ann.post("/contracts", elm_street.replace(`"sign"`, `"pipe"`))
+    twice = ann.post("/contracts", elm.contract.replace(`"sign"`, `"pipe"`))
     expect twice.status() == 400 and twice.text_at("field") == "items[2].code"
     for quantity in ["-1", "0.00001", "1000000001"] {
-      expect ann.post("/contracts", elm_street.replace("1000", quantity)).status() == 400
+      expect ann.post("/contracts", elm.contract.replace("1000", quantity)).status() == 400
     }
 
     expect ann.post("/contracts", `{"agency":"A","number":"1","title":"T","items":[]}`).status()
@@ -39,8 +42,8 @@ test "a sheet with a bad item saves nothing, and the reply says which" {
 test "a contract is corrected or deleted by its author or a reviewer" {
   with_server(() => {
     (ann, bo, rita) = (join("ann"), join("bo"), join("rita", :reviewer))
-    job = enter(ann, "/contracts", elm_street)
-    corrected = elm_street.replace(`"sign"`, `"post"`).replace("Elm", "Oak")
+    job = enter(ann, "/contracts", elm.contract)
+    corrected = elm.contract.replace(`"sign"`, `"post"`).replace("Elm", "Oak")
     expect bo.put(job, at_version(1, corrected)).status() == 403 and bo.delete(job).status() == 403
     expect ann.put(job, at_version(1, corrected)).status() == 204
 

@@ -6,8 +6,9 @@ import sql
 import server/scenarios
 import server/test_db
 import ./bodies { at_version, payment, proposal }
+import ./elm
 import ./main
-import ./scene { decide, enter, finished_job, join, with_server }
+import ./scene { decide, enter, join, with_server }
 
 with scenarios
 with Keys, keys.KeyChecks = scene.test_keys()
@@ -34,7 +35,7 @@ test "Postgres itself only lets another reviewer approve a link, and one for eac
   with_server(() => {
     // Their accounts are 2, 3 and 4.
     (ann, rita, _) = (join("ann"), join("rita", :reviewer), join("ravi", :reviewer))
-    job = finished_job(ann)
+    job = elm.finished_job(ann)
     for item in ["rock", "pipe"] { _ = enter(rita, "{job}/links", proposal("ledge", item)) }
 
     expect not can_set_link(1, "approved", none, none)
@@ -53,7 +54,7 @@ test "Postgres itself records who approves a link, and never lets that change" {
   with_server(() => {
     // Their accounts are 2, 3 and 4.
     (ann, _, _) = (join("ann"), join("rita", :reviewer), join("rob", :reviewer))
-    _ = enter(ann, "{finished_job(ann)}/links", proposal())
+    _ = enter(ann, "{elm.finished_job(ann)}/links", proposal())
 
     expect not can_set_link(1, "rejected", 3, 3)
     expect not can_set_link(1, "approved", 3, none) and not can_set_link(1, "approved", 3, 4)
@@ -69,7 +70,7 @@ test "Postgres itself records who approves a link, and never lets that change" {
 test "Postgres itself only corrects a link while it's pending, and as its next version" {
   with_server(() => {
     (ann, _) = (join("ann"), join("rita", :reviewer))  // Their accounts are 2 and 3.
-    job = finished_job(ann)
+    job = elm.finished_job(ann)
     for _ in 0..2 { _ = enter(ann, "{job}/links", proposal()) }
 
     expect not is_saved("update link set factor = 2")
@@ -106,7 +107,7 @@ fn expect_takes_no_correction(id: Int) {
 test "Postgres itself never lets a link's line, item or proposer change" {
   with_server(() => {
     (ann, _) = (join("ann"), join("bo"))  // Their accounts are 2 and 3.
-    _ = enter(ann, "{finished_job(ann)}/links", proposal())
+    _ = enter(ann, "{elm.finished_job(ann)}/links", proposal())
 
     expect not is_saved("update link set line = 'fence'")
     expect not is_saved("update link set item = 'pipe'")
@@ -126,7 +127,7 @@ fn can_add_link(line: Str, item: Str, status: Str, reviewed_by: Int?) -> Bool {
 
 test "Postgres itself only takes a pending link, from an added line to a bid item" {
   with_server(() => {
-    _ = finished_job(join("ann"))
+    _ = elm.finished_job(join("ann"))
     expect can_add_link("ledge", "rock", "pending", none)
     expect not can_add_link("ledge", "rock", "approved", 1)
     expect not can_add_link("pipe", "rock", "pending", none)
@@ -136,7 +137,7 @@ test "Postgres itself only takes a pending link, from an added line to a bid ite
 
 test "Postgres itself refuses a second winner" {
   with_server(() => {
-    _ = finished_job(join("ann"))
+    _ = elm.finished_job(join("ann"))
     expect not is_saved("update bid set version = 2, is_winner = true where bidder = 'Bolt'")
     expect is_saved("update bid set version = 2, is_winner = false where bidder = 'Acme'")
     expect is_saved("update bid set version = 2, is_winner = true where bidder = 'Bolt'")
@@ -145,7 +146,7 @@ test "Postgres itself refuses a second winner" {
 
 test "Postgres itself only changes a document into its next version" {
   with_server(() => {
-    _ = finished_job(join("ann"))
+    _ = elm.finished_job(join("ann"))
     for (version, is_next) in [(1, false), (3, false), (2, true), (2, false), (1, false)] {
       expect is_saved("update contract set title = 'Oak Street', version = {version}") == is_next
       expect is_saved("update bid set bidder = bidder || '!', version = {version}") == is_next

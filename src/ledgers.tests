@@ -1,12 +1,11 @@
 import keys
 import sim
 import server/scenarios { Reply, anonymous, kill, start }
-import ./bodies { at_version, payment, proposal }
+import ./ash
 
-import ./scene {
-  awarded_job, bolt_bid, decide, elm_street, enter, expect_no_results, finished_job, first_payment,
-  job_with, join, race, winning_bid, with_server,
-}
+import ./bodies { at_version, payment, proposal }
+import ./elm
+import ./scene { decide, enter, expect_no_results, join, race, with_server }
 import ./walk
 
 with scenarios
@@ -14,7 +13,7 @@ with Keys, keys.KeyChecks = scene.test_keys()
 
 test "anyone can read a finished job's report, even after a restart" {
   with_server(() => {
-    job = finished_job(join("ann"))
+    job = elm.finished_job(join("ann"))
     kill()
     start([])
 
@@ -37,11 +36,11 @@ test "anyone can read a finished job's report, even after a restart" {
 test "a report has nothing from another contract" {
   with_server(() => {
     ann = join("ann")
-    job = finished_job(ann)
+    job = elm.finished_job(ann)
     before = ann.get("{job}/report").body
-    other = enter(ann, "/contracts", elm_street.replace("27-01", "27-02"))
-    _ = enter(ann, "{other}/bids", bolt_bid)
-    _ = enter(ann, "{other}/payments", first_payment)
+    other = enter(ann, "/contracts", elm.contract.replace("27-01", "27-02"))
+    _ = enter(ann, "{other}/bids", elm.bolt_bid)
+    _ = enter(ann, "{other}/payments", elm.first_payment)
     expect ann.get("{job}/report").body == before
     expect ann.get("{other}/report").text_at("code") == "no_winner"
     expect ann.get("/contracts/99/report").status() == 404
@@ -51,8 +50,8 @@ test "a report has nothing from another contract" {
 test "there's no verdict until every payment up to the final one is entered" {
   with_server(() => {
     ann = join("ann")
-    job = awarded_job(ann)
-    _ = enter(ann, "{job}/payments", first_payment)
+    job = elm.awarded_job(ann)
+    _ = enter(ann, "{job}/payments", elm.first_payment)
     expect ann.get("{job}/report").text_at("verdict") == "too_early"
     _ = enter(ann, "{job}/payments", payment(3, [], is_final: true))
     expect ann.get("{job}/report").text_at("verdict") == "too_early"
@@ -64,14 +63,15 @@ test "there's no verdict until every payment up to the final one is entered" {
 test "a change that would make a line too large to price is refused" {
   with_server(() => {
     ann = join("ann")
-    job = awarded_job(ann)
-    expect ann.put("{job}/bids/2", at_version(1, bolt_bid.replace("50", "10000000000")))
+    job = elm.awarded_job(ann)
+    expect ann.put("{job}/bids/2", at_version(1, elm.bolt_bid.replace("50", "10000000000")))
         .text_at("field")
       == "line pipe"
-    expect ann.put("{job}/bids/2", at_version(1, bolt_bid.replace("80", "10000000000"))).status()
+    expect ann.put("{job}/bids/2", at_version(1, elm.bolt_bid.replace("80", "10000000000")))
+        .status()
       == 204
     expect ann.post("{job}/payments", payment(1, [("rock", 101, 1)])).status() == 409
-    expect ann.put(job, at_version(1, elm_street.replace(": 10}", ": 101}"))).status() == 409
+    expect ann.put(job, at_version(1, elm.contract.replace(": 10}", ": 101}"))).status() == 409
     expect ann.get("{job}/report").status() == 200
   })
 }
@@ -79,7 +79,7 @@ test "a change that would make a line too large to price is refused" {
 test "corrections can't take a quantity below zero, even if they're entered at once" {
   with_server(() => {
     people = [join("ann"), join("bo")]
-    job = awarded_job(people[0])
+    job = elm.awarded_job(people[0])
     first = enter(people[0], "{job}/payments", payment(1, [("rock", 10, 1)]))
     statuses =
       race(2, at => people[at].post("{job}/payments", payment(2 + at, [("rock", -6, 1)])).status())
@@ -101,10 +101,10 @@ test "the report and the forecast follow the documents through corrections, dele
 test "a report that's read during a correction has all of it or none" {
   with_server(() => {
     ann = join("ann")
-    job = finished_job(ann)
+    job = elm.finished_job(ann)
 
     // The amounts and `is_final` are read by different statements.
-    corrected = scene.final_payment.replace("3000", "3100").replace("true", "false")
+    corrected = elm.final_payment.replace("3000", "3100").replace("true", "false")
     scene.expect_all_or_none(anonymous(), "{job}/report", () => {
       ann.put("{job}/payments/2", at_version(1, corrected))
     })
@@ -114,11 +114,11 @@ test "a report that's read during a correction has all of it or none" {
 test "a link and a price that are only too large together can't both be saved" {
   with_server(() => {
     (ann, rita) = (join("ann"), join("rita", :reviewer))
-    job = finished_job(ann)
+    job = elm.finished_job(ann)
     link = enter(ann, "{job}/links", proposal(factor: 1_000_000))
     statuses = race(2, at => {
       if at == 0 {
-        return ann.put("{job}/bids/2", at_version(1, bolt_bid.replace("80", "80000"))).status()
+        return ann.put("{job}/bids/2", at_version(1, elm.bolt_bid.replace("80", "80000"))).status()
       }
 
       decide(rita, link, :approve)
@@ -137,21 +137,20 @@ fn of_both_bids(shown: Reply, field: Str) -> (Text, Text) {
 
 test "a job that's built as estimated is never reported as an upset" {
   with_server(() => {
-    ann = join("ann")
-    job = job_with(ann, [winning_bid, bolt_bid])
-    unpaid = anonymous().get("{job}/report")
+    job = ash.awarded_job()
+    unpaid = job.get_report()
     expect_no_results(unpaid)
     expect unpaid.json_at("award") == "45000.00" and unpaid.json_at("paid") == "0.00"
     expect of_both_bids(unpaid, "rank_as_bid") == ("1", "2")
 
-    _ = enter(ann, "{job}/payments", payment(1, [("rock", 10, 5000), ("pipe", 100, 4000)]))
-    begun = anonymous().get("{job}/report")
+    _ = job.enter("payments", payment(1, [("rock", 10, 5000), ("pipe", 100, 4000)]))
+    begun = job.get_report()
     expect_no_results(begun)
     expect begun.json_at("paid") == "9000.00"
     expect of_both_bids(begun, "as_built") == ("9000.00", "5800.00")
 
-    _ = enter(ann, "{job}/payments", payment(2, [("pipe", 900, 36_000)], is_final: true))
-    finished = anonymous().get("{job}/report")
+    _ = job.enter("payments", payment(2, [("pipe", 900, 36_000)], is_final: true))
+    finished = job.get_report()
     expect finished.text_at("verdict") == "winner_is_lowest"
     expect finished.json_at("ranking_changed") == "false" and finished.json_at("upsets") == "[]"
     expect finished.json_at("overrun") == "0.00"
@@ -162,13 +161,12 @@ test "a job that's built as estimated is never reported as an upset" {
 
 test "the results come with the last missing payment, and go again if it's removed" {
   with_server(() => {
-    ann = join("ann")
-    job = job_with(ann, [winning_bid, bolt_bid])
-    _ = enter(ann, "{job}/payments", payment(2, [("rock", 90, 45_000)], is_final: true))
-    expect_no_results(anonymous().get("{job}/report"))
+    job = ash.awarded_job()
+    _ = job.enter("payments", payment(2, [("rock", 90, 45_000)], is_final: true))
+    expect_no_results(job.get_report())
 
-    first = enter(ann, "{job}/payments", payment(1, [("pipe", 1000, 40_000), ("rock", 10, 5000)]))
-    shown = anonymous().get("{job}/report")
+    first = job.enter("payments", payment(1, [("pipe", 1000, 40_000), ("rock", 10, 5000)]))
+    shown = job.get_report()
     expect shown.text_at("verdict") == "another_is_lower"
     expect of_both_bids(shown, "as_built") == ("90000.00", "58000.00")
     expect of_both_bids(shown, "rank_as_built") == ("2", "1")
@@ -177,19 +175,18 @@ test "the results come with the last missing payment, and go again if it's remov
     expect shown.json_at("overrun") == "45000.00"
     expect shown.json_at("overrun_parts") == `{"quantity":45000.00,"price":0.00,"new_work":0.00}`
 
-    expect ann.delete(first).status() == 204
-    expect_no_results(anonymous().get("{job}/report"))
+    expect job.ann.delete(first).status() == 204
+    expect_no_results(job.get_report())
   })
 }
 
 test "a finished job has all of its results, even with nothing to compare" {
   with_server(() => {
-    ann = join("ann")
-    job = job_with(ann, [winning_bid])
+    job = ash.awarded_job([ash.acme_bid])
     whole_job = payment(1, [("pipe", 1000, 41_000), ("rock", 10, 5000)], is_final: true)
-    _ = enter(ann, "{job}/payments", whole_job)
+    _ = job.enter("payments", whole_job)
 
-    shown = anonymous().get("{job}/report")
+    shown = job.get_report()
     expect shown.text_at("verdict") == "nothing_to_compare"
     expect shown.json_at("ranking_changed") == "false" and shown.json_at("upsets") == "[]"
     expect shown.int_at("bids.0.rank_as_built") == 1 and shown.json_at("overrun") == "1000.00"
@@ -201,78 +198,73 @@ test "a finished job has all of its results, even with nothing to compare" {
 
 // ## What a verdict leaves out
 
-fn expect_left_out(job: Str, verdict: Str, left_out: Str, paid: Str) {
-  shown = anonymous().get("{job}/report")
+fn expect_left_out(job: ash.Job, verdict: Str, left_out: Str, paid: Str) {
+  shown = job.get_report()
   expect shown.text_at("verdict") == verdict and shown.json_at("paid") == paid
   expect shown.json_at("paid_left_out") == left_out
 }
 
 test "a verdict says how much was paid for the work that it leaves out" {
   with_server(() => {
-    ann = join("ann")
-    job = scene.ledge_job(ann)
-    _ = enter(ann, "{job}/payments", scene.pipe_and_ledge())
-    link = enter(ann, "{job}/links", proposal(factor: 0.5))
+    job = ash.finished_job()
+    link = job.propose(factor: 0.5)
     expect_left_out(job, "winner_is_lowest", left_out: "55000.00", paid: "95000.00")
 
     expect decide(scene.admin(), link, :approve) == 204
     expect_left_out(job, "another_is_lower", left_out: "0.00", paid: "95000.00")
 
-    _ = enter(ann, "{job}/bids", `{"bidder":"Cole","prices":[{"code":"pipe","unit_price":60}]}`)
+    _ = job.enter("bids", `{"bidder":"Cole","prices":[{"code":"pipe","unit_price":60}]}`)
     expect_left_out(job, "winner_is_lowest", left_out: "55000.00", paid: "95000.00")
   })
 }
 
 test "an unfinished job and its forecast also say how much is left out, after any credits" {
   with_server(() => {
-    ann = join("ann")
-    job = scene.ledge_job(ann)
-    _ = enter(ann, "{job}/payments", payment(1, [("pipe", 100, 4000), ("ledge", 20, 5500)]))
-    _ = enter(ann, "{job}/links", proposal(factor: 0.5))
+    job = ash.ledge_job()
+    _ = job.enter("payments", payment(1, [("pipe", 100, 4000), ("ledge", 20, 5500)]))
+    _ = job.propose(factor: 0.5)
     expect_left_out(job, "too_early", left_out: "5500.00", paid: "9500.00")
-    expect ann.get("{job}/forecast").json_at("expected.paid_left_out") == "55000.00"
+    expect job.get_forecast().json_at("expected.paid_left_out") == "55000.00"
 
-    _ = enter(ann, "{job}/payments", payment(2, [("ledge", -2, -550)]))
+    _ = job.enter("payments", payment(2, [("ledge", -2, -550)]))
     expect_left_out(job, "too_early", left_out: "4950.00", paid: "8950.00")
   })
 }
 
 // ## A finished job with no compared work built
 
-fn expect_nothing_to_compare(job: Str, overrun: Str) {
-  shown = anonymous().get("{job}/report")
+fn expect_nothing_to_compare(job: ash.Job, overrun: Str) {
+  shown = job.get_report()
   expect shown.text_at("verdict") == "nothing_to_compare"
   expect shown.json_at("ranking_changed") == "false" and shown.json_at("upsets") == "[]"
   expect of_both_bids(shown, "as_built") == ("0.00", "0.00")
   expect of_both_bids(shown, "rank_as_built") == ("1", "1")
   expect of_both_bids(shown, "rank_as_bid") == ("1", "2")
   expect shown.json_at("overrun") == overrun
-  expect scene.admin().get("{job}/forecast").json_at("expected") == shown.body
+  expect scene.admin().get("{job.path}/forecast").json_at("expected") == shown.body
 }
 
-fn expect_bolt_is_lower(job: Str, acme: Str, bolt: Str) {
-  shown = anonymous().get("{job}/report")
+fn expect_bolt_is_lower(job: ash.Job, acme: Str, bolt: Str) {
+  shown = job.get_report()
   expect shown.text_at("verdict") == "another_is_lower"
   expect of_both_bids(shown, "as_built") == (acme, bolt)
 }
 
 test "a job with nothing built isn't a tie" {
   with_server(() => {
-    ann = join("ann")
-    job = scene.ledge_job(ann)
-    _ = enter(ann, "{job}/payments", payment(1, [], is_final: true))
+    job = ash.ledge_job()
+    _ = job.enter("payments", payment(1, [], is_final: true))
     expect_nothing_to_compare(job, overrun: "-45000.00")
   })
 }
 
 test "a job with only new work built has nothing to compare, until that's linked" {
   with_server(() => {
-    ann = join("ann")
-    job = scene.ledge_job(ann)
-    _ = enter(ann, "{job}/payments", payment(1, [("ledge", 200, 55_000)], is_final: true))
-    link = enter(ann, "{job}/links", proposal(factor: 0.5))
+    job = ash.ledge_job()
+    _ = job.enter("payments", payment(1, [("ledge", 200, 55_000)], is_final: true))
+    link = job.propose(factor: 0.5)
     expect_nothing_to_compare(job, overrun: "10000.00")
-    expect anonymous().get("{job}/report").json_at("paid_left_out") == "55000.00"
+    expect job.get_report().json_at("paid_left_out") == "55000.00"
 
     expect decide(scene.admin(), link, :approve) == 204
     expect_bolt_is_lower(job, acme: "50000.00", bolt: "8000.00")
@@ -281,11 +273,10 @@ test "a job with only new work built has nothing to compare, until that's linked
 
 test "an empty final payment still gives a verdict on the work that was built before it" {
   with_server(() => {
-    ann = join("ann")
-    job = scene.ledge_job(ann)
-    _ = enter(ann, "{job}/payments", payment(1, [("pipe", 1000, 40_000), ("ledge", 200, 55_000)]))
-    _ = enter(ann, "{job}/payments", payment(2, [], is_final: true))
-    link = enter(ann, "{job}/links", proposal(factor: 0.5))
+    job = ash.ledge_job()
+    _ = job.enter("payments", payment(1, [("pipe", 1000, 40_000), ("ledge", 200, 55_000)]))
+    _ = job.enter("payments", payment(2, [], is_final: true))
+    link = job.propose(factor: 0.5)
     expect decide(scene.admin(), link, :approve) == 204
     expect_bolt_is_lower(job, acme: "90000.00", bolt: "58000.00")
   })

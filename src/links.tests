@@ -1,14 +1,13 @@
 import keys
 import server/scenarios { TestClient, anonymous }
-import ./amounts { Money, Quantity, Ratio }
+import ./amounts { Money, Quantity }
+import ./ash
 import ./bodies { at_version, link_correction, proposal }
-import ./forecast { Forecast }
+import ./elm
 import ./overrun { Overrun }
 import ./records
 import ./report { Report }
-import ./scene {
-  awarded_job, decide, elm_street, enter, finished_job, join, ledge_order, race, with_server,
-}
+import ./scene { decide, enter, join, race, with_server }
 
 with scenarios
 with Keys, keys.KeyChecks = scene.test_keys()
@@ -16,7 +15,7 @@ with Keys, keys.KeyChecks = scene.test_keys()
 test "a link changes the report only while it's approved" {
   with_server(() => {
     (ann, rita) = (join("ann"), join("rita", :reviewer))
-    job = finished_job(ann)
+    job = elm.finished_job(ann)
     unlinked = anonymous().get("{job}/report").body
 
     link = enter(ann, "{job}/links", proposal())
@@ -42,7 +41,7 @@ test "a link changes the report only while it's approved" {
 test "only a reviewer approves a link, and never their own" {
   with_server(() => {
     (ann, rita, ravi) = (join("ann"), join("rita", :reviewer), join("ravi", :reviewer))
-    link = enter(rita, "{finished_job(ann)}/links", proposal())
+    link = enter(rita, "{elm.finished_job(ann)}/links", proposal())
     expect decide(anonymous(), link, :approve) == 401
     expect decide(ann, link, :approve) == 403 and decide(rita, link, :approve) == 403
     expect decide(ravi, link, :approve) == 204 and decide(ann, link, :revoke) == 403
@@ -62,7 +61,7 @@ test "a link shows who approved it, even once it's revoked" {
   with_server(() => {
     // Their accounts are 2, 3 and 4.
     (ann, rita, rob) = (join("ann"), join("rita", :reviewer), join("rob", :reviewer))
-    job = finished_job(ann)
+    job = elm.finished_job(ann)
     link = enter(ann, "{job}/links", proposal())
     expect reviews(ann) == [`"status":"pending","proposed_by":2`]
 
@@ -81,7 +80,7 @@ test "a link shows who approved it, even once it's revoked" {
 test "when two reviewers approve a link at once, it shows the one who succeeded" {
   with_server(() => {
     (ann, reviewers) = (join("ann"), [join("rita", :reviewer), join("rob", :reviewer)])
-    link = enter(ann, "{finished_job(ann)}/links", proposal())
+    link = enter(ann, "{elm.finished_job(ann)}/links", proposal())
     statuses = race(2, at => decide(reviewers[at], link, :approve))
     expect statuses.sorted() == [204, 409]
     expect ann.get("/links").int_at("items.0.approved_by") == if statuses[0] == 204 { 3 } else { 4 }
@@ -91,7 +90,7 @@ test "when two reviewers approve a link at once, it shows the one who succeeded"
 test "a link leads from an added line to a bid item, and keeps it in range" {
   with_server(() => {
     (ann, rita) = (join("ann"), join("rita", :reviewer))
-    job = finished_job(ann)
+    job = elm.finished_job(ann)
     for wrong in [
       proposal("pipe"),
       proposal("gold"),
@@ -101,7 +100,7 @@ test "a link leads from an added line to a bid item, and keeps it in range" {
       expect ann.post("{job}/links", wrong).status() == 400
     }
 
-    expect ann.put("{job}/bids/2", at_version(1, scene.bolt_bid.replace("80", "80000"))).status()
+    expect ann.put("{job}/bids/2", at_version(1, elm.bolt_bid.replace("80", "80000"))).status()
       == 204
     expect decide(rita, enter(ann, "{job}/links", proposal(factor: 1_000_000)), :approve) == 409
   })
@@ -110,7 +109,7 @@ test "a link leads from an added line to a bid item, and keeps it in range" {
 test "when two links from one line are approved at once, only one counts" {
   with_server(() => {
     (ann, reviewers) = (join("ann"), [join("rita", :reviewer), join("ravi", :reviewer)])
-    job = finished_job(ann)
+    job = elm.finished_job(ann)
     rivals = ["rock", "pipe"].map(item => enter(ann, "{job}/links", proposal("ledge", item)))
     expect race(2, at => decide(reviewers[at], rivals[at], :approve)).sorted() == [204, 409]
   })
@@ -119,16 +118,18 @@ test "when two links from one line are approved at once, only one counts" {
 test "a linked line can't be removed or made into other work until its link is revoked" {
   with_server(() => {
     (ann, rita) = (join("ann"), join("rita", :reviewer))
-    job = awarded_job(ann)
-    order = enter(ann, "{job}/change-orders", ledge_order)
+    job = elm.awarded_job(ann)
+    order = enter(ann, "{job}/change-orders", elm.ledge_order)
     link = enter(ann, "{job}/links", proposal())
-    expect ann.put(order, at_version(1, ledge_order.replace("Ledge", "Topsoil"))).status() == 409
+    expect ann.put(order, at_version(1, elm.ledge_order.replace("Ledge", "Topsoil"))).status()
+      == 409
     expect decide(rita, link, :approve) == 204
 
-    expect ann.put(order, at_version(1, ledge_order.replace("Ledge", "Topsoil"))).status() == 409
-    expect ann.put(job, at_version(1, elm_street.replace("CY", "TON"))).status() == 409
+    expect ann.put(order, at_version(1, elm.ledge_order.replace("Ledge", "Topsoil"))).status()
+      == 409
+    expect ann.put(job, at_version(1, elm.contract.replace("CY", "TON"))).status() == 409
     expect ann.delete(order).status() == 409
-    expect ann.put(order, at_version(1, ledge_order.replace("550", "560"))).status() == 204
+    expect ann.put(order, at_version(1, elm.ledge_order.replace("550", "560"))).status() == 204
     expect decide(rita, link, :revoke) == 204 and ann.delete(order).status() == 204
   })
 }
@@ -137,8 +138,8 @@ test "a linked line can't be removed or made into other work until its link is r
 test "when two links that are only too large together are approved at once, one is refused" {
   with_server(() => {
     (ann, reviewers) = (join("ann"), [join("rita", :reviewer), join("ravi", :reviewer)])
-    job = finished_job(ann)
-    expect ann.put("{job}/bids/2", at_version(1, scene.bolt_bid.replace("80", "800000"))).status()
+    job = elm.finished_job(ann)
+    expect ann.put("{job}/bids/2", at_version(1, elm.bolt_bid.replace("80", "800000"))).status()
       == 204
     links = [proposal("ledge", factor: 10_000), proposal("fence", factor: 1_000_000)].map(
       body => enter(ann, "{job}/links", body)
@@ -152,31 +153,10 @@ test "when two links that are only too large together are approved at once, one 
 
 // ## Corrections
 
-// On Ash Street, Ann has proposed a link from tons of ledge to yards of rock. Her account is 2, and
-// Rita's is 3.
-data Slip { ann: TestClient, rita: TestClient, job: Text, link: Text }
-
-fn new_slip(proposed: Str = proposal(), is_paid: Bool = true) -> Slip {
-  (ann, rita) = (join("ann"), join("rita", :reviewer))
-  job = scene.ledge_job(ann)
-  if is_paid { _ = enter(ann, "{job}/payments", scene.pipe_and_ledge()) }
-  Slip { ann, rita, job, link: enter(ann, "{job}/links", proposed) }
-}
-
-fn Slip.correct(self, body: Str) -> Int { @ann.put(@link, body).status() }
-
-fn Slip.only_link(self) -> Link {
-  listed = @ann.get("/links")
+fn only_link(job: ash.Job) -> Link {
+  listed = job.ann.get("/links")
   expect listed.int_at("items.size") == 1
   json.decode_strict<Link>(listed.json_at("items.0"))
-}
-
-fn Slip.report(self) -> Report {
-  json.decode_strict<Report>(anonymous().get("{@job}/report").body)
-}
-
-fn Slip.forecast(self) -> Forecast {
-  json.decode_strict<Forecast>(@ann.get("{@job}/forecast").body)
 }
 
 fn expect_built(shown: Report, rock: Quantity, acme: Money, bolt: Money) {
@@ -186,15 +166,16 @@ fn expect_built(shown: Report, rock: Quantity, acme: Money, bolt: Money) {
 
 test "a correction replaces a link's factor and reason, and counts once it's approved" {
   with_server(() => {
-    slip = new_slip()
-    (proposed, unlinked) = (slip.only_link(), slip.report())
-    expect slip.correct(link_correction(0.5)) == 204 and slip.report() == unlinked
-    expect slip.only_link()
+    job = ash.finished_job()
+    link = job.propose()
+    (proposed, unlinked) = (only_link(job), job.report())
+    expect job.correct(link, link_correction(0.5)) == 204 and job.report() == unlinked
+    expect only_link(job)
       == Link { ..proposed, version: 2, factor: 0.5, reason: "Two tons to the yard" }
-    expect slip.only_link() is Link { line: "ledge", item: "rock", proposed_by: 2, .. }
+    expect only_link(job) is Link { line: "ledge", item: "rock", proposed_by: 2, .. }
 
-    expect decide(slip.rita, slip.link, :approve, 2) == 204
-    shown = slip.report()
+    expect decide(job.rita, link, :approve, 2) == 204
+    shown = job.report()
     expect_built(shown, rock: 100, acme: 90_000, bolt: 58_000)
     expect shown.overrun == 50_000
     expect shown.overrun_parts == Overrun { quantity: 45_000, price: 5_000, new_work: 0 }
@@ -203,11 +184,13 @@ test "a correction replaces a link's factor and reason, and counts once it's app
 
 test "the last correction is the one that counts" {
   with_server(() => {
-    slip = new_slip()
-    expect slip.correct(link_correction(0.5)) == 204 and slip.correct(link_correction(0.1)) == 204
-    expect slip.only_link().factor == 0.1 and decide(slip.rita, slip.link, :approve, 3) == 204
+    job = ash.finished_job()
+    link = job.propose()
+    expect job.correct(link, link_correction(0.5)) == 204
+      and job.correct(link, link_correction(0.1)) == 204
+    expect only_link(job).factor == 0.1 and decide(job.rita, link, :approve, 3) == 204
 
-    shown = slip.report()
+    shown = job.report()
     expect_built(shown, rock: 20, acme: 50_000, bolt: 51_600)
     expect shown.verdict == :winner_is_lowest and shown.overrun == 50_000
     expect shown.overrun_parts == Overrun { quantity: 5_000, price: 45_000, new_work: 0 }
@@ -216,34 +199,41 @@ test "the last correction is the one that counts" {
 
 test "a forecast uses a correction once it's approved" {
   with_server(() => {
-    slip = new_slip(is_paid: false)
-    unlinked = slip.forecast()
-    expect slip.correct(link_correction(0.4)) == 204 and slip.forecast() == unlinked
-    expect decide(slip.rita, slip.link, :approve, 2) == 204
-    expect_built(slip.forecast().expected, rock: 80, acme: 80_000, bolt: 56_400)
+    job = ash.ledge_job()
+    link = job.propose()
+    unlinked = job.forecast()
+    expect job.correct(link, link_correction(0.4)) == 204 and job.forecast() == unlinked
+    expect decide(job.rita, link, :approve, 2) == 204
+    expect_built(job.forecast().expected, rock: 80, acme: 80_000, bolt: 56_400)
   })
 }
 
 test "only a link's proposer makes a correction, and under its own contract" {
   with_server(() => {
-    slip = new_slip()
-    for other in [join("bo"), slip.rita, scene.admin()] {
-      expect other.put(slip.link, link_correction(0.5)).status() == 403
+    job = ash.finished_job()
+    link = job.propose()
+    for other in [join("bo"), job.rita, scene.admin()] {
+      expect other.put(link, link_correction(0.5)).status() == 403
     }
 
-    expect anonymous().put(slip.link, link_correction(0.5)).status() == 401
-    for path in ["{awarded_job(slip.ann)}/links/1", "/contracts/9/links/1", "{slip.job}/links/9"] {
-      expect slip.ann.put(path, link_correction(0.5)).status() == 404
+    expect anonymous().put(link, link_correction(0.5)).status() == 401
+    for path in [
+      "{elm.awarded_job(job.ann)}/links/1",
+      "/contracts/9/links/1",
+      "{job.path}/links/9",
+    ] {
+      expect job.ann.put(path, link_correction(0.5)).status() == 404
     }
 
-    expect slip.only_link().factor == 1 and slip.only_link().reason == "Renamed"
+    expect only_link(job).factor == 1 and only_link(job).reason == "Renamed"
   })
 }
 
 test "a correction has just a factor and a reason, within a proposal's limits" {
   with_server(() => {
-    slip = new_slip()
-    proposed = slip.only_link()
+    job = ash.finished_job()
+    link = job.propose()
+    proposed = only_link(job)
     for wrong in [
       `{"reason":"Tons"}`,
       `{"factor":null,"reason":"Tons"}`,
@@ -256,77 +246,92 @@ test "a correction has just a factor and a reason, within a proposal's limits" {
       link_correction(0.5, ""),
       link_correction(0.5, "🚧".repeat(501)),
     ] {
-      expect slip.correct(wrong) == 400 and slip.only_link() == proposed
+      expect job.correct(link, wrong) == 400 and only_link(job) == proposed
     }
 
-    expect slip.correct(link_correction(1_000_000, "🚧".repeat(500))) == 204
-    expect slip.only_link().factor == 1_000_000
+    expect job.correct(link, link_correction(1_000_000, "🚧".repeat(500))) == 204
+    expect only_link(job).factor == 1_000_000
   })
 }
 
 test "a rejected or revoked link takes no correction" {
   with_server(() => {
-    slip = new_slip()
+    job = ash.finished_job()
+    link = job.propose()
     decisions: List<records.Decision> = if each(true, false) {
       [:reject]
     } else {
       [:approve, :revoke]
     }
 
-    for decision in decisions { expect decide(slip.rita, slip.link, decision) == 204 }
+    for decision in decisions { expect decide(job.rita, link, decision) == 204 }
 
-    closed = slip.only_link()
-    expect slip.correct(link_correction(0.5)) == 409 and slip.correct(link_correction(1)) == 409
-    expect slip.rita.put(slip.link, link_correction(0.5)).status() == 403
-    expect slip.only_link() == closed and closed.factor == 1
+    closed = only_link(job)
+    expect job.correct(link, link_correction(0.5)) == 409
+      and job.correct(link, link_correction(1)) == 409
+    expect job.rita.put(link, link_correction(0.5)).status() == 403
+    expect only_link(job) == closed and closed.factor == 1
   })
 }
 
 test "an approved link takes no correction" {
   with_server(() => {
-    slip = new_slip()
-    expect decide(slip.rita, slip.link, :approve) == 204
-    (approved, published) = (slip.only_link(), slip.report())
+    job = ash.finished_job()
+    link = job.propose()
+    expect decide(job.rita, link, :approve) == 204
+    (approved, published) = (only_link(job), job.report())
 
     for body in [
       link_correction(0.1),
       link_correction(1, "Reworded"),
       link_correction(1, "Renamed"),
     ] {
-      expect slip.correct(body) == 409
-      expect slip.only_link() == approved and slip.report() == published
+      expect job.correct(link, body) == 409
+      expect only_link(job) == approved and job.report() == published
     }
   })
 }
 
 test "a correction that races a rejection is saved before it, or refused" {
   with_server(() => {
-    slip = new_slip()
-    statuses = slip.race_correction_with(:reject, none)
-    link = slip.only_link()
-    expect statuses[0] == 204 and link.status == :rejected
-    expect (statuses[1] == 204 and link.factor == 0.5) or (statuses[1] == 409 and link.factor == 1)
+    job = ash.finished_job()
+    link = job.propose()
+    statuses = race_correction(job, link, :reject, none)
+    saved = only_link(job)
+    expect statuses[0] == 204 and saved.status == :rejected
+    expect (statuses[1] == 204 and saved.factor == 0.5)
+      or (statuses[1] == 409 and saved.factor == 1)
   })
 }
 
 test "of a correction and an approval at once, only one is saved" {
   with_server(() => {
-    slip = new_slip()
-    statuses = slip.race_correction_with(:approve, 1)
-    link = slip.only_link()
+    job = ash.finished_job()
+    link = job.propose()
+    statuses = race_correction(job, link, :approve, 1)
+    saved = only_link(job)
     expect (statuses == [204, 409]
-        and link is Link { status: :approved, version: 1, .. }
-        and link.factor == 1)
+        and saved is Link { status: :approved, version: 1, .. }
+        and saved.factor == 1)
       or (statuses == [409, 204]
-        and link is Link { status: :pending, version: 2, .. }
-        and link.factor == 0.5)
+        and saved is Link { status: :pending, version: 2, .. }
+        and saved.factor == 0.5)
   })
 }
 
 // Returns the review's status, and then the correction's.
-fn Slip.race_correction_with(self, decision: records.Decision, version: Int?) -> List<Int> {
+fn race_correction(
+  job: ash.Job,
+  link: Str,
+  decision: records.Decision,
+  version: Int?,
+) -> List<Int> {
   race(2, at => {
-    if at == 0 { decide(@rita, @link, decision, version) } else { @correct(link_correction(0.5)) }
+    if at == 0 {
+      decide(job.rita, link, decision, version)
+    } else {
+      job.correct(link, link_correction(0.5))
+    }
   })
 }
 
@@ -334,38 +339,40 @@ fn Slip.race_correction_with(self, decision: records.Decision, version: Int?) ->
 
 test "an approval has to name the link's current version" {
   with_server(() => {
-    slip = new_slip(proposal(factor: 0.5))
-    expect slip.correct(link_correction(0.1)) == 204
+    job = ash.finished_job()
+    link = job.propose(factor: 0.5)
+    expect job.correct(link, link_correction(0.1)) == 204
 
-    expect decide(slip.rita, slip.link, :approve, none) == 400
+    expect decide(job.rita, link, :approve, none) == 400
     for version in [1, 3, 0] {
-      refused = slip.rita.post("{slip.link}/review", bodies.review(:approve, version))
+      refused = job.rita.post("{link}/review", bodies.review(:approve, version))
       expect refused.status() == 409 and refused.contains("read it again")
     }
 
-    expect slip.only_link() is Link { status: :pending, approved_by: none, .. }
-    expect_built(slip.report(), rock: 0, acme: 40_000, bolt: 50_000)
+    expect only_link(job) is Link { status: :pending, approved_by: none, .. }
+    expect_built(job.report(), rock: 0, acme: 40_000, bolt: 50_000)
 
-    expect slip.only_link().version == 2 and decide(slip.rita, slip.link, :approve, 2) == 204
-    expect slip.report().verdict == :winner_is_lowest
-    expect_built(slip.report(), rock: 20, acme: 50_000, bolt: 51_600)
+    expect only_link(job).version == 2 and decide(job.rita, link, :approve, 2) == 204
+    expect job.report().verdict == :winner_is_lowest
+    expect_built(job.report(), rock: 20, acme: 50_000, bolt: 51_600)
   })
 }
 
 test "an approved link keeps its version and reason, and closing a link needs no version" {
   with_server(() => {
-    slip = new_slip(proposal(factor: 0.5))
-    expect slip.only_link().version == 1 and decide(slip.rita, slip.link, :approve, 1) == 204
-    expect slip.report().verdict == :another_is_lower
-    expect_built(slip.report(), rock: 100, acme: 90_000, bolt: 58_000)
+    job = ash.finished_job()
+    link = job.propose(factor: 0.5)
+    expect only_link(job).version == 1 and decide(job.rita, link, :approve, 1) == 204
+    expect job.report().verdict == :another_is_lower
+    expect_built(job.report(), rock: 100, acme: 90_000, bolt: 58_000)
 
-    expect slip.correct(link_correction(0.5, "Reworded")) == 409
-    expect slip.only_link().reason == "Renamed" and slip.only_link().version == 1
+    expect job.correct(link, link_correction(0.5, "Reworded")) == 409
+    expect only_link(job).reason == "Renamed" and only_link(job).version == 1
 
-    expect decide(slip.rita, slip.link, :revoke, 2) == 409
-    expect decide(slip.rita, slip.link, :revoke, none) == 204 and slip.only_link().version == 1
-    again = enter(slip.ann, "{slip.job}/links", proposal(factor: 0.5))
-    expect decide(slip.rita, again, :reject, 2) == 409
-    expect decide(slip.rita, again, :reject, none) == 204
+    expect decide(job.rita, link, :revoke, 2) == 409
+    expect decide(job.rita, link, :revoke, none) == 204 and only_link(job).version == 1
+    again = job.propose(factor: 0.5)
+    expect decide(job.rita, again, :reject, 2) == 409
+    expect decide(job.rita, again, :reject, none) == 204
   })
 }

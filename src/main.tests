@@ -4,6 +4,7 @@ import server/request_search
 import server/scenarios
 import server/test_db
 import ./bodies { at_version, link_correction, proposal }
+import ./elm
 import ./records { Decision }
 import ./scene { decide, enter, join, with_server }
 
@@ -19,15 +20,15 @@ fn set_up_team(name: Str) -> Customer {
   (author, other) = (join(name), join("{name} other"))
   reviewer = join("{name} reviewer", :reviewer)
 
-  sheet = scene.elm_street.replace("Springfield", name)
+  sheet = elm.contract.replace("Springfield", name)
   job = enter(author, "/contracts", sheet)
   expect author.put(job, at_version(1, sheet)).status() == 204
 
   // The job is finished, so that the search reaches a report's ranking and overrun.
-  only_payment = scene.first_payment.replace("false", "true")
+  only_payment = elm.first_payment.replace("false", "true")
   for (kind, body) in [
-    ("bids", scene.acme_bid),
-    ("change-orders", scene.ledge_order),
+    ("bids", elm.acme_bid),
+    ("change-orders", elm.ledge_order),
     ("change-orders", fuel_order),
     ("payments", only_payment),
   ] {

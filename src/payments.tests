@@ -1,7 +1,9 @@
 import keys
 import server/scenarios { anonymous }
+import ./ash
 import ./bodies { at_version }
-import ./scene { awarded_job, final_payment, finished_job, first_payment, join, race, with_server }
+import ./elm
+import ./scene { join, race, with_server }
 
 with scenarios
 with Keys, keys.KeyChecks = scene.test_keys()
@@ -9,14 +11,14 @@ with Keys, keys.KeyChecks = scene.test_keys()
 test "a payment is for the contract's lines, and none follows the final one" {
   with_server(() => {
     ann = join("ann")
-    job = finished_job(ann)
+    job = elm.finished_job(ann)
     expect anonymous().get("{job}/payments").int_at("size") == 2
     expect anonymous().get("{job}/payments/2").json_at("lines.2.amount") == "-2000.00"
 
-    third = first_payment.replace(`"number": 1`, `"number": 3`)
+    third = elm.first_payment.replace(`"number": 1`, `"number": 3`)
     expect ann.post("{job}/payments", third.replace("rock", "gold")).text_at("field")
       == "lines[1].code"
-    for late in [third, final_payment.replace(`"number": 2`, `"number": 3`)] {
+    for late in [third, elm.final_payment.replace(`"number": 2`, `"number": 3`)] {
       refused = ann.post("{job}/payments", late)
       expect refused.status() == 409 and refused.contains("after the final one")
     }
@@ -28,11 +30,12 @@ test "a payment is for the contract's lines, and none follows the final one" {
 test "a payment is corrected or deleted by its author or a reviewer" {
   with_server(() => {
     (ann, bo, rita) = (join("ann"), join("bo"), join("rita", :reviewer))
-    payment = "{finished_job(ann)}/payments/2"
-    expect bo.put(payment, at_version(1, final_payment)).status() == 403
+    payment = "{elm.finished_job(ann)}/payments/2"
+    expect bo.put(payment, at_version(1, elm.final_payment)).status() == 403
       and bo.delete(payment).status() == 403
-    expect ann.put(payment, at_version(1, first_payment)).status() == 409
-    expect ann.put(payment, at_version(1, final_payment.replace("3000", "3100.50"))).status() == 204
+    expect ann.put(payment, at_version(1, elm.first_payment)).status() == 409
+    expect ann.put(payment, at_version(1, elm.final_payment.replace("3000", "3100.50"))).status()
+      == 204
     expect bo.get(payment).json_at("lines.0.amount") == "3100.50"
     expect rita.delete(payment).status() == 204 and bo.get(payment).status() == 404
   })
@@ -41,8 +44,8 @@ test "a payment is corrected or deleted by its author or a reviewer" {
 test "when two volunteers enter the same payment at once, it's saved once" {
   with_server(() => {
     people = [join("ann"), join("bo")]
-    payments = "{awarded_job(people[0])}/payments"
-    statuses = race(2, at => people[at].post(payments, first_payment).status())
+    payments = "{elm.awarded_job(people[0])}/payments"
+    statuses = race(2, at => people[at].post(payments, elm.first_payment).status())
     expect statuses.sorted() == [201, 409]
   })
 }
@@ -50,31 +53,30 @@ test "when two volunteers enter the same payment at once, it's saved once" {
 test "a retry doesn't pay twice, even if a reply is lost" {
   with_server(() => {
     ann = join("ann")
-    payments = "{awarded_job(ann)}/payments"
+    payments = "{elm.awarded_job(ann)}/payments"
     retrying = ann.with_header("idempotency-key", "first")
-    _ = simulate(only: [:lost_reply], () => retrying.post(payments, first_payment))
-    expect retrying.post(payments, first_payment).status() == 201
+    _ = simulate(only: [:lost_reply], () => retrying.post(payments, elm.first_payment))
+    expect retrying.post(payments, elm.first_payment).status() == 201
     expect ann.get(payments).int_at("size") == 1
   })
 }
 
 test "a correction can't leave out whether a payment is final, but can say that it isn't" {
   with_server(() => {
-    ann = join("ann")
-    job = scene.ledge_job(ann)
-    payment = scene.enter(ann, "{job}/payments", scene.pipe_and_ledge())
-    published = anonymous().get("{job}/report").body
+    job = ash.ledge_job()
+    payment = job.enter("payments", ash.only_payment())
+    published = job.get_report().body
 
-    partial = scene.pipe_and_ledge().replace(`"is_final":true,`, "")
-    refused = ann.put(payment, at_version(1, partial))
-    expect anonymous().get("{job}/report").body == published
+    partial = ash.only_payment().replace(`"is_final":true,`, "")
+    refused = job.ann.put(payment, at_version(1, partial))
+    expect job.get_report().body == published
     expect refused.status() == 400 and refused.text_at("field") == "is_final"
 
-    not_final = scene.pipe_and_ledge().replace("true", "false")
-    expect ann.put(payment, at_version(1, not_final)).status() == 204
-    expect anonymous().get("{job}/report").text_at("verdict") == "too_early"
+    not_final = ash.only_payment().replace("true", "false")
+    expect job.ann.put(payment, at_version(1, not_final)).status() == 204
+    expect job.get_report().text_at("verdict") == "too_early"
 
-    new = scene.enter(ann, "{job}/payments", `{"number":2,"date":"2027-06-01","lines":[]}`)
-    expect ann.get(new).json_at("is_final") == "false"
+    new = job.enter("payments", `{"number":2,"date":"2027-06-01","lines":[]}`)
+    expect job.ann.get(new).json_at("is_final") == "false"
   })
 }

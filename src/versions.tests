@@ -3,8 +3,9 @@ import json { Json }
 import keys
 import server/scenarios { TestClient, anonymous }
 import ./amounts { Ratio }
-import ./bodies { at_version, link_correction, proposal }
-import ./scene { bolt_bid, decide, enter, join, race, read_copy, with_server }
+import ./ash
+import ./bodies { at_version, link_correction }
+import ./scene { decide, join, race, read_copy, with_server }
 import ./work { LinkStatus }
 
 with scenarios
@@ -24,9 +25,9 @@ type LinkSteps = List<LinkStep> where it.size <= 16
 
 test "an approved link always has the factor and reason that its approver read" (steps: LinkSteps) {
   with_server(() => {
-    (ann, rita) = (join("ann"), join("rita", :reviewer))
-    links = "{scene.ledge_job(ann)}/links"
-    var link = enter(ann, links, proposal(factor: 0.5))
+    job = ash.ledge_job()
+    (ann, rita) = (job.ann, job.rita)
+    var link = job.propose(factor: 0.5)
     var ritas_copy = latest_link(rita), approved: LinkCopy? = none
 
     for at, step in steps + [LinkStep.approve] {
@@ -45,7 +46,7 @@ test "an approved link always has the factor and reason that its approver read" 
         }
         :start_over => {
           expect decide(rita, link, if approved is none { :reject } else { :revoke }, none) == 204
-          link = enter(ann, links, proposal(factor: 0.5))
+          link = job.propose(factor: 0.5)
           ritas_copy = latest_link(rita)
           approved = none
         }
@@ -63,57 +64,57 @@ test "an approved link always has the factor and reason that its approver read" 
 
 // ## Documents
 
-// Ann has entered all of Ash Street, and Rita has approved its link. `bid` is the losing one.
-data Job { ann: TestClient, rita: TestClient, path: Text, bid: Text, order: Text, payment: Text }
-
-fn new_job(losing_bid: Str = bolt_bid) -> Job {
-  (ann, rita) = (join("ann"), join("rita", :reviewer))
-  path = scene.job_with(ann, [scene.winning_bid])
-  bid = enter(ann, "{path}/bids", losing_bid)
-  order = enter(ann, "{path}/change-orders", scene.tons_of_ledge)
-  payment = enter(ann, "{path}/payments", scene.pipe_and_ledge())
-  link = enter(ann, "{path}/links", proposal(factor: 0.5))
-  expect decide(rita, link, :approve) == 204
-  Job { ann, rita, path, bid, order, payment }
+// `path` is that of Ash Street's document of this kind, and for a bid it's the losing one. A
+// correction changes a `heading`, or a `figure` in the first of the `rows`, which has `places`.
+table Kind | path: Str                      | heading: Str | rows: Str | figure: Str  | places: Size {
+  contract | "/contracts/1"                 | "title"      | "items"   | "quantity"   | 4
+  bid      | "/contracts/1/bids/2"          | "bidder"     | "prices"  | "unit_price" | 5
+  order    | "/contracts/1/change-orders/1" | "reason"     | "added"   | "quantity"   | 4
+  payment  | "/contracts/1/payments/1"      | "date"       | "lines"   | "amount"     | 2
 }
 
-fn Job.verdict(self) -> Text { anonymous().get("{@path}/report").text_at("verdict") }
+// Ann has entered all of Ash Street, and Rita has approved its link.
+fn linked_job(losing_bid: Str = ash.bolt_bid) -> ash.Job {
+  job = ash.finished_job([ash.acme_bid, losing_bid])
+  expect decide(job.rita, job.propose(factor: 0.5), :approve) == 204
+  job
+}
 
 fn version_of(path: Str) -> Int { anonymous().get(path).int_at("version") }
 
-fn mistyped_bid() -> Text { bolt_bid.replace("Bolt", "Blot").replace("80", "800") }
+fn mistyped_bid() -> Text { ash.bolt_bid.replace("Bolt", "Blot").replace("80", "800") }
 
 test "an old copy doesn't undo a correction" {
   with_server(() => {
-    job = new_job(mistyped_bid())
-    old_copy = read_copy(job.bid).json()
-    expect job.rita.put(job.bid, old_copy.replace("800", "80")).status() == 204
-    expect job.verdict() == "another_is_lower"
+    (job, bid) = (linked_job(mistyped_bid()), Kind.bid.path)
+    old_copy = read_copy(bid).json()
+    expect job.rita.put(bid, old_copy.replace("800", "80")).status() == 204
+    expect job.report().verdict == :another_is_lower
 
-    refused = job.ann.put(job.bid, old_copy.replace("Blot", "Bolt"))
-    expect job.verdict() == "another_is_lower"
+    refused = job.ann.put(bid, old_copy.replace("Blot", "Bolt"))
+    expect job.report().verdict == :another_is_lower
     expect refused.status() == 409 and refused.contains("read it again")
   })
 }
 
 test "a bid's correction has to name its current version" {
   with_server(() => {
-    job = new_job(mistyped_bid())
-    expect job.rita.put(job.bid, at_version(1, bolt_bid.replace("Bolt", "Blot"))).status() == 204
+    (job, bid) = (linked_job(mistyped_bid()), Kind.bid.path)
+    expect job.rita.put(bid, at_version(1, ash.bolt_bid.replace("Bolt", "Blot"))).status() == 204
 
-    renamed = bolt_bid.replace("80", "800")
+    renamed = ash.bolt_bid.replace("80", "800")
     for version in [1, 3, 0] {
-      expect job.ann.put(job.bid, at_version(version, renamed)).status() == 409
+      expect job.ann.put(bid, at_version(version, renamed)).status() == 409
     }
 
-    unnamed = job.ann.put(job.bid, renamed)
+    unnamed = job.ann.put(bid, renamed)
     expect unnamed.status() == 400 and unnamed.text_at("field") == "version"
-    expect join("bo").put(job.bid, at_version(1, renamed)).status() == 403
-    expect anonymous().get(job.bid).text_at("bidder") == "Blot" and version_of(job.bid) == 2
-    expect job.verdict() == "another_is_lower"
+    expect join("bo").put(bid, at_version(1, renamed)).status() == 403
+    expect anonymous().get(bid).text_at("bidder") == "Blot" and version_of(bid) == 2
+    expect job.report().verdict == :another_is_lower
 
-    expect job.ann.put(job.bid, at_version(2, bolt_bid)).status() == 204
-    expect version_of(job.bid) == 3 and version_of(job.path) == 1
+    expect job.ann.put(bid, at_version(2, ash.bolt_bid)).status() == 204
+    expect version_of(bid) == 3 and version_of(job.path) == 1
     listed = anonymous().get("{job.path}/bids")
     expect listed.int_at("0.version") == 1 and listed.int_at("1.version") == 3
   })
@@ -121,11 +122,11 @@ test "a bid's correction has to name its current version" {
 
 test "a version is corrected once, and is shown in lists but not in a report or a forecast" {
   with_server(() => {
-    job = new_job()
+    job = linked_job()
     for (path, corrected) in [
-      (job.path, scene.pipe_and_rock.replace("Ash", "Oak")),
-      (job.order, scene.tons_of_ledge.replace("2027-04-01", "2027-04-02")),
-      (job.payment, scene.pipe_and_ledge().replace("2027-05-01", "2027-05-02")),
+      (job.path, ash.contract.replace("Ash", "Oak")),
+      (Kind.order.path, ash.ledge_order.replace("2027-04-01", "2027-04-02")),
+      (Kind.payment.path, ash.only_payment().replace("2027-05-01", "2027-05-02")),
     ] {
       expect job.ann.put(path, corrected).status() == 400 and version_of(path) == 1
       expect job.ann.put(path, at_version(1, corrected)).status() == 204
@@ -146,39 +147,22 @@ test "a version is corrected once, and is shown in lists but not in a report or 
 
 test "of two corrections of one version at once, one is saved, and its retry changes nothing" {
   with_server(() => {
-    job = new_job()
+    job = linked_job()
     people = [
       job.ann.with_header("idempotency-key", "a"),
       job.rita.with_header("idempotency-key", "r"),
     ]
     amounts = ["40001", "40002"]
-    bodies = amounts.map(amount => at_version(1, scene.pipe_and_ledge().replace("40000", amount)))
-    statuses = race(2, at => people[at].put(job.payment, bodies[at]).status())
+    bodies = amounts.map(amount => at_version(1, ash.only_payment().replace("40000", amount)))
+    statuses = race(2, at => people[at].put(Kind.payment.path, bodies[at]).status())
     expect statuses.sorted() == [204, 409]
 
     saved = if statuses[0] == 204 { 0 } else { 1 }
-    shown = anonymous().get(job.payment)
+    shown = anonymous().get(Kind.payment.path)
     expect shown.json_at("lines.1.amount") == "{amounts[saved]}.00" and shown.int_at("version") == 2
-    expect people[saved].put(job.payment, bodies[saved]).status() == 204
-    expect anonymous().get(job.payment).body == shown.body
+    expect people[saved].put(Kind.payment.path, bodies[saved]).status() == 204
+    expect anonymous().get(Kind.payment.path).body == shown.body
   })
-}
-
-// A correction changes a `heading`, or a `figure` in the first of the `rows`, which has `places`.
-table Kind | heading: Str | rows: Str | figure: Str  | places: Size {
-  contract | "title"      | "items"   | "quantity"   | 4
-  bid      | "bidder"     | "prices"  | "unit_price" | 5
-  order    | "reason"     | "added"   | "quantity"   | 4
-  payment  | "date"       | "lines"   | "amount"     | 2
-}
-
-fn Job.path_of(self, kind: Kind) -> Str {
-  match kind {
-    :contract => @path
-    :bid => @bid
-    :order => @order
-    :payment => @payment
-  }
 }
 
 // Each `mark` gives another value. A date suits every heading.
@@ -203,9 +187,9 @@ test "a correction is saved just if nobody has made another since its copy was r
   steps: Steps,
 ) {
   with_server(() => {
-    job = new_job()
+    job = linked_job()
     for kind in Kind.all {
-      path = job.path_of(kind)
+      path = kind.path
       var stored = read_copy(path), corrections = 0
       var copies = List.filled(2, Copied { document: stored, corrections })
       for mark, step in steps {
@@ -239,8 +223,8 @@ test "a correction is saved just if nobody has made another since its copy was r
 // later.
 test "a correction has to give every field of the document that it replaces" {
   with_server(() => {
-    job = new_job()
-    path = job.path_of(each(Kind.all))
+    job = linked_job()
+    path = each(Kind.all).path
     stored = read_copy(path)
     for member in stored.root().entries() {
       field = member.name
