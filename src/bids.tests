@@ -1,6 +1,6 @@
 import keys
 import server/scenarios { anonymous }
-import ./bodies { at_version }
+import ./bodies { at_version, with_field, with_price, without_field }
 import ./elm
 import ./scene { enter, join, race, with_server }
 
@@ -15,10 +15,11 @@ test "a bid prices the sheet's items, and is entered once" {
     expect anonymous().get("{job}/bids/2").json_at("prices.1")
       == `{"code":"rock","unit_price":80.00000}`
 
-    expect ann.post("{job}/bids", elm.bolt_bid.replace("Bolt", "BOLT")).status() == 409
+    expect ann.post("{job}/bids", with_field(elm.bolt_bid, "bidder", "BOLT")).status() == 409
     expect ann.post("{job}/bids", `{"bidder":"Cole","prices":[]}`).status() == 400
+    cole_bid = with_field(elm.bolt_bid, "bidder", "Cole")
     for code in ["pipe", "gold"] {
-      refused = ann.post("{job}/bids", elm.bolt_bid.replace("Bolt", "Cole").replace("rock", code))
+      refused = ann.post("{job}/bids", with_field(cole_bid, "prices.rock.code", code))
       expect refused.status() == 400 and refused.text_at("field") == "prices[1].code"
     }
   })
@@ -28,12 +29,12 @@ test "a bid is corrected or deleted by its author or a reviewer, under its own c
   with_server(() => {
     (ann, bo, rita) = (join("ann"), join("bo"), join("rita", :reviewer))
     bid = "{elm.awarded_job(ann)}/bids/2"
-    other = enter(ann, "/contracts", elm.contract.replace("27-01", "27-02"))
+    other = enter(ann, "/contracts", with_field(elm.contract, "number", "27-02"))
     expect ann.put("{other}/bids/2", at_version(1, elm.bolt_bid)).status() == 404
     expect bo.put(bid, at_version(1, elm.bolt_bid)).status() == 403
       and bo.delete(bid).status() == 403
 
-    expect ann.put(bid, at_version(1, elm.bolt_bid.replace("80", "85.125"))).status() == 204
+    expect ann.put(bid, at_version(1, with_price(elm.bolt_bid, "rock", 85.125))).status() == 204
     expect bo.get(bid).json_at("prices.1.unit_price") == "85.12500"
     expect rita.delete(bid).status() == 204 and bo.get(bid).status() == 404
   })
@@ -43,9 +44,10 @@ test "correcting the sheet keeps its bids, and can't drop an item that has a pri
   with_server(() => {
     ann = join("ann")
     job = elm.awarded_job(ann)
-    expect ann.put(job, at_version(1, elm.contract.replace("1000", "1100"))).status() == 204
-    expect ann.put(job, at_version(2, elm.contract.replace(`"sign"`, `"post"`)))
-      .contains("can't be removed")
+    more_pipe = with_field(elm.contract, "items.pipe.quantity", 1100)
+    expect ann.put(job, at_version(1, more_pipe)).status() == 204
+    no_signs = with_field(elm.contract, "items.sign.code", "post")
+    expect ann.put(job, at_version(2, no_signs)).contains("can't be removed")
     expect ann.delete(job).status() == 409
     expect ann.get("{job}/bids/1").int_at("prices.size") == 3
   })
@@ -55,10 +57,8 @@ test "when two volunteers each enter a winner at once, only one is saved" {
   with_server(() => {
     people = [join("ann"), join("bo")]
     job = enter(people[0], "/contracts", elm.contract)
-    statuses = race(
-      2,
-      at => people[at].post("{job}/bids", elm.acme_bid.replace("Acme", "Firm {at}")).status(),
-    )
+    winners = ["Acme", "Cole"].map(bidder => with_field(elm.acme_bid, "bidder", bidder))
+    statuses = race(2, at => people[at].post("{job}/bids", winners[at]).status())
     expect statuses.sorted() == [201, 409]
   })
 }
@@ -69,16 +69,16 @@ test "a correction can't leave out whether a bid won, but can say that it didn't
     job = elm.awarded_job(ann)
     published = anonymous().get("{job}/report").body
 
-    partial = elm.acme_bid.replace(`"is_winner": true,`, "")
+    partial = without_field(elm.acme_bid, "is_winner")
     refused = ann.put("{job}/bids/1", at_version(1, partial))
     expect anonymous().get("{job}/report").body == published
     expect refused.status() == 400 and refused.text_at("field") == "is_winner"
 
-    expect ann.put("{job}/bids/1", at_version(1, elm.acme_bid.replace("true", "false"))).status()
-      == 204
+    losing = with_field(elm.acme_bid, "is_winner", false)
+    expect ann.put("{job}/bids/1", at_version(1, losing)).status() == 204
     expect anonymous().get("{job}/report").text_at("code") == "no_winner"
 
-    new = enter(ann, "{job}/bids", partial.replace("Acme", "Cole"))
+    new = enter(ann, "{job}/bids", with_field(partial, "bidder", "Cole"))
     expect ann.get(new).json_at("is_winner") == "false"
   })
 }

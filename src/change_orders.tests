@@ -1,9 +1,9 @@
 import keys
 import server/scenarios { anonymous }
 import ./ash
-import ./bodies { at_version }
+import ./bodies { at_version, with_field, without_field }
 import ./elm
-import ./scene { enter, join, with_server }
+import ./scene { enter, join, read_copy, with_server }
 
 with scenarios
 with Keys, keys.KeyChecks = scene.test_keys()
@@ -13,10 +13,10 @@ test "a change order adds lines and changes others, and leaves the bid sheet alo
     ann = join("ann")
     job = elm.awarded_job(ann)
     orders = "{job}/change-orders"
-    expect ann.post(orders, elm.ledge_order.replace(`"fence"`, `"sign"`)).text_at("field")
-      == "added[1].code"
-    expect ann.post(orders, elm.ledge_order.replace(`"pipe"`, `"gold"`)).text_at("field")
-      == "changed[0].code"
+    adds_an_item = with_field(elm.ledge_order, "added.fence.code", "sign")
+    expect ann.post(orders, adds_an_item).text_at("field") == "added[1].code"
+    changes_no_line = with_field(elm.ledge_order, "changed.pipe.code", "gold")
+    expect ann.post(orders, changes_no_line).text_at("field") == "changed[0].code"
 
     shown = anonymous().get(enter(ann, orders, elm.ledge_order))
     expect shown.text_at("added.1.code") == "fence"
@@ -25,8 +25,8 @@ test "a change order adds lines and changes others, and leaves the bid sheet alo
     expect anonymous().get(orders).int_at("size") == 1
 
     expect ann.get(job).int_at("items.size") == 3
-    expect ann.put("{job}/bids/2", at_version(1, elm.bolt_bid.replace("rock", "ledge"))).status()
-      == 400
+    prices_ledge = with_field(elm.bolt_bid, "prices.rock.code", "ledge")
+    expect ann.put("{job}/bids/2", at_version(1, prices_ledge)).status() == 400
     expect ann.put(job, at_version(1, elm.contract)).status() == 204
     expect ann.get("{orders}/{shown.int_at("id")}").int_at("added.size") == 2
   })
@@ -44,8 +44,8 @@ test "a change order can be corrected, and deleted once nothing names its lines"
     )
     expect bo.put(first, at_version(1, elm.ledge_order)).status() == 403
       and bo.delete(first).status() == 403
-    expect ann.put(first, at_version(1, elm.ledge_order.replace(`"fence"`, `"gate"`))).status()
-      == 204
+    with_gate = with_field(elm.ledge_order, "added.fence.code", "gate")
+    expect ann.put(first, at_version(1, with_gate)).status() == 204
     expect ann.get(first).text_at("added.1.code") == "gate"
 
     expect ann.delete(first).status() == 409
@@ -58,9 +58,7 @@ test "a correction can't leave out an order's lines, but can send none" {
     job = ash.ledge_job()
     order = "{job.path}/change-orders/1"
     for field in ["added", "changed"] {
-      var partial = scene.read_copy(order)
-      _ = partial.remove(field)
-      refused = job.ann.put(order, partial.json())
+      refused = job.ann.put(order, without_field(read_copy(order).json(), field))
       expect job.get_forecast().json_at("expected.paid") == "95000.00"
       expect refused.status() == 400 and refused.text_at("field") == field
       expect job.ann.get(order).int_at("version") == 1

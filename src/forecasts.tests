@@ -2,7 +2,7 @@ import keys
 import server/scenarios { anonymous }
 import ./amounts { LineQuantity, Money }
 import ./ash
-import ./bodies { at_version, order, payment }
+import ./bodies { at_version, order, payment, with_field, with_price }
 import ./forecast { Forecast }
 import ./overrun { Overrun }
 import ./scene { admin, decide, with_server }
@@ -186,7 +186,7 @@ test "a forecast adds up all the changes before it takes a negative total as 0" 
 
 test "a forecast has no tipping points for a tie, or once the job is finished" {
   with_server(() => {
-    job = ash.awarded_job([ash.acme_bid, ash.bolt_bid.replace("50", "44.2")])
+    job = ash.awarded_job([ash.acme_bid, with_price(ash.bolt_bid, "pipe", 44.2)])
     expect job.forecast().expected.verdict == :tied
     expect job.forecast().lines[1].tipping_point is none
 
@@ -203,7 +203,7 @@ test "a forecast has no tipping points for a tie, or once the job is finished" {
 
 test "a forecast's tipping point counts what's linked to the item toward its billion" {
   with_server(() => {
-    job = ash.awarded_job([ash.acme_bid, ash.bolt_bid.replace("80", "499.99999")])
+    job = ash.awarded_job([ash.acme_bid, with_price(ash.bolt_bid, "rock", 499.99999)])
     _ = enter_order(job, 1, `{"code":"rock","quantity_change":-10}`, added: ledge)
     expect job.forecast().lines[1].tipping_point == bolt_after(1_000_000_000)
 
@@ -230,14 +230,14 @@ test "a forecast that's out of range is refused, and the order behind it isn't" 
 test "a forecast is refused if a link or a rival's price takes it out of range" {
   with_server(() => {
     job = ash.awarded_job()
-    _ = enter_order(job, 1, added: ledge.replace("100", "1000"))
+    _ = enter_order(job, 1, added: with_field(ledge, "quantity", 1000))
     link = job.propose(factor: 1_000_000)
     expect job.get_forecast().status() == 200
     expect decide(admin(), link, :approve) == 204
     expect job.get_forecast().status() == 409 and job.get_forecast().text_at("field") == "line rock"
     expect decide(admin(), link, :revoke) == 204
 
-    _ = job.enter("bids", cole_bid.replace("290", "10000000000"))
+    _ = job.enter("bids", with_price(cole_bid, "rock", 10_000_000_000))
     _ = enter_order(job, 2, `{"code":"rock","quantity_change":90}`)
     expect job.get_forecast().status() == 200
     _ = enter_order(job, 3, `{"code":"rock","quantity_change":0.0001}`)

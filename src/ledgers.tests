@@ -1,9 +1,9 @@
 import keys
 import sim
 import server/scenarios { Reply, anonymous, kill, start }
-import ./ash
 
-import ./bodies { at_version, payment, proposal }
+import ./ash
+import ./bodies { at_version, payment, proposal, with_field, with_price }
 import ./elm
 import ./scene { decide, enter, expect_no_results, join, race, with_server }
 import ./walk
@@ -38,7 +38,7 @@ test "a report has nothing from another contract" {
     ann = join("ann")
     job = elm.finished_job(ann)
     before = ann.get("{job}/report").body
-    other = enter(ann, "/contracts", elm.contract.replace("27-01", "27-02"))
+    other = enter(ann, "/contracts", with_field(elm.contract, "number", "27-02"))
     _ = enter(ann, "{other}/bids", elm.bolt_bid)
     _ = enter(ann, "{other}/payments", elm.first_payment)
     expect ann.get("{job}/report").body == before
@@ -64,14 +64,13 @@ test "a change that would make a line too large to price is refused" {
   with_server(() => {
     ann = join("ann")
     job = elm.awarded_job(ann)
-    expect ann.put("{job}/bids/2", at_version(1, elm.bolt_bid.replace("50", "10000000000")))
-        .text_at("field")
-      == "line pipe"
-    expect ann.put("{job}/bids/2", at_version(1, elm.bolt_bid.replace("80", "10000000000")))
-        .status()
-      == 204
+    dear_pipe = with_price(elm.bolt_bid, "pipe", 10_000_000_000)
+    expect ann.put("{job}/bids/2", at_version(1, dear_pipe)).text_at("field") == "line pipe"
+    dear_rock = with_price(elm.bolt_bid, "rock", 10_000_000_000)
+    expect ann.put("{job}/bids/2", at_version(1, dear_rock)).status() == 204
     expect ann.post("{job}/payments", payment(1, [("rock", 101, 1)])).status() == 409
-    expect ann.put(job, at_version(1, elm.contract.replace(": 10}", ": 101}"))).status() == 409
+    more_rock = with_field(elm.contract, "items.rock.quantity", 101)
+    expect ann.put(job, at_version(1, more_rock)).status() == 409
     expect ann.get("{job}/report").status() == 200
   })
 }
@@ -104,7 +103,8 @@ test "a report that's read during a correction has all of it or none" {
     job = elm.finished_job(ann)
 
     // The amounts and `is_final` are read by different statements.
-    corrected = elm.final_payment.replace("3000", "3100").replace("true", "false")
+    dearer = with_field(elm.final_payment, "lines.fence.amount", 3100)
+    corrected = with_field(dearer, "is_final", false)
     scene.expect_all_or_none(anonymous(), "{job}/report", () => {
       ann.put("{job}/payments/2", at_version(1, corrected))
     })
@@ -116,9 +116,10 @@ test "a link and a price that are only too large together can't both be saved" {
     (ann, rita) = (join("ann"), join("rita", :reviewer))
     job = elm.finished_job(ann)
     link = enter(ann, "{job}/links", proposal(factor: 1_000_000))
+    dear_rock = with_price(elm.bolt_bid, "rock", 80_000)
     statuses = race(2, at => {
       if at == 0 {
-        return ann.put("{job}/bids/2", at_version(1, elm.bolt_bid.replace("80", "80000"))).status()
+        return ann.put("{job}/bids/2", at_version(1, dear_rock)).status()
       }
 
       decide(rita, link, :approve)

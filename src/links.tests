@@ -2,7 +2,7 @@ import keys
 import server/scenarios { TestClient, anonymous }
 import ./amounts { Money, Quantity }
 import ./ash
-import ./bodies { at_version, link_correction, proposal }
+import ./bodies { at_version, link_correction, proposal, with_field, with_price }
 import ./elm
 import ./overrun { Overrun }
 import ./records
@@ -100,8 +100,8 @@ test "a link leads from an added line to a bid item, and keeps it in range" {
       expect ann.post("{job}/links", wrong).status() == 400
     }
 
-    expect ann.put("{job}/bids/2", at_version(1, elm.bolt_bid.replace("80", "80000"))).status()
-      == 204
+    dear_rock = with_price(elm.bolt_bid, "rock", 80_000)
+    expect ann.put("{job}/bids/2", at_version(1, dear_rock)).status() == 204
     expect decide(rita, enter(ann, "{job}/links", proposal(factor: 1_000_000)), :approve) == 409
   })
 }
@@ -121,15 +121,16 @@ test "a linked line can't be removed or made into other work until its link is r
     job = elm.awarded_job(ann)
     order = enter(ann, "{job}/change-orders", elm.ledge_order)
     link = enter(ann, "{job}/links", proposal())
-    expect ann.put(order, at_version(1, elm.ledge_order.replace("Ledge", "Topsoil"))).status()
-      == 409
+    topsoil = with_field(elm.ledge_order, "added.ledge.description", "Topsoil")
+    expect ann.put(order, at_version(1, topsoil)).status() == 409
     expect decide(rita, link, :approve) == 204
 
-    expect ann.put(order, at_version(1, elm.ledge_order.replace("Ledge", "Topsoil"))).status()
-      == 409
-    expect ann.put(job, at_version(1, elm.contract.replace("CY", "TON"))).status() == 409
+    expect ann.put(order, at_version(1, topsoil)).status() == 409
+    tons_of_rock = with_field(elm.contract, "items.rock.unit", "TON")
+    expect ann.put(job, at_version(1, tons_of_rock)).status() == 409
     expect ann.delete(order).status() == 409
-    expect ann.put(order, at_version(1, elm.ledge_order.replace("550", "560"))).status() == 204
+    repriced = with_field(elm.ledge_order, "added.ledge.unit_price", 560)
+    expect ann.put(order, at_version(1, repriced)).status() == 204
     expect decide(rita, link, :revoke) == 204 and ann.delete(order).status() == 204
   })
 }
@@ -139,8 +140,8 @@ test "when two links that are only too large together are approved at once, one 
   with_server(() => {
     (ann, reviewers) = (join("ann"), [join("rita", :reviewer), join("ravi", :reviewer)])
     job = elm.finished_job(ann)
-    expect ann.put("{job}/bids/2", at_version(1, elm.bolt_bid.replace("80", "800000"))).status()
-      == 204
+    dear_rock = with_price(elm.bolt_bid, "rock", 800_000)
+    expect ann.put("{job}/bids/2", at_version(1, dear_rock)).status() == 204
     links = [proposal("ledge", factor: 10_000), proposal("fence", factor: 1_000_000)].map(
       body => enter(ann, "{job}/links", body)
     )

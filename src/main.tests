@@ -3,7 +3,7 @@ import server/access_test { Customer }
 import server/request_search
 import server/scenarios
 import server/test_db
-import ./bodies { at_version, link_correction, proposal }
+import ./bodies { at_version, link_correction, proposal, with_field }
 import ./elm
 import ./records { Decision }
 import ./scene { decide, enter, join, with_server }
@@ -20,12 +20,12 @@ fn set_up_team(name: Str) -> Customer {
   (author, other) = (join(name), join("{name} other"))
   reviewer = join("{name} reviewer", :reviewer)
 
-  sheet = elm.contract.replace("Springfield", name)
+  sheet = with_field(elm.contract, "agency", name)
   job = enter(author, "/contracts", sheet)
   expect author.put(job, at_version(1, sheet)).status() == 204
 
   // The job is finished, so that the search reaches a report's ranking and overrun.
-  only_payment = elm.first_payment.replace("false", "true")
+  only_payment = with_field(elm.first_payment, "is_final", true)
   for (kind, body) in [
     ("bids", elm.acme_bid),
     ("change-orders", elm.ledge_order),

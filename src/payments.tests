@@ -1,7 +1,7 @@
 import keys
 import server/scenarios { anonymous }
 import ./ash
-import ./bodies { at_version }
+import ./bodies { at_version, with_field, without_field }
 import ./elm
 import ./scene { join, race, with_server }
 
@@ -15,10 +15,10 @@ test "a payment is for the contract's lines, and none follows the final one" {
     expect anonymous().get("{job}/payments").int_at("size") == 2
     expect anonymous().get("{job}/payments/2").json_at("lines.2.amount") == "-2000.00"
 
-    third = elm.first_payment.replace(`"number": 1`, `"number": 3`)
-    expect ann.post("{job}/payments", third.replace("rock", "gold")).text_at("field")
-      == "lines[1].code"
-    for late in [third, elm.final_payment.replace(`"number": 2`, `"number": 3`)] {
+    third = with_field(elm.first_payment, "number", 3)
+    pays_no_line = with_field(third, "lines.rock.code", "gold")
+    expect ann.post("{job}/payments", pays_no_line).text_at("field") == "lines[1].code"
+    for late in [third, with_field(elm.final_payment, "number", 3)] {
       refused = ann.post("{job}/payments", late)
       expect refused.status() == 409 and refused.contains("after the final one")
     }
@@ -34,8 +34,8 @@ test "a payment is corrected or deleted by its author or a reviewer" {
     expect bo.put(payment, at_version(1, elm.final_payment)).status() == 403
       and bo.delete(payment).status() == 403
     expect ann.put(payment, at_version(1, elm.first_payment)).status() == 409
-    expect ann.put(payment, at_version(1, elm.final_payment.replace("3000", "3100.50"))).status()
-      == 204
+    dearer = with_field(elm.final_payment, "lines.fence.amount", 3100.5)
+    expect ann.put(payment, at_version(1, dearer)).status() == 204
     expect bo.get(payment).json_at("lines.0.amount") == "3100.50"
     expect rita.delete(payment).status() == 204 and bo.get(payment).status() == 404
   })
@@ -67,12 +67,12 @@ test "a correction can't leave out whether a payment is final, but can say that 
     payment = job.enter("payments", ash.only_payment())
     published = job.get_report().body
 
-    partial = ash.only_payment().replace(`"is_final":true,`, "")
+    partial = without_field(ash.only_payment(), "is_final")
     refused = job.ann.put(payment, at_version(1, partial))
     expect job.get_report().body == published
     expect refused.status() == 400 and refused.text_at("field") == "is_final"
 
-    not_final = ash.only_payment().replace("true", "false")
+    not_final = with_field(ash.only_payment(), "is_final", false)
     expect job.ann.put(payment, at_version(1, not_final)).status() == 204
     expect job.get_report().text_at("verdict") == "too_early"
 

@@ -4,7 +4,7 @@ import keys
 import server/scenarios { TestClient, anonymous }
 import ./amounts { Ratio }
 import ./ash
-import ./bodies { at_version, link_correction }
+import ./bodies { at_version, link_correction, with_field, with_price, without_field }
 import ./scene { decide, join, race, read_copy, with_server }
 import ./work { LinkStatus }
 
@@ -82,16 +82,18 @@ fn linked_job(losing_bid: Str = ash.bolt_bid) -> ash.Job {
 
 fn version_of(path: Str) -> Int { anonymous().get(path).int_at("version") }
 
-fn mistyped_bid() -> Text { ash.bolt_bid.replace("Bolt", "Blot").replace("80", "800") }
+fn mistyped_bid() -> Text {
+  with_price(with_field(ash.bolt_bid, "bidder", "Blot"), "rock", 800)
+}
 
 test "an old copy doesn't undo a correction" {
   with_server(() => {
     (job, bid) = (linked_job(mistyped_bid()), Kind.bid.path)
     old_copy = read_copy(bid).json()
-    expect job.rita.put(bid, old_copy.replace("800", "80")).status() == 204
+    expect job.rita.put(bid, with_price(old_copy, "rock", 80)).status() == 204
     expect job.report().verdict == :another_is_lower
 
-    refused = job.ann.put(bid, old_copy.replace("Blot", "Bolt"))
+    refused = job.ann.put(bid, with_field(old_copy, "bidder", "Bolt"))
     expect job.report().verdict == :another_is_lower
     expect refused.status() == 409 and refused.contains("read it again")
   })
@@ -100,9 +102,10 @@ test "an old copy doesn't undo a correction" {
 test "a bid's correction has to name its current version" {
   with_server(() => {
     (job, bid) = (linked_job(mistyped_bid()), Kind.bid.path)
-    expect job.rita.put(bid, at_version(1, ash.bolt_bid.replace("Bolt", "Blot"))).status() == 204
+    repriced = with_price(mistyped_bid(), "rock", 80)
+    expect job.rita.put(bid, at_version(1, repriced)).status() == 204
 
-    renamed = ash.bolt_bid.replace("80", "800")
+    renamed = with_field(mistyped_bid(), "bidder", "Bolt")
     for version in [1, 3, 0] {
       expect job.ann.put(bid, at_version(version, renamed)).status() == 409
     }
@@ -124,9 +127,9 @@ test "a version is corrected once, and is shown in lists but not in a report or 
   with_server(() => {
     job = linked_job()
     for (path, corrected) in [
-      (job.path, ash.contract.replace("Ash", "Oak")),
-      (Kind.order.path, ash.ledge_order.replace("2027-04-01", "2027-04-02")),
-      (Kind.payment.path, ash.only_payment().replace("2027-05-01", "2027-05-02")),
+      (job.path, with_field(ash.contract, "title", "Oak Street")),
+      (Kind.order.path, with_field(ash.ledge_order, "date", "2027-04-02")),
+      (Kind.payment.path, with_field(ash.only_payment(), "date", "2027-05-02")),
     ] {
       expect job.ann.put(path, corrected).status() == 400 and version_of(path) == 1
       expect job.ann.put(path, at_version(1, corrected)).status() == 204
@@ -152,15 +155,17 @@ test "of two corrections of one version at once, one is saved, and its retry cha
       job.ann.with_header("idempotency-key", "a"),
       job.rita.with_header("idempotency-key", "r"),
     ]
-    amounts = ["40001", "40002"]
-    bodies = amounts.map(amount => at_version(1, ash.only_payment().replace("40000", amount)))
-    statuses = race(2, at => people[at].put(Kind.payment.path, bodies[at]).status())
+    amounts = [40_001, 40_002]
+    sent = amounts.map(
+      amount => at_version(1, with_field(ash.only_payment(), "lines.pipe.amount", amount))
+    )
+    statuses = race(2, at => people[at].put(Kind.payment.path, sent[at]).status())
     expect statuses.sorted() == [204, 409]
 
     saved = if statuses[0] == 204 { 0 } else { 1 }
     shown = anonymous().get(Kind.payment.path)
     expect shown.json_at("lines.1.amount") == "{amounts[saved]}.00" and shown.int_at("version") == 2
-    expect people[saved].put(Kind.payment.path, bodies[saved]).status() == 204
+    expect people[saved].put(Kind.payment.path, sent[saved]).status() == 204
     expect anonymous().get(Kind.payment.path).body == shown.body
   })
 }
@@ -228,10 +233,9 @@ test "a correction has to give every field of the document that it replaces" {
     stored = read_copy(path)
     for member in stored.root().entries() {
       field = member.name
-      var without = copy stored, with_null = copy stored
-      expect without.remove(field) is not none and with_null.put(field, :null)
-      for partial in [without, with_null] {
-        refused = job.ann.put(path, partial.json())
+      whole = stored.json()
+      for partial in [without_field(whole, field), with_field(whole, field, json.Tree.null)] {
+        refused = job.ann.put(path, partial)
         expect read_copy(path) == stored
         expect refused.status() == 400 and refused.text_at("field") == field
       }
