@@ -1,6 +1,6 @@
 import keys
 import server/scenarios { anonymous }
-import ./bodies { at_version, with_field, with_price, without_field }
+import ./bodies { at_version, with_field, with_price }
 import ./elm
 import ./scene { enter, join, race, with_server }
 
@@ -60,25 +60,5 @@ test "when two volunteers each enter a winner at once, only one is saved" {
     winners = ["Acme", "Cole"].map(bidder => with_field(elm.acme_bid, "bidder", bidder))
     statuses = race(2, at => people[at].post("{job}/bids", winners[at]).status())
     expect statuses.sorted() == [201, 409]
-  })
-}
-
-test "a correction can't leave out whether a bid won, but can say that it didn't" {
-  with_server(() => {
-    ann = join("ann")
-    job = elm.awarded_job(ann)
-    published = anonymous().get("{job}/report").body
-
-    partial = without_field(elm.acme_bid, "is_winner")
-    refused = ann.put("{job}/bids/1", at_version(1, partial))
-    expect anonymous().get("{job}/report").body == published
-    expect refused.status() == 400 and refused.text_at("field") == "is_winner"
-
-    losing = with_field(elm.acme_bid, "is_winner", false)
-    expect ann.put("{job}/bids/1", at_version(1, losing)).status() == 204
-    expect anonymous().get("{job}/report").text_at("code") == "no_winner"
-
-    new = enter(ann, "{job}/bids", with_field(partial, "bidder", "Cole"))
-    expect ann.get(new).json_at("is_winner") == "false"
   })
 }

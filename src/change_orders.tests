@@ -1,9 +1,8 @@
 import keys
 import server/scenarios { anonymous }
-import ./ash
-import ./bodies { at_version, with_field, without_field }
+import ./bodies { at_version, with_field }
 import ./elm
-import ./scene { enter, join, read_copy, with_server }
+import ./scene { enter, join, with_server }
 
 with scenarios
 with Keys, keys.KeyChecks = scene.test_keys()
@@ -50,27 +49,5 @@ test "a change order can be corrected, and deleted once nothing names its lines"
 
     expect ann.delete(first).status() == 409
     expect bo.delete(second).status() == 204 and ann.delete(first).status() == 204
-  })
-}
-
-test "a correction can't leave out an order's lines, but can send none" {
-  with_server(() => {
-    job = ash.ledge_job()
-    order = "{job.path}/change-orders/1"
-    for field in ["added", "changed"] {
-      refused = job.ann.put(order, without_field(read_copy(order).json(), field))
-      expect job.get_forecast().json_at("expected.paid") == "95000.00"
-      expect refused.status() == 400 and refused.text_at("field") == field
-      expect job.ann.get(order).int_at("version") == 1
-    }
-
-    emptied = `{"version":1,"number":1,"date":"2027-04-02","reason":"Void","added":[],"changed":[]}`
-    expect job.ann.put(order, emptied).status() == 204
-    expect job.get_forecast().json_at("expected.paid") == "45000.00"
-
-    new = job.ann.get(
-      job.enter("change-orders", `{"number":2,"date":"2027-05-01","reason":"Rain"}`)
-    )
-    expect new.json_at("added") == "[]" and new.json_at("changed") == "[]"
   })
 }

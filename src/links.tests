@@ -1,6 +1,6 @@
 import keys
 import server/scenarios { TestClient, anonymous }
-import ./amounts { Money, Quantity }
+import ./amounts { Money, Quantity, Ratio }
 import ./ash
 import ./bodies { at_version, link_correction, proposal, with_field, with_price }
 import ./elm
@@ -11,6 +11,64 @@ import ./scene { decide, enter, join, race, with_server }
 
 with scenarios
 with Keys, keys.KeyChecks = scene.test_keys()
+
+fn listed_links(job: ash.Job) -> List<Link> {
+  json.decode_strict<List<Link>>(job.ann.get("/links").json_at("items"))
+}
+
+fn only_link(job: ash.Job) -> Link {
+  listed = listed_links(job)
+  expect listed.size == 1
+  listed[0]
+}
+
+fn expect_built(shown: Report, rock: Quantity, acme: Money, bolt: Money) {
+  expect shown.lines[1].line.value.built == rock
+  expect shown.bids.map(bid => bid.as_built) == [acme, bolt]
+}
+
+// ## Proposals
+
+test "a link leads from an added line to a bid item, and keeps it in range" {
+  with_server(() => {
+    (ann, rita) = (join("ann"), join("rita", :reviewer))
+    job = elm.finished_job(ann)
+    for wrong in [
+      proposal("pipe"),
+      proposal("gold"),
+      proposal(item: "fence"),
+      proposal(factor: 0),
+    ] {
+      expect ann.post("{job}/links", wrong).status() == 400
+    }
+
+    dear_rock = with_price(elm.bolt_bid, "rock", 80_000)
+    expect ann.put("{job}/bids/2", at_version(1, dear_rock)).status() == 204
+    expect decide(rita, enter(ann, "{job}/links", proposal(factor: 1_000_000)), :approve) == 409
+  })
+}
+
+test "a linked line can't be removed or made into other work until its link is revoked" {
+  with_server(() => {
+    (ann, rita) = (join("ann"), join("rita", :reviewer))
+    job = elm.awarded_job(ann)
+    order = enter(ann, "{job}/change-orders", elm.ledge_order)
+    link = enter(ann, "{job}/links", proposal())
+    topsoil = with_field(elm.ledge_order, "added.ledge.description", "Topsoil")
+    expect ann.put(order, at_version(1, topsoil)).status() == 409
+    expect decide(rita, link, :approve) == 204
+
+    expect ann.put(order, at_version(1, topsoil)).status() == 409
+    tons_of_rock = with_field(elm.contract, "items.rock.unit", "TON")
+    expect ann.put(job, at_version(1, tons_of_rock)).status() == 409
+    expect ann.delete(order).status() == 409
+    repriced = with_field(elm.ledge_order, "added.ledge.unit_price", 560)
+    expect ann.put(order, at_version(1, repriced)).status() == 204
+    expect decide(rita, link, :revoke) == 204 and ann.delete(order).status() == 204
+  })
+}
+
+// ## Reviews
 
 test "a link changes the report only while it's approved" {
   with_server(() => {
@@ -87,51 +145,12 @@ test "when two reviewers approve a link at once, it shows the one who succeeded"
   })
 }
 
-test "a link leads from an added line to a bid item, and keeps it in range" {
-  with_server(() => {
-    (ann, rita) = (join("ann"), join("rita", :reviewer))
-    job = elm.finished_job(ann)
-    for wrong in [
-      proposal("pipe"),
-      proposal("gold"),
-      proposal(item: "fence"),
-      proposal(factor: 0),
-    ] {
-      expect ann.post("{job}/links", wrong).status() == 400
-    }
-
-    dear_rock = with_price(elm.bolt_bid, "rock", 80_000)
-    expect ann.put("{job}/bids/2", at_version(1, dear_rock)).status() == 204
-    expect decide(rita, enter(ann, "{job}/links", proposal(factor: 1_000_000)), :approve) == 409
-  })
-}
-
 test "when two links from one line are approved at once, only one counts" {
   with_server(() => {
     (ann, reviewers) = (join("ann"), [join("rita", :reviewer), join("ravi", :reviewer)])
     job = elm.finished_job(ann)
     rivals = ["rock", "pipe"].map(item => enter(ann, "{job}/links", proposal("ledge", item)))
     expect race(2, at => decide(reviewers[at], rivals[at], :approve)).sorted() == [204, 409]
-  })
-}
-
-test "a linked line can't be removed or made into other work until its link is revoked" {
-  with_server(() => {
-    (ann, rita) = (join("ann"), join("rita", :reviewer))
-    job = elm.awarded_job(ann)
-    order = enter(ann, "{job}/change-orders", elm.ledge_order)
-    link = enter(ann, "{job}/links", proposal())
-    topsoil = with_field(elm.ledge_order, "added.ledge.description", "Topsoil")
-    expect ann.put(order, at_version(1, topsoil)).status() == 409
-    expect decide(rita, link, :approve) == 204
-
-    expect ann.put(order, at_version(1, topsoil)).status() == 409
-    tons_of_rock = with_field(elm.contract, "items.rock.unit", "TON")
-    expect ann.put(job, at_version(1, tons_of_rock)).status() == 409
-    expect ann.delete(order).status() == 409
-    repriced = with_field(elm.ledge_order, "added.ledge.unit_price", 560)
-    expect ann.put(order, at_version(1, repriced)).status() == 204
-    expect decide(rita, link, :revoke) == 204 and ann.delete(order).status() == 204
   })
 }
 
@@ -153,17 +172,6 @@ test "when two links that are only too large together are approved at once, one 
 }
 
 // ## Corrections
-
-fn only_link(job: ash.Job) -> Link {
-  listed = job.ann.get("/links")
-  expect listed.int_at("items.size") == 1
-  json.decode_strict<Link>(listed.json_at("items.0"))
-}
-
-fn expect_built(shown: Report, rock: Quantity, acme: Money, bolt: Money) {
-  expect shown.lines[1].line.value.built == rock
-  expect shown.bids.map(bid => bid.as_built) == [acme, bolt]
-}
 
 test "a correction replaces a link's factor and reason, and counts once it's approved" {
   with_server(() => {
@@ -293,33 +301,6 @@ test "an approved link takes no correction" {
   })
 }
 
-test "a correction that races a rejection is saved before it, or refused" {
-  with_server(() => {
-    job = ash.finished_job()
-    link = job.propose()
-    statuses = race_correction(job, link, :reject, none)
-    saved = only_link(job)
-    expect statuses[0] == 204 and saved.status == :rejected
-    expect (statuses[1] == 204 and saved.factor == 0.5)
-      or (statuses[1] == 409 and saved.factor == 1)
-  })
-}
-
-test "of a correction and an approval at once, only one is saved" {
-  with_server(() => {
-    job = ash.finished_job()
-    link = job.propose()
-    statuses = race_correction(job, link, :approve, 1)
-    saved = only_link(job)
-    expect (statuses == [204, 409]
-        and saved is Link { status: :approved, version: 1, .. }
-        and saved.factor == 1)
-      or (statuses == [409, 204]
-        and saved is Link { status: :pending, version: 2, .. }
-        and saved.factor == 0.5)
-  })
-}
-
 // Returns the review's status, and then the correction's.
 fn race_correction(
   job: ash.Job,
@@ -333,6 +314,18 @@ fn race_correction(
     } else {
       job.correct(link, link_correction(0.5))
     }
+  })
+}
+
+test "a correction that races a rejection is saved before it, or refused" {
+  with_server(() => {
+    job = ash.finished_job()
+    link = job.propose()
+    statuses = race_correction(job, link, :reject, none)
+    saved = only_link(job)
+    expect statuses[0] == 204 and saved.status == :rejected
+    expect (statuses[1] == 204 and saved.factor == 0.5)
+      or (statuses[1] == 409 and saved.factor == 1)
   })
 }
 
@@ -359,15 +352,13 @@ test "an approval has to name the link's current version" {
   })
 }
 
-test "an approved link keeps its version and reason, and closing a link needs no version" {
+test "a review leaves a link's version as it is, and closing a link needs none" {
   with_server(() => {
     job = ash.finished_job()
     link = job.propose(factor: 0.5)
     expect only_link(job).version == 1 and decide(job.rita, link, :approve, 1) == 204
     expect job.report().verdict == :another_is_lower
     expect_built(job.report(), rock: 100, acme: 90_000, bolt: 58_000)
-
-    expect job.correct(link, link_correction(0.5, "Reworded")) == 409
     expect only_link(job).reason == "Renamed" and only_link(job).version == 1
 
     expect decide(job.rita, link, :revoke, 2) == 409
@@ -375,5 +366,64 @@ test "an approved link keeps its version and reason, and closing a link needs no
     again = job.propose(factor: 0.5)
     expect decide(job.rita, again, :reject, 2) == 409
     expect decide(job.rita, again, :reject, none) == 204
+  })
+}
+
+test "of a correction and an approval at once, only one is saved" {
+  with_server(() => {
+    job = ash.finished_job()
+    link = job.propose()
+    statuses = race_correction(job, link, :approve, 1)
+    saved = only_link(job)
+    expect (statuses == [204, 409]
+        and saved is Link { status: :approved, version: 1, .. }
+        and saved.factor == 1)
+      or (statuses == [409, 204]
+        and saved is Link { status: :pending, version: 2, .. }
+        and saved.factor == 0.5)
+  })
+}
+
+fn latest_link(job: ash.Job) -> Link { listed_links(job).last() else panic("a link was proposed") }
+
+type Step = reread | new_factor | new_reason | approve | start_over
+type Steps = List<Step> where it.size <= 16
+
+test "an approved link always has the factor and reason that its approver read" (steps: Steps) {
+  with_server(() => {
+    job = ash.ledge_job()
+    var link = job.propose(factor: 0.5)
+    var ritas_copy = latest_link(job), approved: Link? = none
+
+    for at, step in steps + [Step.approve] {
+      before = latest_link(job)
+      match step {
+        :reread => ritas_copy = before
+        :new_factor | :new_reason => {
+          factor = if step == :new_factor { Ratio(at + 1) } else { before.factor }
+          reason = if step == :new_reason { "Reason {at}" } else { copy before.reason }
+          _ = job.correct(link, link_correction(factor, reason))
+        }
+        :approve => {
+          status = decide(job.rita, link, :approve, ritas_copy.version)
+          if ritas_copy == before and approved is none { expect status == 204 }
+          if status == 204 { approved = ritas_copy }
+        }
+        :start_over => {
+          expect decide(job.rita, link, if approved is none { :reject } else { :revoke }, none)
+            == 204
+          link = job.propose(factor: 0.5)
+          ritas_copy = latest_link(job)
+          approved = none
+        }
+      }
+
+      now = latest_link(job)
+      if approved is some(seen) {
+        expect now == Link { ..seen, status: :approved, reviewed_by: 3, approved_by: 3 }
+      } else {
+        expect now.status == :pending
+      }
+    }
   })
 }

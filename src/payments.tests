@@ -1,7 +1,6 @@
 import keys
 import server/scenarios { anonymous }
-import ./ash
-import ./bodies { at_version, with_field, without_field }
+import ./bodies { at_version, with_field }
 import ./elm
 import ./scene { join, race, with_server }
 
@@ -58,25 +57,5 @@ test "a retry doesn't pay twice, even if a reply is lost" {
     _ = simulate(only: [:lost_reply], () => retrying.post(payments, elm.first_payment))
     expect retrying.post(payments, elm.first_payment).status() == 201
     expect ann.get(payments).int_at("size") == 1
-  })
-}
-
-test "a correction can't leave out whether a payment is final, but can say that it isn't" {
-  with_server(() => {
-    job = ash.ledge_job()
-    payment = job.enter("payments", ash.only_payment())
-    published = job.get_report().body
-
-    partial = without_field(ash.only_payment(), "is_final")
-    refused = job.ann.put(payment, at_version(1, partial))
-    expect job.get_report().body == published
-    expect refused.status() == 400 and refused.text_at("field") == "is_final"
-
-    not_final = with_field(ash.only_payment(), "is_final", false)
-    expect job.ann.put(payment, at_version(1, not_final)).status() == 204
-    expect job.get_report().text_at("verdict") == "too_early"
-
-    new = job.enter("payments", `{"number":2,"date":"2027-06-01","lines":[]}`)
-    expect job.ann.get(new).json_at("is_final") == "false"
   })
 }

@@ -1,68 +1,14 @@
-// People act on copies that they read earlier, and send back the version that they were shown.
-import json { Json }
+// The rules for correcting any kind of document. A link has its own, which links.tests covers.
+import json
 import keys
-import server/scenarios { TestClient, anonymous }
-import ./amounts { Ratio }
+import server/scenarios { anonymous }
 import ./ash
-import ./bodies { at_version, link_correction, with_field, with_price, without_field }
-import ./scene { decide, join, race, read_copy, with_server }
-import ./work { LinkStatus }
+import ./bodies { at_version, with_field, with_price, without_field }
+import ./elm
+import ./scene { decide, enter, join, race, read_copy, with_server }
 
 with scenarios
 with Keys, keys.KeyChecks = scene.test_keys()
-
-// ## Links
-
-data LinkCopy is Json { id: Int, factor: Ratio, reason: Text, status: LinkStatus, version: Int }
-
-fn latest_link(client: TestClient) -> LinkCopy {
-  json.decode<List<LinkCopy>>(client.get("/links").json_at("items")).last()
-    else panic("a link was proposed")
-}
-
-type LinkStep = reread | new_factor | new_reason | approve | start_over
-type LinkSteps = List<LinkStep> where it.size <= 16
-
-test "an approved link always has the factor and reason that its approver read" (steps: LinkSteps) {
-  with_server(() => {
-    job = ash.ledge_job()
-    (ann, rita) = (job.ann, job.rita)
-    var link = job.propose(factor: 0.5)
-    var ritas_copy = latest_link(rita), approved: LinkCopy? = none
-
-    for at, step in steps + [LinkStep.approve] {
-      before = latest_link(ann)
-      match step {
-        :reread => ritas_copy = before
-        :new_factor | :new_reason => {
-          factor = if step == :new_factor { Ratio(at + 1) } else { before.factor }
-          reason = if step == :new_reason { "Reason {at}" } else { copy before.reason }
-          _ = ann.put(link, link_correction(factor, reason))
-        }
-        :approve => {
-          status = decide(rita, link, :approve, ritas_copy.version)
-          if ritas_copy == before and approved is none { expect status == 204 }
-          if status == 204 { approved = ritas_copy }
-        }
-        :start_over => {
-          expect decide(rita, link, if approved is none { :reject } else { :revoke }, none) == 204
-          link = job.propose(factor: 0.5)
-          ritas_copy = latest_link(rita)
-          approved = none
-        }
-      }
-
-      now = latest_link(ann)
-      if approved is some(seen) {
-        expect now == LinkCopy { ..seen, status: :approved }
-      } else {
-        expect now.status == :pending
-      }
-    }
-  })
-}
-
-// ## Documents
 
 // `path` is that of Ash Street's document of this kind, and for a bid it's the losing one. A
 // correction changes a `heading`, or a `figure` in the first of the `rows`, which has `places`.
@@ -79,6 +25,9 @@ fn linked_job(losing_bid: Str = ash.bolt_bid) -> ash.Job {
   expect decide(job.rita, job.propose(factor: 0.5), :approve) == 204
   job
 }
+
+// ## Versions
+// People act on copies that they read earlier, and send back the version that they were shown.
 
 fn version_of(path: Str) -> Int { anonymous().get(path).int_at("version") }
 
@@ -224,6 +173,8 @@ test "a correction is saved just if nobody has made another since its copy was r
   })
 }
 
+// ## Missing fields
+
 // This takes the fields from the document as it's read, so it also covers ones that are added
 // later.
 test "a correction has to give every field of the document that it replaces" {
@@ -242,5 +193,67 @@ test "a correction has to give every field of the document that it replaces" {
     }
 
     expect job.ann.put(path, stored.json()).status() == 204
+  })
+}
+
+test "a correction can't leave out whether a bid won, but can say that it didn't" {
+  with_server(() => {
+    ann = join("ann")
+    job = elm.awarded_job(ann)
+    published = anonymous().get("{job}/report").body
+
+    partial = without_field(elm.acme_bid, "is_winner")
+    refused = ann.put("{job}/bids/1", at_version(1, partial))
+    expect anonymous().get("{job}/report").body == published
+    expect refused.status() == 400 and refused.text_at("field") == "is_winner"
+
+    losing = with_field(elm.acme_bid, "is_winner", false)
+    expect ann.put("{job}/bids/1", at_version(1, losing)).status() == 204
+    expect anonymous().get("{job}/report").text_at("code") == "no_winner"
+
+    new = enter(ann, "{job}/bids", with_field(partial, "bidder", "Cole"))
+    expect ann.get(new).json_at("is_winner") == "false"
+  })
+}
+
+test "a correction can't leave out an order's lines, but can send none" {
+  with_server(() => {
+    job = ash.ledge_job()
+    order = "{job.path}/change-orders/1"
+    for field in ["added", "changed"] {
+      refused = job.ann.put(order, without_field(read_copy(order).json(), field))
+      expect job.get_forecast().json_at("expected.paid") == "95000.00"
+      expect refused.status() == 400 and refused.text_at("field") == field
+      expect job.ann.get(order).int_at("version") == 1
+    }
+
+    emptied = `{"version":1,"number":1,"date":"2027-04-02","reason":"Void","added":[],"changed":[]}`
+    expect job.ann.put(order, emptied).status() == 204
+    expect job.get_forecast().json_at("expected.paid") == "45000.00"
+
+    new = job.ann.get(
+      job.enter("change-orders", `{"number":2,"date":"2027-05-01","reason":"Rain"}`)
+    )
+    expect new.json_at("added") == "[]" and new.json_at("changed") == "[]"
+  })
+}
+
+test "a correction can't leave out whether a payment is final, but can say that it isn't" {
+  with_server(() => {
+    job = ash.ledge_job()
+    payment = job.enter("payments", ash.only_payment())
+    published = job.get_report().body
+
+    partial = without_field(ash.only_payment(), "is_final")
+    refused = job.ann.put(payment, at_version(1, partial))
+    expect job.get_report().body == published
+    expect refused.status() == 400 and refused.text_at("field") == "is_final"
+
+    not_final = with_field(ash.only_payment(), "is_final", false)
+    expect job.ann.put(payment, at_version(1, not_final)).status() == 204
+    expect job.get_report().text_at("verdict") == "too_early"
+
+    new = job.enter("payments", `{"number":2,"date":"2027-06-01","lines":[]}`)
+    expect job.ann.get(new).json_at("is_final") == "false"
   })
 }
