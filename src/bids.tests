@@ -1,5 +1,6 @@
 import keys
 import server/scenarios { anonymous }
+import ./ash
 import ./bodies { at_version, with_field, with_price }
 import ./elm
 import ./scene { enter, join, race, with_server }
@@ -21,6 +22,20 @@ test "a bid prices the sheet's items, and is entered once" {
     for code in ["pipe", "gold"] {
       refused = ann.post("{job}/bids", with_field(cole_bid, "prices.rock.code", code))
       expect refused.status() == 400 and refused.text_at("field") == "prices[1].code"
+    }
+  })
+}
+
+test "a code is compared exactly, and a bidder's name ignores only its case" {
+  with_server(() => {
+    job = ash.awarded_job()
+    bids = "{job.path}/bids"
+    refused = job.ann.post(bids, `{"bidder":"Cole","prices":[{"code":"ROCK","unit_price":90}]}`)
+    expect refused.status() == 400 and refused.text_at("field") == "prices[0].code"
+    _ = job.enter("change-orders", with_field(ash.ledge_order, "added.ledge.code", "Rock"))
+
+    for (bidder, status) in [("Cole Co", 201), ("COLE CO", 409), ("Cole  Co", 201)] {
+      expect job.ann.post(bids, with_field(ash.bolt_bid, "bidder", bidder)).status() == status
     }
   })
 }

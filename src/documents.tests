@@ -238,6 +238,23 @@ test "a correction can't leave out an order's lines, but can send none" {
   })
 }
 
+test "a correction's change to a line keeps nothing from the one that it replaces" {
+  with_server(() => {
+    job = ash.awarded_job()
+    both = bodies.order(1, `{"code":"rock","quantity_change":90,"unit_price":450}`)
+    entered = job.enter("change-orders", both)
+    expect job.forecast().expected.paid == 85_000
+
+    only_quantity = bodies.order(1, `{"code":"rock","quantity_change":90}`)
+    expect job.correct(entered, at_version(1, only_quantity)) == 204
+    expect job.forecast().expected.paid == 90_000
+
+    only_price = bodies.order(1, `{"code":"rock","unit_price":450}`)
+    expect job.correct(entered, at_version(2, only_price)) == 204
+    expect job.forecast().expected.paid == 44_500
+  })
+}
+
 test "a correction can't leave out whether a payment is final, but can say that it isn't" {
   with_server(() => {
     job = ash.ledge_job()

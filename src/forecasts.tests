@@ -87,6 +87,33 @@ test "a forecast warns of work that was paid beyond what's authorized" {
   })
 }
 
+test "a forecast counts an advance twice, since it has no quantity" {
+  with_server(() => {
+    job = ash.awarded_job()
+    _ = job.enter("payments", payment(1, [("pipe", 0, 20_000)]))
+    shown = job.forecast()
+    pipe = shown.lines[0]
+    expect pipe.remaining == 1000 and pipe.remaining_cost == 40_000 and pipe.warnings == []
+    expect shown.expected.paid == 65_000 and shown.expected.overrun == 20_000
+    expect shown.expected.overrun_parts == parts(price: 20_000)
+  })
+}
+
+test "a job that has used all 300 payment numbers still has a forecast" {
+  with_server(() => {
+    job = ash.awarded_job()
+    for number in 1..=300 {
+      _ = job.enter("payments", payment(number, [("pipe", 1, 40)]))
+    }
+
+    expect job.report().verdict == :too_early
+
+    shown = job.forecast()
+    expect shown.paid == 12_000 and shown.remaining_cost == 33_000
+    expect shown.expected.paid == 45_000
+  })
+}
+
 test "a forecast takes the highest-numbered order's price, whichever was entered last" {
   with_server(() => {
     job = ash.awarded_job()

@@ -219,6 +219,24 @@ test "a verdict says how much was paid for the work that it leaves out" {
   })
 }
 
+test "a rival can be lower on the compared lines, though the ranking didn't change" {
+  with_server(() => {
+    only_pipe = `{"bidder":"Bolt","prices":[{"code":"pipe","unit_price":39}]}`
+    job = ash.awarded_job([ash.acme_bid, only_pipe])
+    whole_job = payment(1, [("pipe", 1000, 40_000), ("rock", 10, 5000)], is_final: true)
+    _ = job.enter("payments", whole_job)
+    expect_left_out(job, "another_is_lower", left_out: "5000.00", paid: "45000.00")
+
+    shown = job.get_report()
+    expect shown.json_at("ranking_changed") == "false" and shown.json_at("upsets") == "[]"
+    expect shown.json_at("overrun") == "0.00"
+    for total in ["as_bid", "as_built"] {
+      expect of_both_bids(shown, total) == ("40000.00", "39000.00")
+      expect of_both_bids(shown, "rank_{total}") == ("2", "1")
+    }
+  })
+}
+
 test "an unfinished job and its forecast also say how much is left out, after any credits" {
   with_server(() => {
     job = ash.ledge_job()

@@ -48,6 +48,23 @@ test "a link leads from an added line to a bid item, and keeps it in range" {
   })
 }
 
+// test/pending_links.py reaches the limit of 3,000.
+test "a contract's pending links are listed in pages, in the order of entry" {
+  with_server(() => {
+    job = ash.ledge_job()
+    for _ in 0..101 { _ = job.propose() }
+
+    pending = "/links?status=pending&contract_id=1"
+    first = job.ann.get(pending)
+    second = job.ann.get("{pending}&after={first.text_at("next").percent_encode()}")
+    ids = [first, second].map(
+      page => json.decode<List<Link>>(page.json_at("items")).map(link => link.id)
+    )
+    expect ids[0] == List.filled_by(100, at => at + 1) and ids[1] == [101]
+    expect json.parse(second.body).at("next").opt_text() is none
+  })
+}
+
 test "a linked line can't be removed or made into other work until its link is revoked" {
   with_server(() => {
     (ann, rita) = (join("ann"), join("rita", :reviewer))
@@ -330,6 +347,15 @@ test "a correction that races a rejection is saved before it, or refused" {
 }
 
 // ## Versions
+
+test "a link's correction can't name a version" {
+  with_server(() => {
+    job = ash.ledge_job()
+    refused = job.ann.put(job.propose(factor: 0.5), at_version(1, link_correction(0.1)))
+    expect refused.status() == 400 and refused.text_at("field") == "version"
+    expect only_link(job).factor == 0.5 and only_link(job).version == 1
+  })
+}
 
 test "an approval has to name the link's current version" {
   with_server(() => {
