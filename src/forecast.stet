@@ -1,9 +1,11 @@
 // Where a job is heading, if all the work that's authorized gets built.
 import json { Json }
 import ./amounts { Money }
+import ./ledger { Ledger }
 import ./remaining { Changes, ForecastLine }
-import ./report { Ledger, NoWinner, Report, Verdict }
+import ./report { NoWinner, Report }
 import ./tipping
+import ./verdict { Verdict }
 import ./work { Line, Link }
 
 // `is_final` and `paid` are as the report has them now. `expected` is the report that the contract
@@ -145,10 +147,12 @@ fn with_tipping_points(lines: [ForecastLine], items: Size, expected: Report) -> 
 
 // ## Rules that compare two calls
 
+// A claim can only compare calls that return, so this turns a failure into none.
 fn outcome(ledger: Ledger, changes: Map<Text, Changes>) -> Forecast? {
   of(ledger, changes) catch _ { return none }
 }
 
+// This does the same for `left_to_build`, so that a proof can name the lines that `of` paid for.
 fn left_if_any(ledger: Ledger, changes: Map<Text, Changes>) -> List<ForecastLine>? {
   left_to_build(ledger, changes) catch _ { return none }
 }

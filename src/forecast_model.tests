@@ -2,10 +2,11 @@
 // shares the program's records, and none of its functions.
 import ./amounts { Money, Quantity, UnitPrice }
 import ./forecast { Forecast }
+import ./ledger { Ledger }
 import ./model
 import ./records { Entered, Paid, PaymentSheet, Records }
 import ./remaining { ForecastLine, Warning }
-import ./report { Ledger, Report }
+import ./report { Report }
 import ./tipping { TippingPoint }
 import ./work { Line }
 

@@ -6,9 +6,10 @@ import server/verbs { Verbs }
 import ./access { Login, Volunteer }
 import ./contracts
 import ./forecast { Forecast }
+import ./ledger { Ledger }
 import ./ledgers
 import ./remaining { Changes }
-import ./report { Ledger, NoWinner }
+import ./report { NoWinner }
 import ./work { TooLarge }
 
 pub fn add_routes(edit router: http.Router<Login>) {

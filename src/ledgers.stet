@@ -10,8 +10,9 @@ import server/verbs { Verbs }
 import ./access { Editor, Figures, Login }
 import ./amounts { LineQuantity, Money, Quantity, UnitPrice }
 import ./contracts
+import ./ledger { Ledger }
 import ./pricing { Bid }
-import ./report { Ledger, NoWinner, Report }
+import ./report { NoWinner, Report }
 import ./work { Line, Link, TooLarge }
 
 pub fn add_routes(edit router: http.Router<Login>) {

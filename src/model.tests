@@ -2,11 +2,14 @@
 // program's records, and none of its functions.
 import format { Flat }
 import ./amounts { LineCost, LineQuantity, Money, Quantity, UnitPrice }
+import ./ledger { Ledger }
 import ./overrun { Overrun }
 import ./pricing { Bid, Cost }
 import ./ranking { Standing }
-import ./report { BidderCost, Ledger, Report, ReportLine, Verdict }
+import ./report { Report }
+import ./report_lines { BidderCost, ReportLine }
 import ./upsets { Upset }
+import ./verdict { Verdict }
 import ./work { Line, LinkedLine }
 
 // Divides to the nearest whole number, with a half going away from zero.

@@ -3,7 +3,7 @@
 import json { Json }
 import ./amounts { Money }
 import ./pricing { Bid, Total }
-import ./work { Item, Line }
+import ./work { Line }
 
 // `whole_bid` is the total that was submitted, with the lines that aren't compared. There's no
 // `rank_as_built` until the job is finished.

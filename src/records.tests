@@ -2,9 +2,9 @@
 // allowed. It's written from NOTES.md, and knows nothing about SQL.
 import json { Json }
 import ./amounts { Factor, LineQuantity, PaidAmount, QuantityChange, UnitPrice }
+import ./ledger { Ledger }
 import ./model
 import ./pricing { Bid }
-import ./report { Ledger }
 import ./work { Line, Link, LinkStatus }
 
 // ## What's sent

@@ -2,8 +2,9 @@ import random
 import sim
 import ./amounts { Factor, LineQuantity, Price, Quantity, Ratio }
 import ./model
+import ./pricing { Bid }
 import ./samples { bid, line, some_ledger }
-import ./work { LinkStatus }
+import ./work { Line, LinkStatus }
 
 fn verdict_for(bids: List<Bid>, is_final: Bool = true) -> Verdict {
   of(Ledger { items: [line("pipe", 1, 2)], added: [], links: [], bids, is_final }).verdict

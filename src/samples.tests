@@ -1,8 +1,8 @@
 // Short ways to build the values that the core's tests need.
 import random { Rng }
 import ./amounts { Factor, LineQuantity, Money, PaidAmount, Price, Quantity, Ratio, UnitPrice }
+import ./ledger { Ledger }
 import ./pricing { Bid }
-import ./report { Ledger }
 import ./work { Line, Link, LinkStatus }
 
 pub fn line(code: Str, estimated: LineQuantity, built: LineQuantity, paid: Money = 0) -> Line {

@@ -1,7 +1,8 @@
 // How much more of one item it would take for a rival to catch up with the winner.
 import ./amounts { LineQuantity, Quantity, UnitPrice }
 import ./ranking { Standing }
-import ./report { ReportLine, Verdict }
+import ./report_lines { ReportLine }
+import ./verdict { Verdict }
 import ./work
 
 pub data TippingPoint { bidder: Text, growth: LineQuantity }

@@ -1,5 +1,6 @@
+import ./ledger { Ledger }
 import ./pricing { Bid }
-import ./report { Ledger }
+import ./report
 import ./samples { bid, line }
 
 // One unit of pipe was built, so with no rock, a bid's total is its price for pipe.

@@ -8,12 +8,13 @@ import ./amounts { Factor, LineQuantity }
 import ./bodies { at_version }
 import ./forecast { Forecast }
 import ./forecast_model
+import ./ledger { Ledger }
 import ./model
 import ./records {
   BidSheet, Changed, ContractSheet, Decision, Entered, OrderSheet, Paid, PaymentSheet, Priced,
   Proposal, Records, Review, SheetLine,
 }
-import ./report { Ledger, Report }
+import ./report { Report }
 import ./samples { some_amount, some_factor, some_price, some_quantity }
 import ./scene { enter, join }
 import ./work { Link, LinkStatus }

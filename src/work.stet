@@ -97,17 +97,12 @@ pub fn gather(items: [Line], added: [Line], links: [Link]) -> Work {
     every at, item in items { result.items[at].total.is_total_of(item, added, links) }
   }
 
+  // A line is new work just if it has no approved link.
   claim if succeeds { result.new_work == unlinked(added, links) }
 
-  // A line only counts toward an item by an approved link, and is only new work without one.
+  // A line only counts toward an item by an approved link.
   claim if succeeds {
     every item in result.items { item.has_only_links_among(links) }
-  }
-
-  claim if succeeds {
-    every line in result.new_work {
-      every link in links { link.line != line.code or link.status != :approved }
-    }
   }
 
   var work = follow_links(items, added, links)
