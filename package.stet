@@ -10,4 +10,4 @@ limits src/main.stet
   nobody may use db.unchecked
 
   // So that no route can change a report's figures without checking their range.
-  only src/ledgers may use src/access.Editor.unchecked_figures
+  only src/range_guard may use src/access.Editor.unchecked_figures

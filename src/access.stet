@@ -115,7 +115,7 @@ pub fn Editor.check_may_correct(self, stored: Stamp?, named: Int) {
 }
 
 // An editor who may also write what a report is worked out from: the bid sheet's items, prices,
-// payments and links' statuses. Get one from `ledgers.change_figures`, which then checks the
+// payments and links' statuses. Get one from `range_guard.change_figures`, which then checks the
 // result.
 pub check Figures { pub editor: read Editor }
 

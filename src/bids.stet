@@ -10,8 +10,8 @@ import server/verbs { Verbs }
 import ./access { Editor, Login, Stamp, Volunteer }
 import ./amounts { UnitPrice }
 import ./contracts { Added }
-import ./ledgers
 import ./lines
+import ./range_guard
 import ./texts { Code, Name }
 
 const max_per_contract = 50
@@ -95,7 +95,7 @@ fn check_fits(edit tx: Tx, editor: Editor, is_winner: Bool, prices: [ItemPrice],
 
 fn save_prices(edit tx: Tx, editor: Editor, bid_id: Int, prices: [ItemPrice]) {
   stored = prices.map(price => StoredPrice { bid_id, contract_id: editor.contract_id, price })
-  ledgers.change_figures(edit tx, editor, (edit same, figures) => {
+  range_guard.change_figures(edit tx, editor, (edit same, figures) => {
     same.execute("delete from {figures.bid_prices()} where bid_id = {bid_id}")
     _ = same.insert_all(figures.bid_prices(), stored)
   })

@@ -9,8 +9,8 @@ import server/owned
 import server/verbs { Verbs }
 import ./access { Editor, Login, Stamp, Volunteer }
 import ./amounts { LineQuantity }
-import ./ledgers
 import ./lines { StoredLine }
+import ./range_guard
 import ./texts { Code, Description, Name }
 
 pub fn add_routes(edit router: http.Router<Login>) {
@@ -118,7 +118,7 @@ fn save_items(edit tx: Tx, editor: Editor, items: [Item]) {
     }
   })
 
-  ledgers.change_figures(edit tx, editor, (edit same, figures) => {
+  range_guard.change_figures(edit tx, editor, (edit same, figures) => {
     lines.save(edit same, editor, figures.items(), none, "items", stored)
   })
 }

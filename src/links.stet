@@ -11,8 +11,8 @@ import server/verbs { Verbs }
 import ./access { Editor, Login, Reviewer, Volunteer }
 import ./amounts { Factor }
 import ./contracts { Added }
-import ./ledgers
 import ./lines
+import ./range_guard
 import ./texts { Code, Description }
 import ./versions
 import ./work { LinkStatus }
@@ -116,7 +116,7 @@ fn review(reviewer: Reviewer, edit tx: Tx, contract_id: Int, id: Int, sent: Revi
 
   reviewed_by = editor.writer.account_id
   approved_by = if sent.decision == :approve { some(reviewed_by) } else { link.approved_by }
-  ledgers.change_figures(edit tx, editor, (edit same, figures) => {
+  range_guard.change_figures(edit tx, editor, (edit same, figures) => {
     same.execute("""
       update {figures.links()}
       set status = {sent.decision.after}, reviewed_by = {reviewed_by}, approved_by = {approved_by}

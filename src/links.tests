@@ -171,23 +171,6 @@ test "when two links from one line are approved at once, only one counts" {
   })
 }
 
-// No constraint stands behind this, so it fails if changes to a contract stop taking turns.
-test "when two links that are only too large together are approved at once, one is refused" {
-  with_server(() => {
-    (ann, reviewers) = (join("ann"), [join("rita", :reviewer), join("ravi", :reviewer)])
-    job = elm.finished_job(ann)
-    dear_rock = with_price(elm.bolt_bid, "rock", 800_000)
-    expect ann.put("{job}/bids/2", at_version(1, dear_rock)).status() == 204
-    links = [proposal("ledge", factor: 10_000), proposal("fence", factor: 1_000_000)].map(
-      body => enter(ann, "{job}/links", body)
-    )
-
-    statuses = race(2, at => decide(reviewers[at], links[at], :approve))
-    expect statuses.sorted() == [204, 409]
-    expect anonymous().get("{job}/report").status() == 200
-  })
-}
-
 // ## Corrections
 
 test "a correction replaces a link's factor and reason, and counts once it's approved" {

@@ -15,10 +15,10 @@ import ./bids
 import ./change_orders
 import ./contracts
 import ./database
-import ./forecasts
-import ./ledgers
+import ./forecast_route
 import ./links
 import ./payments
+import ./report_route
 
 // Room for a document with every line at its longest, and for the largest contract's report.
 const document_limits = http.Options { max_body: 16 << 20, cpu: 5s }
@@ -30,8 +30,8 @@ fn add_routes(edit router: http.Router<Login>) {
     bids.add_routes(edit group)
     change_orders.add_routes(edit group)
     payments.add_routes(edit group)
-    ledgers.add_routes(edit group)
-    forecasts.add_routes(edit group)
+    report_route.add_routes(edit group)
+    forecast_route.add_routes(edit group)
     links.add_routes(edit group)
   })
 

@@ -11,8 +11,8 @@ import server/verbs { Verbs }
 import ./access { Figures, Login, Stamp, Volunteer }
 import ./amounts { PaidAmount, QuantityChange }
 import ./contracts { Added }
-import ./ledgers
 import ./lines
+import ./range_guard
 import ./texts { Code }
 
 pub fn add_routes(edit router: http.Router<Login>) {
@@ -76,7 +76,7 @@ fn add_payment(
   sheet: PaymentSheet,
 ) -> Created<Added> {
   editor = access.lock_contract(edit tx, caller, contract_id)
-  ledgers.change_figures(edit tx, editor, (edit same, figures) => {
+  range_guard.change_figures(edit tx, editor, (edit same, figures) => {
     added = same.execute_one<Added>("""
       insert into {figures.payments()} (contract_id, number, date, is_final, entered_by)
       values ({contract_id}, {sheet.number}, {sheet.date}, {sheet.is_final}, {editor.writer.account_id})
@@ -93,7 +93,7 @@ fn correct_payment(caller: Volunteer, edit tx: Tx, contract_id: Int, id: Int, se
   editor = access.lock_contract(edit tx, caller, contract_id)
   stored = tx.one<Stamp>("select * from {access.payments(contract_id)} where id = {id}")
   editor.check_may_correct(stored, sent.version)
-  ledgers.change_figures(edit tx, editor, (edit same, figures) => {
+  range_guard.change_figures(edit tx, editor, (edit same, figures) => {
     same.execute("""
       update {figures.payments()}
       set version = {sent.version + 1}, number = {sent.number}, date = {sent.date},
@@ -109,7 +109,7 @@ fn delete_payment(caller: Volunteer, edit tx: Tx, contract_id: Int, id: Int) {
   editor = access.lock_contract(edit tx, caller, contract_id)
   payments = access.payments(contract_id)
   editor.check_may_change(tx.one<Int>("select entered_by from {payments} where id = {id}"))
-  ledgers.change_figures(edit tx, editor, (edit same, figures) => {
+  range_guard.change_figures(edit tx, editor, (edit same, figures) => {
     same.execute("delete from {figures.payments()} where id = {id}")
   })
 }

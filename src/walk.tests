@@ -1,8 +1,10 @@
 // Has a team enter, correct, delete and review random documents. After each request, its status,
 // the links, the published report and the forecast have to be the ones that the plain models give.
-// Each request names the version that the model has. versions.tests sends old ones.
+// Each request names the version that the model has. Other tests send old ones.
 import json { Json }
+import keys
 import random { Rng }
+import sim
 import server/scenarios { TestClient, anonymous }
 import ./amounts { Factor, LineQuantity }
 import ./bodies { at_version }
@@ -16,8 +18,20 @@ import ./records {
 }
 import ./report { Report }
 import ./samples { some_amount, some_factor, some_price, some_quantity }
-import ./scene { enter, join }
+import ./scene { enter, join, with_server }
 import ./work { Link, LinkStatus }
+
+with scenarios
+with Keys, keys.KeyChecks = scene.test_keys()
+
+type FewSeeds = sim.Seed where it < 8
+
+test "the report and the forecast follow the documents through corrections, deletions and reviews" (
+  seed: FewSeeds,
+) {
+  set_time_limit(5m)
+  with_server(() => run(seed, contracts: 6, steps: 115))
+}
 
 // ## Random documents
 // They only name lines that exist. Every contract has the same codes, so that a statement that
@@ -115,7 +129,7 @@ data Walk {
 }
 
 // The team works on several contracts in turn, since one soon gets hard to change.
-pub fn run(seed: Int, contracts: Int, steps: Int) {
+fn run(seed: Int, contracts: Int, steps: Int) {
   team: List<Person> = [
     Person { client: join("ann"), is_reviewer: false },
     Person { client: join("bo"), is_reviewer: false },

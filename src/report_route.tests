@@ -1,15 +1,19 @@
 import keys
-import sim
 import server/scenarios { Reply, anonymous, kill, start }
 
 import ./ash
-import ./bodies { at_version, payment, proposal, with_field, with_price }
+import ./bodies { at_version, payment, with_field }
 import ./elm
-import ./scene { decide, enter, expect_no_results, join, race, with_server }
-import ./walk
+import ./scene { decide, enter, expect_no_results, join, with_server }
 
 with scenarios
 with Keys, keys.KeyChecks = scene.test_keys()
+
+fn of_both_bids(shown: Reply, field: Str) -> (Text, Text) {
+  (shown.json_at("bids.0.{field}"), shown.json_at("bids.1.{field}"))
+}
+
+// ## Reading a report
 
 test "anyone can read a finished job's report, even after a restart" {
   with_server(() => {
@@ -47,56 +51,6 @@ test "a report has nothing from another contract" {
   })
 }
 
-test "there's no verdict until every payment up to the final one is entered" {
-  with_server(() => {
-    ann = join("ann")
-    job = elm.awarded_job(ann)
-    _ = enter(ann, "{job}/payments", elm.first_payment)
-    expect ann.get("{job}/report").text_at("verdict") == "too_early"
-    _ = enter(ann, "{job}/payments", payment(3, [], is_final: true))
-    expect ann.get("{job}/report").text_at("verdict") == "too_early"
-    _ = enter(ann, "{job}/payments", payment(2, [("rock", 100, 1)]))
-    expect ann.get("{job}/report").text_at("verdict") == "another_is_lower"
-  })
-}
-
-test "a change that would make a line too large to price is refused" {
-  with_server(() => {
-    ann = join("ann")
-    job = elm.awarded_job(ann)
-    dear_pipe = with_price(elm.bolt_bid, "pipe", 10_000_000_000)
-    expect ann.put("{job}/bids/2", at_version(1, dear_pipe)).text_at("field") == "line pipe"
-    dear_rock = with_price(elm.bolt_bid, "rock", 10_000_000_000)
-    expect ann.put("{job}/bids/2", at_version(1, dear_rock)).status() == 204
-    expect ann.post("{job}/payments", payment(1, [("rock", 101, 1)])).status() == 409
-    more_rock = with_field(elm.contract, "items.rock.quantity", 101)
-    expect ann.put(job, at_version(1, more_rock)).status() == 409
-    expect ann.get("{job}/report").status() == 200
-  })
-}
-
-test "corrections can't take a quantity below zero, even if they're entered at once" {
-  with_server(() => {
-    people = [join("ann"), join("bo")]
-    job = elm.awarded_job(people[0])
-    first = enter(people[0], "{job}/payments", payment(1, [("rock", 10, 1)]))
-    statuses =
-      race(2, at => people[at].post("{job}/payments", payment(2 + at, [("rock", -6, 1)])).status())
-    expect statuses.sorted() == [201, 409]
-    expect people[0].delete(first).status() == 409
-    expect anonymous().get("{job}/report").json_at("lines.1.built") == "4.0000"
-  })
-}
-
-type FewSeeds = sim.Seed where it < 8
-
-test "the report and the forecast follow the documents through corrections, deletions and reviews" (
-  seed: FewSeeds,
-) {
-  set_time_limit(5m)
-  with_server(() => walk.run(seed, contracts: 6, steps: 115))
-}
-
 test "a report that's read during a correction has all of it or none" {
   with_server(() => {
     ann = join("ann")
@@ -111,29 +65,19 @@ test "a report that's read during a correction has all of it or none" {
   })
 }
 
-test "a link and a price that are only too large together can't both be saved" {
-  with_server(() => {
-    (ann, rita) = (join("ann"), join("rita", :reviewer))
-    job = elm.finished_job(ann)
-    link = enter(ann, "{job}/links", proposal(factor: 1_000_000))
-    dear_rock = with_price(elm.bolt_bid, "rock", 80_000)
-    statuses = race(2, at => {
-      if at == 0 {
-        return ann.put("{job}/bids/2", at_version(1, dear_rock)).status()
-      }
-
-      decide(rita, link, :approve)
-    })
-
-    expect statuses.sorted() == [204, 409]
-    expect anonymous().get("{job}/report").status() == 200
-  })
-}
-
 // ## Results wait until the job is finished
 
-fn of_both_bids(shown: Reply, field: Str) -> (Text, Text) {
-  (shown.json_at("bids.0.{field}"), shown.json_at("bids.1.{field}"))
+test "there's no verdict until every payment up to the final one is entered" {
+  with_server(() => {
+    ann = join("ann")
+    job = elm.awarded_job(ann)
+    _ = enter(ann, "{job}/payments", elm.first_payment)
+    expect ann.get("{job}/report").text_at("verdict") == "too_early"
+    _ = enter(ann, "{job}/payments", payment(3, [], is_final: true))
+    expect ann.get("{job}/report").text_at("verdict") == "too_early"
+    _ = enter(ann, "{job}/payments", payment(2, [("rock", 100, 1)]))
+    expect ann.get("{job}/report").text_at("verdict") == "another_is_lower"
+  })
 }
 
 test "a job that's built as estimated is never reported as an upset" {

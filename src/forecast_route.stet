@@ -1,15 +1,16 @@
-// Reads what a contract's change orders come to, and gives its forecast to the team.
+// The route that gives a contract's forecast to the team, and reads its change orders for that.
 import sql { Row }
 import server/db { Tx }
 import server/http
 import server/verbs { Verbs }
 import ./access { Login, Volunteer }
-import ./contracts
 import ./forecast { Forecast }
 import ./ledger { Ledger }
-import ./ledgers
+import ./readers
+import ./refusals
 import ./remaining { Changes }
 import ./report { NoWinner }
+import ./stored_ledger
 import ./work { TooLarge }
 
 pub fn add_routes(edit router: http.Router<Login>) {
@@ -20,24 +21,19 @@ pub fn add_routes(edit router: http.Router<Login>) {
 }
 
 fn show_forecast(_: Volunteer, request: http.Request, contract_id: Int) -> Forecast {
-  ledgers.in_turn(contract_id, () => work_out(request, contract_id))
-}
-
-// Like a report, it's worked out off the core and the connection.
-fn work_out(request: http.Request, contract_id: Int) -> Forecast {
-  (ledger, changes) = db.snapshot(tx => {
-    _ = contracts.find(edit tx, contract_id)
-    (ledgers.load(edit tx, contract_id), load_changes(edit tx, contract_id))
-  })
-
-  request.compute(() => forecast_for(ledger, changes))
+  readers.work_out(
+    request,
+    contract_id,
+    tx => (stored_ledger.load(edit tx, contract_id), load_changes(edit tx, contract_id)),
+    ((ledger, changes)) => forecast_for(ledger, changes),
+  )
 }
 
 fn forecast_for(ledger: Ledger, changes: Map<Text, Changes>) -> Forecast {
   forecast.of(ledger, changes) catch problem {
     match problem {
-      NoWinner(_) => fail ledgers.no_winner()
-      TooLarge(line) => fail ledgers.too_large(line.code)
+      NoWinner(_) => fail refusals.no_winner()
+      TooLarge(line) => fail refusals.too_large(line.code)
     }
   }
 }
@@ -46,8 +42,8 @@ data OrderRow is Row { id: Int, number: Int }
 data ChangesRow is Row { code: Text, changes: Changes }
 
 // A contract can have millions of changes, so Postgres adds them up, in one pass. It only uses
-// several cores for that if they're grouped before the union. Like `ledgers.load`, this has no
-// join. `width_bucket` finds an order among the sorted ids instead.
+// several cores for that if they're grouped before the union. Like `stored_ledger.load`, this has
+// no join. `width_bucket` finds an order among the sorted ids instead.
 //
 // Each `priced` has an order's number, 1 if it adds the line or 2 if it reprices it, and its price.
 // Arrays compare from the left, so the greatest has the price that counts.
