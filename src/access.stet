@@ -88,19 +88,19 @@ pub fn lock_contract(edit tx: Tx, caller: Volunteer, contract_id: Int) -> Editor
   Editor { contract_id, writer }
 }
 
-// A document is corrected or deleted by whoever entered it, or by a reviewer. `entered_by` is none
-// if there's no such document.
-pub fn Editor.check_may_change(self, entered_by: Int?) {
-  claim succeeds
-    == (entered_by is some(author) and (author == @writer.account_id or @writer.is_reviewer))
+// What any kind of document has, for deciding who may change it.
+pub data Stamp is Row { id: Int, entered_by: Int, version: Int }
 
-  if error.found(entered_by) != @writer.account_id and not @writer.is_reviewer {
+// A document is corrected or deleted by whoever entered it, or by a reviewer. `stored` is none if
+// there's no such document.
+pub fn Editor.check_may_change(self, stored: Stamp?) {
+  claim succeeds
+    == (stored is some(stamp) and (stamp.entered_by == @writer.account_id or @writer.is_reviewer))
+
+  if error.found(stored).entered_by != @writer.account_id and not @writer.is_reviewer {
     fail error.forbidden("Only a reviewer can change what someone else entered.")
   }
 }
-
-// What any kind of document has, for deciding on a correction.
-pub data Stamp is Row { entered_by: Int, version: Int }
 
 // A correction also has to name the version that it replaces.
 pub fn Editor.check_may_correct(self, stored: Stamp?, named: Int) {
@@ -109,9 +109,8 @@ pub fn Editor.check_may_correct(self, stored: Stamp?, named: Int) {
       and (stamp.entered_by == @writer.account_id or @writer.is_reviewer)
       and stamp.version == named)
 
-  Stamp { entered_by, version } = error.found(stored)
-  @check_may_change(entered_by)
-  versions.check_is_current(named, version)
+  @check_may_change(stored)
+  versions.check_is_current(named, error.found(stored).version)
 }
 
 // An editor who may also write what a report is worked out from: the bid sheet's items, prices,

@@ -9,9 +9,10 @@ import server/row
 import server/verbs { Verbs }
 import ./access { Editor, Login, Stamp, Volunteer }
 import ./amounts { UnitPrice }
-import ./contracts { Added }
+import ./contracts
 import ./lines
 import ./range_guard
+import ./replies { Added }
 import ./texts { Code, Name }
 
 const max_per_contract = 50
@@ -62,8 +63,7 @@ fn add_bid(caller: Volunteer, edit tx: Tx, contract_id: Int, sheet: BidSheet) ->
 
 fn correct_bid(caller: Volunteer, edit tx: Tx, contract_id: Int, id: Int, sent: Correction) {
   editor = access.lock_contract(edit tx, caller, contract_id)
-  stored = tx.one<Stamp>("select * from {editor.bids()} where id = {id}")
-  editor.check_may_correct(stored, sent.version)
+  editor.check_may_correct(tx.find<Stamp>(access.bids(contract_id), id), sent.version)
   check_fits(edit tx, editor, sent.is_winner, sent.prices, replaces: id)
   tx.execute("""
     update {editor.bids()}
@@ -75,7 +75,7 @@ fn correct_bid(caller: Volunteer, edit tx: Tx, contract_id: Int, id: Int, sent: 
 
 fn delete_bid(caller: Volunteer, edit tx: Tx, contract_id: Int, id: Int) {
   editor = access.lock_contract(edit tx, caller, contract_id)
-  editor.check_may_change(tx.one<Int>("select entered_by from {editor.bids()} where id = {id}"))
+  editor.check_may_change(tx.find<Stamp>(access.bids(contract_id), id))
   tx.execute("delete from {editor.bids()} where id = {id}")
 }
 
@@ -95,8 +95,8 @@ fn check_fits(edit tx: Tx, editor: Editor, is_winner: Bool, prices: [ItemPrice],
 
 fn save_prices(edit tx: Tx, editor: Editor, bid_id: Int, prices: [ItemPrice]) {
   stored = prices.map(price => StoredPrice { bid_id, contract_id: editor.contract_id, price })
-  range_guard.change_figures(edit tx, editor, (edit same, figures) => {
-    same.execute("delete from {figures.bid_prices()} where bid_id = {bid_id}")
-    _ = same.insert_all(figures.bid_prices(), stored)
+  range_guard.change_figures(edit tx, editor, (edit guarded_tx, figures) => {
+    guarded_tx.execute("delete from {figures.bid_prices()} where bid_id = {bid_id}")
+    _ = guarded_tx.insert_all(figures.bid_prices(), stored)
   })
 }

@@ -10,8 +10,9 @@ import server/http { Anyone, Created }
 import server/verbs { Verbs }
 import ./access { Editor, Login, Stamp, Volunteer }
 import ./amounts { LineQuantity, QuantityChange, UnitPrice }
-import ./contracts { Added }
-import ./lines { StoredLine }
+import ./contracts
+import ./lines
+import ./replies { Added }
 import ./texts { Code, Description, Name }
 
 pub fn add_routes(edit router: http.Router<Login>) {
@@ -76,8 +77,9 @@ fn list_orders(_: Anyone, edit tx: Tx, contract_id: Int) -> List<Order> {
 fn show_order(_: Anyone, edit tx: Tx, contract_id: Int, id: Int) -> WholeOrder {
   WholeOrder {
     order: Flat(error.found(tx.find<Order>(access.change_orders(contract_id), id))),
+    // The table's constraint gives each of these a `unit_price`, which only a bid item lacks.
     added: tx.all<NewLine>(
-      "select * from {access.lines(contract_id)} where change_order_id = {id} and unit_price is not null order by position"
+      "select * from {access.lines(contract_id)} where change_order_id = {id} order by position"
     ),
     changed: tx.all<LineChange>(
       "select * from {access.line_changes(contract_id)} where change_order_id = {id} order by code"
@@ -105,8 +107,7 @@ fn add_order(
 
 fn correct_order(caller: Volunteer, edit tx: Tx, contract_id: Int, id: Int, sent: Correction) {
   editor = access.lock_contract(edit tx, caller, contract_id)
-  stored = tx.one<Stamp>("select * from {editor.change_orders()} where id = {id}")
-  editor.check_may_correct(stored, sent.version)
+  editor.check_may_correct(tx.find<Stamp>(access.change_orders(contract_id), id), sent.version)
   tx.execute("""
     update {editor.change_orders()}
     set version = {sent.version + 1}, number = {sent.number}, date = {sent.date},
@@ -118,10 +119,9 @@ fn correct_order(caller: Volunteer, edit tx: Tx, contract_id: Int, id: Int, sent
 
 fn delete_order(caller: Volunteer, edit tx: Tx, contract_id: Int, id: Int) {
   editor = access.lock_contract(edit tx, caller, contract_id)
-  orders = editor.change_orders()
-  editor.check_may_change(tx.one<Int>("select entered_by from {orders} where id = {id}"))
+  editor.check_may_change(tx.find<Stamp>(access.change_orders(contract_id), id))
   save_lines(edit tx, editor, id, [], [])
-  tx.execute("delete from {orders} where id = {id}")
+  tx.execute("delete from {editor.change_orders()} where id = {id}")
 }
 
 fn save_lines(
@@ -134,21 +134,15 @@ fn save_lines(
   contract_id = editor.contract_id
   tx.execute("delete from {editor.line_changes()} where change_order_id = {change_order_id}")
 
-  new_lines = List.filled_by(added.size, position => {
-    NewLine { code, description, unit, quantity, unit_price } = added[position]
-    StoredLine {
-      contract_id,
-      code,
-      change_order_id,
-      position,
-      description,
-      unit,
-      quantity,
-      unit_price,
-    }
-  })
-
-  lines.save(edit tx, editor, editor.added_lines(), change_order_id, "added", new_lines)
+  lines.save(
+    edit tx,
+    editor,
+    editor.added_lines(),
+    change_order_id,
+    "added",
+    added,
+    line => line.code,
+  )
   lines.check_exist(edit tx, editor, "changed", changed.map(change => change.code))
   changes = changed.map(change => StoredChange { change_order_id, contract_id, change })
   _ = tx.insert_all(editor.line_changes(), changes)

@@ -9,8 +9,9 @@ import server/owned
 import server/verbs { Verbs }
 import ./access { Editor, Login, Stamp, Volunteer }
 import ./amounts { LineQuantity }
-import ./lines { StoredLine }
+import ./lines
 import ./range_guard
+import ./replies { Added }
 import ./texts { Code, Description, Name }
 
 pub fn add_routes(edit router: http.Router<Login>) {
@@ -20,9 +21,6 @@ pub fn add_routes(edit router: http.Router<Login>) {
   router.change("PUT /contracts/:contract_id", correct_contract)
   router.change("DELETE /contracts/:contract_id", delete_contract)
 }
-
-// The reply to a request that enters a document.
-pub data Added is Json, Row { id: Int }
 
 data Item is Json, Row { code: Code, description: Description, unit: Name, quantity: LineQuantity }
 data ContractSheet is Json { agency: Name, number: Name, title: Description, items: List<Item> }
@@ -82,7 +80,7 @@ fn add_contract(caller: Volunteer, edit tx: Tx, sheet: ContractSheet) -> Created
 
 fn correct_contract(caller: Volunteer, edit tx: Tx, contract_id: Int, sent: Correction) {
   editor = access.lock_contract(edit tx, caller, contract_id)
-  editor.check_may_correct(tx.one<Stamp>("select * from {editor.contract()}"), sent.version)
+  editor.check_may_correct(tx.find<Stamp>(access.contracts(), contract_id), sent.version)
   tx.execute("""
     update {editor.contract()}
     set version = {sent.version + 1}, agency = {sent.agency}, number = {sent.number},
@@ -93,7 +91,7 @@ fn correct_contract(caller: Volunteer, edit tx: Tx, contract_id: Int, sent: Corr
 
 fn delete_contract(caller: Volunteer, edit tx: Tx, contract_id: Int) {
   editor = access.lock_contract(edit tx, caller, contract_id)
-  editor.check_may_change(tx.one<Int>("select entered_by from {editor.contract()}"))
+  editor.check_may_change(tx.find<Stamp>(access.contracts(), contract_id))
   _ = tx.try_execute("delete from {editor.contract()}") catch error.Error {
     cause: :foreign_key(_),
     ..,
@@ -104,21 +102,7 @@ fn delete_contract(caller: Volunteer, edit tx: Tx, contract_id: Int) {
 
 fn save_items(edit tx: Tx, editor: Editor, items: [Item]) {
   error.check(not items.is_empty(), "A contract needs at least one item.")
-  stored = List.filled_by(items.size, position => {
-    Item { code, description, unit, quantity } = items[position]
-    StoredLine {
-      contract_id: editor.contract_id,
-      code,
-      change_order_id: none,
-      position,
-      description,
-      unit,
-      quantity,
-      unit_price: none,
-    }
-  })
-
-  range_guard.change_figures(edit tx, editor, (edit same, figures) => {
-    lines.save(edit same, editor, figures.items(), none, "items", stored)
+  range_guard.change_figures(edit tx, editor, (edit guarded_tx, figures) => {
+    lines.save(edit guarded_tx, editor, figures.items(), none, "items", items, item => item.code)
   })
 }

@@ -4,34 +4,26 @@ import error
 import sql { Row }
 import server/db { Tx }
 import ./access { Editor, Lines, Writable }
-import ./amounts { LineQuantity, UnitPrice }
 
 pub const max_per_contract = 3000
 
-pub data StoredLine {
-  contract_id: Int,
-  code: Text,
-  change_order_id: Int?,
-  position: Int,
-  description: Text,
-  unit: Text,
-  quantity: LineQuantity,
-  unit_price: UnitPrice?,
-}
+// `line` has the other columns. An item has no `unit_price`, so that stays null.
+data StoredLine<T> { contract_id: Int, change_order_id: Int?, position: Int, line: T }
 
-StoredLine is Row
+StoredLine<T: Row> is Row
 
 // Replaces the lines of one change order, or with none, of the bid sheet. A line that keeps its
 // code keeps its prices and payments. `field` is the request's name for the list.
-pub fn save(
+pub fn save<T: Row + Copy>(
   edit tx: Tx,
   editor: Editor,
   rows: Writable<Lines>,
   change_order_id: Int?,
   field: Str,
-  lines: [StoredLine],
+  lines: [T],
+  code_of: fn(T) -> Text,
 ) {
-  codes = lines.map(line => line.code)
+  codes = lines.map(code_of)
   taken = Set.of(
     tx.all<Text>(
       "select code from {access.lines(editor.contract_id)} where change_order_id is distinct from {change_order_id}"
@@ -53,7 +45,14 @@ pub fn save(
     fail error.conflict("A line can't be removed while another document names it.")
   }
 
-  _ = tx.insert_all(rows, lines, on_conflict: """
+  stored = List.filled_by(lines.size, position => StoredLine {
+    contract_id: editor.contract_id,
+    change_order_id,
+    position,
+    line: lines[position],
+  })
+
+  _ = tx.insert_all(rows, stored, on_conflict: """
     (contract_id, code) do update set position = excluded.position,
       description = excluded.description, unit = excluded.unit,
       quantity = excluded.quantity, unit_price = excluded.unit_price

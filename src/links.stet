@@ -10,9 +10,9 @@ import server/row
 import server/verbs { Verbs }
 import ./access { Editor, Login, Reviewer, Volunteer }
 import ./amounts { Factor }
-import ./contracts { Added }
 import ./lines
 import ./range_guard
+import ./replies { Added }
 import ./texts { Code, Description }
 import ./versions
 import ./work { LinkStatus }
@@ -78,17 +78,17 @@ fn propose(caller: Volunteer, edit tx: Tx, contract_id: Int, new: Proposal) -> C
 data Correction is Json { factor: Factor, reason: Description }
 
 fn correct(caller: Volunteer, edit tx: Tx, contract_id: Int, id: Int, sent: Correction) {
-  claim before Tx.execute(_, _) { check_may_correct(_, _) returned _ }
+  claim before Tx.execute(_, _) { check_may_correct_link(_, _) returned _ }
 
   editor = access.lock_contract(edit tx, caller, contract_id)
-  check_may_correct(editor, error.found(tx.find<Link>(access.links(contract_id), id)))
+  check_may_correct_link(editor, error.found(tx.find<Link>(access.links(contract_id), id)))
   tx.execute("""
     update {editor.own_pending_links()}
     set factor = {sent.factor}, reason = {sent.reason}, version = version + 1 where id = {id}
     """)
 }
 
-fn check_may_correct(editor: Editor, link: Link) {
+fn check_may_correct_link(editor: Editor, link: Link) {
   claim succeeds == (link.proposed_by == editor.writer.account_id and link.status == :pending)
 
   if link.proposed_by != editor.writer.account_id {
@@ -107,17 +107,17 @@ table Decision | before: LinkStatus | after: LinkStatus {
 data Review is Json { decision: Decision, version: Int? }
 
 fn review(reviewer: Reviewer, edit tx: Tx, contract_id: Int, id: Int, sent: Review) {
-  claim before Tx.execute(_, _) { check_may_review(_, _, sent) returned _ }
+  claim before Tx.execute(_, _) { check_may_review_link(_, _, sent) returned _ }
 
   editor = access.lock_contract(edit tx, reviewer.caller, contract_id)
   link = error.found(tx.find<Link>(access.links(contract_id), id))
-  check_may_review(editor, link, sent)
+  check_may_review_link(editor, link, sent)
   if sent.decision == :approve { check_has_no_rival(edit tx, link) }
 
   reviewed_by = editor.writer.account_id
   approved_by = if sent.decision == :approve { some(reviewed_by) } else { link.approved_by }
-  range_guard.change_figures(edit tx, editor, (edit same, figures) => {
-    same.execute("""
+  range_guard.change_figures(edit tx, editor, (edit guarded_tx, figures) => {
+    guarded_tx.execute("""
       update {figures.links()}
       set status = {sent.decision.after}, reviewed_by = {reviewed_by}, approved_by = {approved_by}
       where id = {id}
@@ -125,7 +125,7 @@ fn review(reviewer: Reviewer, edit tx: Tx, contract_id: Int, id: Int, sent: Revi
   })
 }
 
-fn check_may_review(editor: Editor, link: Link, sent: Review) {
+fn check_may_review_link(editor: Editor, link: Link, sent: Review) {
   claim succeeds == match sent.decision {
     :approve => link.status == :pending
       and link.proposed_by != editor.writer.account_id

@@ -10,9 +10,10 @@ import server/http { Anyone, Created }
 import server/verbs { Verbs }
 import ./access { Figures, Login, Stamp, Volunteer }
 import ./amounts { PaidAmount, QuantityChange }
-import ./contracts { Added }
+import ./contracts
 import ./lines
 import ./range_guard
+import ./replies { Added }
 import ./texts { Code }
 
 pub fn add_routes(edit router: http.Router<Login>) {
@@ -76,41 +77,39 @@ fn add_payment(
   sheet: PaymentSheet,
 ) -> Created<Added> {
   editor = access.lock_contract(edit tx, caller, contract_id)
-  range_guard.change_figures(edit tx, editor, (edit same, figures) => {
-    added = same.execute_one<Added>("""
+  range_guard.change_figures(edit tx, editor, (edit guarded_tx, figures) => {
+    added = guarded_tx.execute_one<Added>("""
       insert into {figures.payments()} (contract_id, number, date, is_final, entered_by)
       values ({contract_id}, {sheet.number}, {sheet.date}, {sheet.is_final}, {editor.writer.account_id})
       on conflict (contract_id, number) do nothing returning id
       """)
       else fail error.conflict("That payment has already been entered.")
 
-    add_lines(edit same, figures, added.id, sheet.lines)
+    add_lines(edit guarded_tx, figures, added.id, sheet.lines)
     Created(added)
   })
 }
 
 fn correct_payment(caller: Volunteer, edit tx: Tx, contract_id: Int, id: Int, sent: Correction) {
   editor = access.lock_contract(edit tx, caller, contract_id)
-  stored = tx.one<Stamp>("select * from {access.payments(contract_id)} where id = {id}")
-  editor.check_may_correct(stored, sent.version)
-  range_guard.change_figures(edit tx, editor, (edit same, figures) => {
-    same.execute("""
+  editor.check_may_correct(tx.find<Stamp>(access.payments(contract_id), id), sent.version)
+  range_guard.change_figures(edit tx, editor, (edit guarded_tx, figures) => {
+    guarded_tx.execute("""
       update {figures.payments()}
       set version = {sent.version + 1}, number = {sent.number}, date = {sent.date},
         is_final = {sent.is_final}
       where id = {id}
       """)
-    same.execute("delete from {figures.payment_lines()} where payment_id = {id}")
-    add_lines(edit same, figures, id, sent.lines)
+    guarded_tx.execute("delete from {figures.payment_lines()} where payment_id = {id}")
+    add_lines(edit guarded_tx, figures, id, sent.lines)
   })
 }
 
 fn delete_payment(caller: Volunteer, edit tx: Tx, contract_id: Int, id: Int) {
   editor = access.lock_contract(edit tx, caller, contract_id)
-  payments = access.payments(contract_id)
-  editor.check_may_change(tx.one<Int>("select entered_by from {payments} where id = {id}"))
-  range_guard.change_figures(edit tx, editor, (edit same, figures) => {
-    same.execute("delete from {figures.payments()} where id = {id}")
+  editor.check_may_change(tx.find<Stamp>(access.payments(contract_id), id))
+  range_guard.change_figures(edit tx, editor, (edit guarded_tx, figures) => {
+    guarded_tx.execute("delete from {figures.payments()} where id = {id}")
   })
 }
 

@@ -7,7 +7,8 @@ import ./refusals
 import ./stored_ledger
 
 // This is the only way to write items, prices, payments or a link's status. It refuses a change
-// that would leave the contract with no report.
+// that would leave the contract with no report. `tx` is lent to this call, so `change` is handed it
+// back, under a name such as `guarded_tx`. It's still the caller's transaction.
 pub fn change_figures<R: Owned>(
   edit tx: Tx,
   editor: Editor,
