@@ -1,25 +1,43 @@
 # Would the Winner Still Win
 
-An HTTP service on Postgres that follows public contracts from bid to final payment. It reprices
-every bid at the quantities that were actually built, says whether the ranking changed and which
-lines changed it, and splits the overrun into quantity, price and new work. While a job is running,
-it forecasts that for the team.
+A contractor can win a public job by pricing most items low and charging heavily for the few that
+later grow. This service lets a civic group find out when that has happened.
+
+Volunteers enter a contract's bids, change orders and payments. When work comes back under a new name,
+they propose a *link* from the new line to the original item, and a reviewer approves it. The service
+then publishes a *report*, which reprices every bid at the quantities that were built. It says whether
+the ranking changed and which lines changed it, and it splits the overrun into quantity, price and new
+work. While a job is still running, the team can ask for a *forecast* of that report.
+
+It's an HTTP service that speaks JSON and keeps its data in Postgres.
 
 ## Running it
+
+You need Stet and Postgres 14 or later, and the example also uses `curl` and `jq`. These commands build
+the program, and start it at http://127.0.0.1:8080 on a development database:
 
     stet build
     export ADMIN_TOKEN=$(openssl rand -hex 16)
     kit/bin/with-database tmp/main &
+    curl -s --retry 30 --retry-delay 1 --retry-connrefused -o /dev/null 127.0.0.1:8080/healthz
 
-That serves http://127.0.0.1:8080 on a development database, and needs Postgres 14 or later to be
-installed. In production, run the program by itself with `DATABASE_URL`, and set `HOST`, `PORT` and
-`HOSTS` (the names that it answers to).
+`ADMIN_TOKEN` is the first admin's token, and the program won't start unless it has at least 16 bytes.
+In production, run the program by itself with `DATABASE_URL`, and set `HOST`, `PORT` and `HOSTS` (the
+names that it answers to).
+
+The first start on a new database logs two Postgres errors, 0A000 and 26000. They're harmless, and
+don't come back.
+
+**Stop the old build before you upgrade.** The new one changes the database as it starts. An older build
+that's still running may then have its corrections refused, or accept what the new one wouldn't.
 
 ## An example
 
-Acme wins by bidding low on pipe and high on rock. The rock then grows tenfold, under a new name.
+Run this in the same shell, while the database is still empty. The admin makes Ann a volunteer, and she
+enters a contract. Acme won it by bidding low on pipe and high on rock. A change order then replaces
+the rock with ten times as much "ledge".
 
-    post() { curl -s "127.0.0.1:8080$2" -H "Authorization: Bearer $1" --json "$3"; }
+    post() { curl -s "127.0.0.1:8080$2" -H "Authorization: Bearer $1" --json "$3" | jq -c; }
     post $ADMIN_TOKEN /accounts '{"name": "Ann", "role": "volunteer"}'
     ann=$(post $ADMIN_TOKEN /accounts/2/token '' | jq -r .token)
 
@@ -33,20 +51,65 @@ Acme wins by bidding low on pipe and high on rock. The rock then grows tenfold, 
     post $ann /contracts/1/change-orders '{"number": 1, "date": "2027-04-01", "reason": "Site conditions",
       "added": [{"code": "ledge", "description": "Ledge", "unit": "CY", "quantity": 100, "unit_price": 550}],
       "changed": [{"code": "rock", "quantity_change": -10}]}'
+
+Each new record's id is printed. Nothing has been paid yet, but Ann can ask where the job is heading:
+
+    curl -s 127.0.0.1:8080/contracts/1/forecast -H "Authorization: Bearer $ann" |
+      jq -c '(.expected | {verdict, paid, overrun}), .lines[1].tipping_point'
+
+It says that Acme is still lowest, since nobody bid on ledge, but that 24 more CY of rock would change
+that. Your `jq` may show the amounts with their cents.
+
+    {"verdict":"winner_is_lowest","paid":95000,"overrun":50000}
+    {"bidder":"Bolt","growth":23.8096}
+
+Ann enters the final payment, and proposes that the ledge is really the rock. The admin approves that,
+and anyone can then read the report:
+
     post $ann /contracts/1/payments '{"number": 1, "date": "2027-05-31", "is_final": true, "lines": [
       {"code": "pipe", "quantity": 1000, "amount": 40000}, {"code": "ledge", "quantity": 100, "amount": 55000}]}'
     post $ann /contracts/1/links '{"line": "ledge", "item": "rock", "reason": "The same work, renamed"}'
     post $ADMIN_TOKEN /contracts/1/links/1/review '{"decision": "approve", "version": 1}'
+    curl -s 127.0.0.1:8080/contracts/1/report |
+      jq -c '.verdict, (.bids[] | {bidder, as_bid, as_built}), .upsets[0].lines, .overrun_parts'
 
-    curl -s 127.0.0.1:8080/contracts/1/report | jq 'del(.lines)'
+Bolt would have been 32,000 cheaper, because of the rock. Of the 50,000 overrun, 45,000 is quantity and
+5,000 is price:
 
-The verdict is `another_is_lower`: Bolt comes to 58,000 and Acme to 90,000, because of the line
-`rock`. The overrun of 50,000 is 45,000 of quantity and 5,000 of price.
+    "another_is_lower"
+    {"bidder":"Acme","as_bid":45000,"as_built":90000}
+    {"bidder":"Bolt","as_bid":50800,"as_built":58000}
+    [{"code":"rock","swing":37800}]
+    {"quantity":45000,"price":5000,"new_work":0}
+
+## What you can rely on
+
+These are proved, given the lines, bids and links that were read from the database:
+- The three parts of an overrun add up exactly to what was paid minus the award.
+- No payment is lost or counted twice, however lines are linked.
+- Work that a bidder never priced is shown as unknown, and is left out of the comparison for everyone.
+- Every bid is repriced at its own prices and the same quantities, and the verdict is true of those
+  totals.
+- A link that isn't approved changes nothing in a report or a forecast.
+- A forecast expects exactly the report that paying for the remaining work would give.
+
+Reading and saving those rows is only tested. So are which lines changed a ranking, and who may use
+each route. [The last section](#whats-proved-and-whats-tested) has the details, and NOTES.md has the
+rest of the rules and the limits on sizes.
+
+Know these limits too:
+- **One admin can pass the two-person review alone.** An admin can take anyone's token, by issuing a
+  new one, and so propose a link as one person and approve it as another.
+- **A forecast counts an advance twice.** Money that's paid with no quantity doesn't reduce the work
+  that remains, and there is no warning.
+- **A forecast assumes that all authorized work gets built.** So work that's authorized under one code
+  and paid under another also counts twice, until the job is finished.
+- **`/healthz` doesn't look at the database.** It answers 200 even while Postgres is unreachable.
 
 ## Routes
 
-Callers send a bearer token, and each role can do what the ones before it can: volunteer, reviewer,
-admin. A write that's retried with the same `Idempotency-Key` header is done once. In the table,
+Callers send a bearer token. A reviewer can do all that a volunteer can, and an admin all that a
+reviewer can. A write that's retried with the same `Idempotency-Key` header is done once. In the table,
 DOCS is `bids`, `change-orders` or `payments`.
 
 | Route | Who | What |
@@ -71,18 +134,15 @@ link each of its parts. A link's `factor`, which is 1 if left out, is how many o
 one unit of the line stands for. So it's 1 for "north pipe" and "south pipe", 3 from yards to feet,
 and perhaps 0.6 and 0.4 for "furnish pipe" and "install pipe", which measure the same feet twice.
 
+### Corrections
+
 A document's correction replaces all of it, lists included. So it has to send every field, or it gets
 400, and `field` names one that's missing. That goes for `is_winner`, `is_final`, `added` and `changed`
 too, though a new document may leave them out, and they're then false or empty.
 
 To correct a link, send both its `factor` and its `reason`, and nothing else. Even a `version` gets 400.
-Its line and item stay. In the example, Ann could send this just before the review:
-
-    curl -s -X PUT 127.0.0.1:8080/contracts/1/links/1 -H "Authorization: Bearer $ann" \
-      --json '{"factor": 0.5, "reason": "Two tons to the yard"}'
-
-**A link can only be corrected while it's pending.** After that it's refused with 409. A reviewer has
-to revoke an approved link, and it's proposed again.
+Its line and item stay. **A link can only be corrected while it's pending,** and after that it's refused
+with 409. To change an approved link, a reviewer has to revoke it, and it's proposed again.
 
 ### Versions
 
@@ -90,9 +150,9 @@ Every contract, bid, change order, payment and link shows a `version`, wherever 
 starts at 1, and rises by 1 with each correction of that record. Reports and forecasts don't show it.
 
 A document's correction has to send the version that it replaces, beside its other fields. An approval
-has to send the one that its reviewer read, which after Ann's correction is 2. Each gets 400 with none,
-and 409 with any but the current one. **After that 409, read the record again,** since someone has
-changed it. Rejecting or revoking a link needs no version, but checks one that's sent.
+has to send the one that its reviewer read. Each gets 400 with none, and 409 with any but the current
+one. **After that 409, read the record again,** since someone has changed it. Rejecting or revoking a
+link needs no version, but checks one that's sent.
 
 ## Reading a report
 
@@ -121,24 +181,6 @@ far, so `built`, `as_built` and `paid_left_out` count only the work that has bee
 
 ## Reading a forecast
 
-In the example, ask for one just after the change order, before any payment or link:
-
-    curl -s 127.0.0.1:8080/contracts/1/forecast -H "Authorization: Bearer $ann"
-
-This leaves out the pipe, and most of `expected`:
-
-    {"is_final": false, "paid": 0.00, "remaining_cost": 95000.00,
-     "lines": [
-       {"code": "rock", "authorized": 0.0000, "built": 0.0000, "remaining": 0.0000,
-        "unit_price": 500.00000, "remaining_cost": 0.00, "warnings": [],
-        "tipping_point": {"bidder": "Bolt", "growth": 23.8096}},
-       {"code": "ledge", "authorized": 100.0000, "built": 0.0000, "remaining": 100.0000,
-        "unit_price": 550.00000, "remaining_cost": 55000.00, "warnings": []}],
-     "expected": {"verdict": "winner_is_lowest", "paid": 95000.00, "overrun": 50000.00}}
-
-Acme is still lowest, but 24 more CY of rock would change that. Once the ledge is linked to the rock,
-the expected verdict is `another_is_lower`, with nothing yet paid.
-
 | Field | Meaning |
 |-|-|
 | `is_final`, `paid` | As in the report |
@@ -155,103 +197,74 @@ the expected verdict is `another_is_lower`, with nothing yet paid.
 | `warnings` | `below_zero` if the authorized total was negative, `over_authorized` if more was built, and `no_price` if work remains that has no price |
 | `tipping_point` | The rival that would catch up first if this item alone grew, and by what `growth`. It's only there while the job is unfinished and the winner is expected to be lowest, on a compared item that a rival bid lower |
 
-**A forecast assumes that all authorized work gets built.** So work that's authorized under one code
-and paid under another counts twice until the job is finished.
-
 If that last payment would be out of range, the forecast is refused with 409, and `field` names a
 line at fault.
 
 ## What's proved and what's tested
 
-**Proved** of every report, given the lines, bids and links that were read from the database:
-- It has all of its results if the job is finished, and none of them otherwise. Finding out whether
-  the job is finished is only tested.
-- An overrun's three parts add up exactly to what was paid minus the award. The quantity part is how
-  much the winner's bid grew, and the new-work part is what was paid for work that it had no price for.
-- Whatever the links are, `paid` is the sum of what was paid on every line, and `award` is the
-  winner's bid.
-- An item's built quantity is its own plus its approved links' at their factors, rounded once. Its
-  payments are its own plus theirs. Every added line with no approved link is listed as new work.
-- A bidder's cost is `unknown` just where they didn't price the item, and on all new work. Every
-  other cost is at their own price, to the nearest cent.
-- Every bid's compared totals use its own prices, the quantities that are shown, and just the items
-  that all bidders priced.
+`stet prove` checks the proofs, and `stet test --scripts` runs the tests.
+
+### Proved
+
+The proofs start at the rows that were read, and stop at the record that comes out. They don't rule
+out a panic. Those about linked quantities and the range rely on Postgres to keep a contract's codes
+distinct, and to allow a line only one approved link.
+
+Besides [the main rules](#what-you-can-rely-on), these hold of every **report**:
+- A contract that has a winner has one, if its quantities and costs are within NOTES.md's limits.
+- It has all of its results if the job is finished, and none of them otherwise.
+- The award, each cost, each item's linked totals and the parts of the job's overrun follow their
+  rules, to the last place. Every added line with no approved link is listed as new work.
 - `paid_left_out` plus what was paid on the compared lines is exactly `paid`.
-- A bid's rank is one more than the number of cheaper bids, and a finished job's `ranking_changed` is
-  true just if some compared work was built, and two bids swapped places, or made or broke a tie.
-- The verdict is true of the totals as built. It's withheld just if the job isn't final, or there's
-  only one bid, or no compared item was built. With none built, there are no upsets either.
-- Adding, removing or changing links that aren't approved leaves the whole report the same.
-- A contract that has a winner has a report, as long as it passes the range check. It passes just if
-  its items' quantities, with their links, and its bids' costs are within NOTES.md's limits.
-- A change to a report's figures only succeeds if the range check has passed. That the check comes
-  after the change, and so refuses one that goes out of range, is only tested.
+- A bid's rank is one more than the number of cheaper bids.
+- The verdict is withheld just if the job is unfinished, there's only one bid, or no compared work was
+  built. A finished job's `ranking_changed` is true just if some was built, and two bids swapped
+  places, or made or broke a tie. With none built, there are no upsets.
 
-**Proved** of every forecast, given the same, and each line's total change and latest ordered price:
-- Each line's `authorized`, `built`, `remaining`, `unit_price` and `remaining_cost` are as above.
-- `expected` is the report that the contract has once each line's remaining work is paid for. Its
-  final cost is `paid` plus `remaining_cost`. A finished job that has a report has a forecast, and
-  `expected` is that report.
-- Adding, removing or changing links that aren't approved leaves the whole forecast the same.
-- At bid prices, before costs are rounded, a tipping point's rival catches up at that growth, and
-  nobody does at any less. Where the job is unfinished and the winner is expected to be lowest, a
-  compared item lacks one only if nobody would catch up before it passed a billion. No other line
-  has one.
-- The forecast's route needs a token, and is one that the compiler doesn't let save anything.
+These hold of every **forecast**, given each line's total change and latest ordered price:
+- Each line's quantities, price and remaining cost are as its table above says, and the final cost is
+  `paid` plus `remaining_cost`.
+- A finished job that has a report has a forecast, which expects that report.
+- A tipping point's rival catches up at that growth, and nobody does at any less, at bid prices before
+  rounding. Where its table above calls for one, it's only left out if nobody catches up before the
+  item passes a billion.
+- Its route needs a token, and can't save anything.
 
-**Proved** of the first check on each of these writes, given the record that was read:
-- A document's correction passes just if the caller is its author or a reviewer, and names its version.
-- A link's correction passes just if the caller is the proposer, and the link is pending.
-- An approval passes just if the link is pending, someone else proposed it, and it names the link's
-  version. A rejection or a revocation passes just if the link is pending or approved respectively,
-  and it names that version or none.
+These hold of the checks on **writes**, given the record that was read:
+- Only a document's author or a reviewer passes the check to correct or delete it, and a correction
+  has to name its version.
+- A link is only corrected by its proposer, while it's pending. It's only approved while it's pending,
+  by someone else who names its version. Only a pending link is rejected, and only an approved one
+  revoked.
+- A change to a report's figures only succeeds if the range check has passed. That check passes just
+  if the items' quantities, with their links, and the bids' costs are within NOTES.md's limits.
 
-A link is only corrected or reviewed once its check has passed. That each document's route makes its
-check is only tested, as are finding the record and saving the change.
+### Enforced by the compiler and by Postgres
 
-The proofs stop at the rows that go in and the record that comes out, and don't rule out a panic.
-Those about linked quantities and the range rely on Postgres for two things: a contract's codes all
-differ, and a line has at most one approved link.
+The compiler only lets a route write once it has locked the caller's token against being revoked. To
+write an existing contract's documents or links, it needs that contract's lock too, though an author
+can write the contract's own row without it. Items, prices, payments and a link's status can only be
+written inside the function that makes the range check. Deleting a whole bid or contract needs no such
+check.
 
-**Checked by the compiler:** a route can only write once it has found the caller's token again, and
-locked it against being revoked. It can only write a contract's documents or links once it holds the
-contract's lock. It can only write a report's figures (items, prices, payments or a link's status)
-inside the function that makes the range check. Deleting a whole bid or contract needs no check, and a
-contract's own row can be written by its author without the lock, which is how it's added.
+Postgres checks that a payment is entered once, that none follows the final one, that a contract has
+at most one winner, and that a document's own row only changes into its next version. It also checks
+the rules in src/link_rules.stet, such as that a link is approved by a reviewer who didn't propose it.
 
-**Checked at run time.** The service makes that range check on each such write. Postgres checks that a
-payment is entered once and none follows the final one, and that a contract has at most one winner. It
-also checks that a link starts as a proposal from an added line to a bid item, that a reviewer who
-didn't propose it is recorded as approving it, that this record never changes, and that a line has at
-most one approved link. It keeps a link's line, item and proposer from ever changing. Its factor and
-reason only change while it's pending, and with its next version. A document's own row only changes
-into its next version.
+### Only tested
 
-**Only tested:**
-- Which upsets there are and their deciding lines, and what's in each line's `linked` and
-  `overrun_parts`. A plain model checks every field of the report, finished and unfinished, with
-  fractions, credits, rounding, ties and the largest amounts.
-- Reading a contract's rows, whether it's final, that a line's own total quantity is from 0 to a
-  billion, and the JSON. A team makes thousands of random entries, corrections, deletions and reviews.
-  After each, the status, the links and the published report have to match a plain model of the
-  documents, which a refused request leaves as it was.
-- A forecast's warnings, which of two tied rivals it names, when an unfinished job's is refused, and
-  the statement that adds up the change orders and finds their latest prices. After each of those
-  random changes, the forecast has to match a plain model too. The team then really pays for the
-  remaining work, and the report has to be the expected one.
-- That a correction is saved just if none was made since its copy was read, and that an approved link
-  is the copy that its approver read, by drawing those steps in any order.
-- That a document's correction is refused without any one of its fields.
-- Who may use each route, and races and retries, in runs of the whole server. A script revokes a
-  volunteer who is writing nonstop.
-- That no request gets a 500, by a search of about 40,000 requests. It saves something through every
-  route that writes, apart from the admin's. Those have their own random runs, which check which tokens
-  work afterward.
-- That Postgres reads at most three times a contract's rows for a request, even if the contract is
-  newer than its statistics. That script needs `psql`.
-- That a crowd for one contract's report doesn't hold up another's, and that its own forecast waits
-  behind them. A reader who arrives just as the crowd does is answered before half of it is.
-- The largest contract, of 3,000 lines and 50 bids, which a script enters. Its report takes about
-  1.3 s in the development build that the script runs. After `stet build`, its report and its forecast
-  each take about 0.4 s. A forecast also reads every change, so it takes 0.7 s if 100 orders each
-  reprice every line, and 1.3 s if all 1,000 do, or longer until Postgres has statistics for them.
+- **The rest of a report and a forecast** is compared with plain models. That covers the upsets and
+  their lines, each line's `linked` and `overrun_parts`, a forecast's warnings, which of two tied
+  rivals it names, and when an unfinished job's forecast is refused.
+- **Reading and saving rows** is tested by thousands of random entries, corrections, deletions and
+  reviews, each checked against a plain model. That covers whether a job is finished, adding up its
+  change orders, the JSON, and that the range check comes after the change.
+- **Corrections and approvals** are sent in random orders, from old copies and with fields missing.
+  That each document's route makes its check is only tested.
+- **Access, races, retries and upgrades** are tested in runs of the whole server, and a search of
+  about 40,000 requests finds no 500.
+- **Size and load** are tested by the scripts in test/. They check that a crowd for one contract
+  doesn't hold up another, that a busy volunteer can be revoked, and that Postgres doesn't read a
+  contract's rows over and over. With the most lines and bids, 3,000 and 50, a report or a forecast
+  takes about 0.4 s after `stet build`. A forecast takes about 1.3 s if all 1,000 orders each reprice
+  every line, or longer until Postgres has statistics for them.
