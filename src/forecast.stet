@@ -184,10 +184,6 @@ pub proof fn finished_job_expects_its_report(ledger: Ledger, changes: Map<Text, 
   claim if outcome(ledger, changes) is some(shown) { report.outcome(ledger) == shown.expected }
 
   paying_gives_expected(ledger, changes, ledger.items, ledger.added)
-  prove identical(
-    Ledger { ..ledger, items: ledger.items, added: ledger.added, is_final: true },
-    ledger,
-  )
 }
 
 // Links that aren't approved can be added, removed or changed, and the forecast stays the same.

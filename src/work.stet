@@ -108,6 +108,8 @@ pub fn gather(items: [Line], added: [Line], links: [Link]) -> Work {
   var work = follow_links(items, added, links)
   spec moved = work.items
   for done, edit item in work.items {
+    // The items still to come are as they were, and each earlier one has its linked quantities
+    // added.
     invariant every at in done..moved.size { work.items[at] == moved[at] }
     invariant every at in 0..done {
       work.items[at].total.built.units
