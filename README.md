@@ -211,7 +211,7 @@ out a panic. Those about linked quantities and the range rely on Postgres to kee
 distinct, and to allow a line only one approved link.
 
 Besides [the main rules](#what-you-can-rely-on), these hold of every **report**:
-- A contract that has a winner has one, if its quantities and costs are within NOTES.md's limits.
+- A contract with a winner has a report, if its quantities and costs are within NOTES.md's limits.
 - It has all of its results if the job is finished, and none of them otherwise.
 - The award, each cost, each item's linked totals and the parts of the job's overrun follow their
   rules, to the last place. Every added line with no approved link is listed as new work.

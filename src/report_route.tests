@@ -1,6 +1,5 @@
 import keys
 import server/scenarios { Reply, anonymous, kill, start }
-
 import ./ash
 import ./bodies { at_version, payment, with_field }
 import ./elm

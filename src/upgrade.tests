@@ -13,15 +13,11 @@ with scenarios
 with Keys, keys.KeyChecks = scene.test_keys()
 
 test "a token that an older build stored for ADMIN_TOKEN's account ends, and can't come back" {
-  test_db.run(
-    main.main,
-    first_tables,
-    inserts: ["update account set token_hash = sha256('old')"],
-    () => {
-      expect scene.with_token("holder", "old").get("/accounts").status() == 401
-      expect not is_saved("update account set token_hash = sha256('old')")
-    },
-  )
+  inserts: List<Sql> = ["update account set token_hash = sha256('old')"]
+  test_db.run(main.main, first_tables, inserts: inserts, () => {
+    expect scene.with_token("holder", "old").get("/accounts").status() == 401
+    expect not is_saved("update account set token_hash = sha256('old')")
+  })
 }
 
 const before_approvers = first_tables + unstored_admin_token
